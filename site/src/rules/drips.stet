@@ -1,0 +1,83 @@
+// Where each bin would drip, and which of those drips are hazards.
+import ./food { StackingOrder }
+import ./spaces { Space, is_lowest }
+
+pub type Surface = bin | tray | floor
+
+// A drip from the bin in space `from` ends in space `to`, or on the floor under it.
+pub data Drip { from: Size, to: Size, lands_on: Surface }
+
+// A drip leaves a space downward if that has no tray, and enters the next if there is one.
+spec fn is_open_below(spaces: [Space], at: Size) -> Bool {
+  at < spaces.size and not spaces[at].has_tray and not is_lowest(spaces, at)
+}
+
+// `to` is under `from`, with only wire and empty spaces between them.
+pub spec fn is_exposed(spaces: [Space], from: Size, to: Size) -> Bool {
+  from < to < spaces.size
+    and (every at in from..to { is_open_below(spaces, at) })
+    and (every at in from + 1..to { spaces[at].bin() is none })
+}
+
+// The food in `from` can drip onto the food in `to`, and belongs below it.
+pub spec fn is_hazard(spaces: [Space], order: StackingOrder, from: Size, to: Size) -> Bool {
+  is_exposed(spaces, from, to)
+    and spaces[from].bin() is some(upper)
+    and spaces[to].bin() is some(lower)
+    and order.rank(upper.food) > order.rank(lower.food)
+}
+
+// Follows a drip down from the bottom of the bin in `from`.
+pub fn trace_drip(spaces: [Space], from: Size) -> Drip {
+  require from < spaces.size
+
+  // It passes through nothing but empty wire shelves.
+  claim result.from == from and (result.to == from or is_exposed(spaces, from, result.to))
+
+  // It ends only where something stops it.
+  spec has_hit_bin = result.to != from and spaces[result.to].bin() is not none
+  claim match result.lands_on {
+    :bin => has_hit_bin
+    :tray => not has_hit_bin and spaces[result.to].has_tray
+    :floor => not has_hit_bin and not spaces[result.to].has_tray and is_lowest(spaces, result.to)
+  }
+
+  var to = from
+  loop {
+    if spaces[to].has_tray { return Drip { from, to, lands_on: :tray } }
+    if is_lowest(spaces, to) { return Drip { from, to, lands_on: :floor } }
+    to += 1
+    if spaces[to].bin() is not none { return Drip { from, to, lands_on: :bin } }
+  }
+}
+
+// The space whose food the bin in `from` could spoil, if there is one.
+pub fn endangered_by(spaces: [Space], order: StackingOrder, from: Size) -> Size? {
+  require from < spaces.size
+  claim every to: Size { (result == to) == is_hazard(spaces, order, from, to) }
+
+  upper = try spaces[from].bin()
+  drip = trace_drip(spaces, from)
+  if drip.lands_on != :bin { return none }
+  lower = try spaces[drip.to].bin()
+  if order.belongs_below(upper.food, lower.food) { drip.to } else { none }
+}
+
+pub data Hazard { from: Size, to: Size }
+
+pub fn hazards(spaces: [Space], order: StackingOrder) -> List<Hazard> {
+  claim every hazard: Hazard {
+    result.has(hazard) == is_hazard(spaces, order, hazard.from, hazard.to)
+  }
+
+  var found = List<Hazard>()
+  for from in 0..spaces.size {
+    invariant every hazard: Hazard {
+      found.has(hazard) == (hazard.from < from and is_hazard(spaces, order, hazard.from, hazard.to))
+    }
+
+    if endangered_by(spaces, order, from) is some(to) { found.push(Hazard { from, to }) }
+  }
+
+  found
+}
