@@ -1,0 +1,122 @@
+// The moves that the page may propose, and the check that each of them has to pass.
+import ./drips { endangered_by, is_hazard }
+import ./food { StackingOrder }
+import ./spaces { Space, TenantId, spaces_rented }
+
+// In a swap, two spaces trade their tenants and their bins. Trays stay on their shelves.
+pub type Move = swap(from: Size, to: Size) | add_tray(at: Size)
+
+pub type Objection = too_tall | less_headroom | drip_hazard
+
+pub fn Move.is_within(self, spaces: [Space]) -> Bool {
+  match self {
+    :swap(from, to) => from < spaces.size and to < spaces.size
+    :add_tray(at) => at < spaces.size
+  }
+}
+
+// Whether the move gives this space another tenant's lease, or another bin.
+pub fn Move.changes(self, at: Size) -> Bool { self is :swap(from, to) and (at == from or at == to) }
+
+pub fn after_move(spaces: [Space], move: Move) -> List<Space> {
+  require move.is_within(spaces)
+
+  // No bin is lost or handed to another tenant, and the shelves stay as they are.
+  claim is_permutation(result.map(space => space.lease), spaces.map(space => space.lease))
+  claim result.size == spaces.size
+  claim every at, space in spaces {
+    result[at].place == space.place and result[at].headroom == space.headroom
+  }
+
+  var after: List<Space> = spaces
+  match move {
+    :swap(from, to) => {
+      after[from].lease = spaces[to].lease
+      after[to].lease = spaces[from].lease
+    }
+    :add_tray(at) => after[at].has_tray = true
+  }
+
+  after
+}
+
+// Any hazard after the move was there before it, between the same two bins.
+pub spec fn creates_no_hazard(spaces: [Space], order: StackingOrder, move: Move) -> Bool {
+  move.is_within(spaces) and every from: Size {
+    every to: Size {
+      if is_hazard(after_move(spaces, move), order, from, to) {
+        is_hazard(spaces, order, from, to) and not move.changes(from) and not move.changes(to)
+      }
+    }
+  }
+}
+
+spec fn headroom_rented(spaces: [Space], tenant: TenantId) -> Int {
+  spaces.sum(space => if space.tenant() == tenant { space.headroom } else { 0 })
+}
+
+// Every tenant has as many spaces after the move, and no less headroom in all.
+pub spec fn keeps_space(spaces: [Space], move: Move) -> Bool {
+  move.is_within(spaces) and every tenant: TenantId {
+    spaces_rented(after_move(spaces, move), tenant) == spaces_rented(spaces, tenant)
+      and headroom_rented(after_move(spaces, move), tenant) >= headroom_rented(spaces, tenant)
+  }
+}
+
+pub spec fn moved_bins_fit(spaces: [Space], move: Move) -> Bool {
+  move.is_within(spaces) and every at, space in after_move(spaces, move) {
+    not (move.changes(at) and space.is_overfull())
+  }
+}
+
+pub spec fn is_safe(spaces: [Space], order: StackingOrder, move: Move) -> Bool {
+  creates_no_hazard(spaces, order, move)
+    and keeps_space(spaces, move)
+    and moved_bins_fit(spaces, move)
+}
+
+// Why the page wouldn't propose this move, or none if it's safe.
+pub fn objection_to(spaces: [Space], order: StackingOrder, move: Move) -> Objection? {
+  require move.is_within(spaces)
+  claim (result is none) == is_safe(spaces, order, move)
+
+  if squeezes_a_bin(spaces, move) { return :too_tall }
+  if takes_headroom(spaces, move) { return :less_headroom }
+  if creates_hazard(spaces, order, move) { return :drip_hazard }
+  none
+}
+
+fn squeezes_a_bin(spaces: [Space], move: Move) -> Bool {
+  require move.is_within(spaces)
+  claim result == not moved_bins_fit(spaces, move)
+
+  :swap(from, to) = move else return false
+  not (spaces[to].has_room_for(spaces[from].bin()) and spaces[from].has_room_for(spaces[to].bin()))
+}
+
+fn takes_headroom(spaces: [Space], move: Move) -> Bool {
+  require move.is_within(spaces)
+  claim result == not keeps_space(spaces, move)
+
+  :swap(from, to) = move else return false
+  loses_by_trading(spaces[from], spaces[to]) or loses_by_trading(spaces[to], spaces[from])
+}
+
+// Whether the tenant of `given` would have less headroom for trading it for `taken`.
+fn loses_by_trading(given: Space, taken: Space) -> Bool {
+  given.lease is not none and given.tenant() != taken.tenant() and taken.headroom < given.headroom
+}
+
+fn creates_hazard(spaces: [Space], order: StackingOrder, move: Move) -> Bool {
+  require move.is_within(spaces)
+  claim result == not creates_no_hazard(spaces, order, move)
+
+  after = after_move(spaces, move)
+  for from in 0..after.size {
+    to = endangered_by(after, order, from) else continue
+    if move.changes(from) or move.changes(to) { return true }
+    if endangered_by(spaces, order, from) != to { return true }
+  }
+
+  false
+}
