@@ -1,0 +1,65 @@
+// Proposes the moves that clear a cooler's hazards, and finds room for bins that are too tall.
+import ./drips { hazards, is_hazard }
+import ./food { StackingOrder }
+import ./moves { Move, after_move, is_safe, objection_to }
+import ./search { best_swap }
+import ./spaces { Space }
+
+pub spec fn after_moves(spaces: [Space], moves: [Move]) -> [Space] {
+  require spaces.size <= Size.max_items()
+  claim result.size == spaces.size
+
+  last = moves.last() else return spaces
+  before = after_moves(spaces, moves[..moves.size - 1])
+  if last.is_within(before) { after_move(before, last) } else { before }
+}
+
+pub fn plan(spaces: [Space], order: StackingOrder) -> List<Move> {
+  // Each move is safe when its turn comes, so the manager can stop after any of them.
+  claim every turn, move in result { is_safe(after_moves(spaces, result[..turn]), order, move) }
+
+  // No hazard is left at the end.
+  claim every from: Size {
+    every to: Size { not is_hazard(after_moves(spaces, result), order, from, to) }
+  }
+
+  var moves = List<Move>(), current: List<Space> = spaces
+  while next_move(current, order) is some(move) {
+    invariant current == after_moves(spaces, moves)
+    invariant every turn, made in moves { is_safe(after_moves(spaces, moves[..turn]), order, made) }
+
+    current = after_move(current, move)
+    moves.push(move)
+  }
+
+  moves
+}
+
+// This goes only by the shelves as they are, so making a plan's first move leaves the rest of the
+// plan as it was. Each move clears a problem and creates none, so the moves run out.
+fn next_move(spaces: [Space], order: StackingOrder) -> Move? {
+  claim if result is some(move) { is_safe(spaces, order, move) }
+  claim if result is none {
+    every from: Size {
+      every to: Size { not is_hazard(spaces, order, from, to) }
+    }
+  }
+
+  // A tray has to be bought and washed, so it's the last resort.
+  if hazards(spaces, order).first() is some(hazard) {
+    return checked_swap(spaces, order, [hazard.from, hazard.to]) else Move.add_tray(hazard.from)
+  }
+
+  for at, space in spaces {
+    if space.is_overfull() and checked_swap(spaces, order, [at]) is some(move) { return move }
+  }
+
+  none
+}
+
+fn checked_swap(spaces: [Space], order: StackingOrder, movable: [Size]) -> Move? {
+  claim if result is some(move) { is_safe(spaces, order, move) }
+
+  swap = try best_swap(spaces, order, movable)
+  if objection_to(spaces, order, swap) is none { swap } else { none }
+}

@@ -1,0 +1,97 @@
+import random
+import ./food { Food }
+import ./sketch { empty, rack_of, stocked, vacant }
+import ./spaces { Bin, BinSize, Lease }
+
+const usual = StackingOrder.usual()
+
+test "a cooler with nothing wrong needs no moves" {
+  expect plan([], usual).is_empty()
+  expect plan(rack_of([[stocked(:ready), vacant(), stocked(:poultry)]]), usual).is_empty()
+}
+
+test "two bins that are the wrong way up are swapped" {
+  expect plan(rack_of([[stocked(:poultry), stocked(:ready, tenant: 1)]]), usual) == [:swap(0, 1)]
+}
+
+test "a tenant's own empty space is tried before a vacant one or a neighbor's" {
+  rack =
+    rack_of([[stocked(:poultry), stocked(:ready, tenant: 1)], [empty(2)], [vacant()], [empty(0)]])
+  expect plan(rack, usual) == [:swap(0, 4)]
+  expect plan(rack[..4], usual) == [:swap(0, 3)]
+  expect plan(rack[..3], usual) == [:swap(0, 2)]
+}
+
+test "one swap that clears two hazards is better than two moves" {
+  rack =
+    rack_of([[stocked(:poultry), stocked(:eggs)], [stocked(:eggs), stocked(:ready)], [vacant()]])
+  expect plan(rack, usual) == [:swap(0, 3)]
+}
+
+test "a tray is proposed when the only swap would cost someone headroom" {
+  rack = rack_of([[stocked(:poultry), stocked(:ready, tenant: 1, headroom: 18)]])
+  expect plan(rack, usual) == [:add_tray(0)]
+}
+
+test "a bin that's too tall is moved if there's room, and otherwise left" {
+  bucket = stocked(:produce, size: :bucket)
+  expect plan(rack_of([[bucket, vacant(headroom: 15)]]), usual) == [:swap(0, 1)]
+  expect plan(rack_of([[bucket, vacant(headroom: 14)]]), usual).is_empty()
+}
+
+fn random_space(edit rng: random.Rng) -> Space {
+  bin = Bin { food: Food.all[rng.below(7)], size: BinSize.all[rng.below(3)] }
+  lease: Lease? = match rng.below(6) {
+    0 => none
+    1 => Lease { tenant: rng.below(3) }
+    else => Lease { tenant: rng.below(3), bin }
+  }
+
+  Space { ..vacant(headroom: 8 + 4 * rng.below(3)), has_tray: rng.below(8) == 0, lease }
+}
+
+// Which bins drip on which, by their names. This is a model, which shares no code with the rules:
+// it goes by shelf numbers, and not by the order of the list.
+fn dripping_pairs(rack: [Space], order: StackingOrder, names: [Int]) -> List<(Int, Int)> {
+  var pairs = List<(Int, Int)>()
+  for i, upper in rack {
+    for j, lower in rack {
+      (some(top), some(bottom)) = (upper.bin(), lower.bin()) else continue
+      if upper.place.column != lower.place.column or upper.place.shelf >= lower.place.shelf {
+        continue
+      }
+
+      between = rack.filter(
+        it => it.place.column == upper.place.column
+          and upper.place.shelf < it.place.shelf < lower.place.shelf
+      )
+      if upper.has_tray or between.any(it => it.has_tray or it.bin() is not none) { continue }
+      belongs_on_top = order.foods.first_where(food => food == top.food or food == bottom.food)
+      if belongs_on_top != top.food { pairs.push((names[i], names[j])) }
+    }
+  }
+
+  pairs
+}
+
+test "following a plan exposes no bin to a new drip, and leaves the rest of the plan alone" (
+  seed: u64,
+) {
+  var rng = random.new(seed), foods = usual.foods, columns = List<List<Space>>()
+  rng.shuffle(edit foods)
+  order = StackingOrder { foods }
+  for _ in 0..3 { columns.push(List.filled_by(4, _ => random_space(edit rng))) }
+
+  var rack = rack_of(columns), names = List.filled_by(12, at => at)
+  moves = plan(rack, order)
+  for turn, move in moves {
+    before = dripping_pairs(rack, order, names)
+    expect before.size == hazards(rack, order).size
+    rack = after_move(rack, move)
+    if move is :swap(from, to) { names.swap(from, to) }
+    expect dripping_pairs(rack, order, names).all(pair => before.has(pair))
+    expect plan(rack, order) == moves[turn + 1..]
+  }
+
+  expect dripping_pairs(rack, order, names).is_empty()
+}
