@@ -1,5 +1,6 @@
 // Everything that the manager has entered. This is what's saved, and what Undo brings back.
 import json { Json }
+import ./brush { Brush }
 import ./food { StackingOrder }
 import ./racks { Rack, bare_spaces, is_laid_out, refitted }
 import ./spaces { RackLetter, Space, TenantId, max_tenants }
@@ -26,6 +27,11 @@ pub Cooler is Json { is_saved = true }
 pub fn Cooler.blank() -> Cooler {
   racks = [Rack.standard(:a)]
   Cooler { racks, spaces: bare_spaces(racks), tenants: [], order: StackingOrder.usual(), rent: 0 }
+}
+
+pub fn Cooler.paint(edit self, at: Size, brush: Brush) {
+  // allow(slow-guard): A cooler has a few hundred spaces at most.
+  @spaces[at] = brush.applied_to(@spaces[at])
 }
 
 pub fn Cooler.tenant(self, id: TenantId?) -> Tenant? {

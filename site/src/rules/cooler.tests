@@ -55,3 +55,14 @@ test "a saved cooler is refused if its parts disagree" {
   twins = saved.replace(`"id":1`, `"id":0`).replace(`"tenant":1`, `"tenant":0`)
   expect json.try_decode<Cooler>(twins) is none
 }
+
+test "a lease and a tray are painted separately" {
+  var cooler = small_cooler()
+  cooler.paint(2, :vacate)
+  cooler.paint(3, :tray)
+  expect codes_where(cooler, space => space.has_tray) == ["A1-2", "A2-2"]
+  cooler.paint(3, :wire)
+  cooler.paint(0, :lease(Lease { tenant: 1 }))
+  expect codes_where(cooler, space => space.has_tray) == ["A1-2"]
+  expect codes_where(cooler, space => space.lease is not none) == ["A1-1", "A2-2"]
+}

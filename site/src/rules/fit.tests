@@ -1,0 +1,21 @@
+import ./sketch { empty, rack_of, stocked, vacant }
+
+const ann = Tenant { id: 0, name: "Ann", tag: "A" }
+
+test "a tenant needs a space for each bin that they have at their busiest" {
+  rack = rack_of([[stocked(:eggs), empty(0), stocked(:eggs, tenant: 1), vacant()]])
+  expect check_fit(rack, Tenant { ..ann, peak_bins: 2 }).is_good()
+  expect check_fit(rack, Tenant { ..ann, peak_bins: 5 })
+    == Fit { spaces: 2, bins: 1, overfull: [], spaces_short: 3 }
+}
+
+test "a bin that's too tall counts against its own tenant" {
+  rack = rack_of([
+    [
+      stocked(:eggs, size: :bucket, headroom: 15),
+      stocked(:eggs, tenant: 1, size: :bucket, headroom: 14),
+    ],
+  ])
+  expect check_fit(rack, ann).is_good()
+  expect check_fit(rack, Tenant { ..ann, id: 1 }).overfull == [rack[1]]
+}
