@@ -3,7 +3,7 @@ import json { Json }
 import ./brush { Brush }
 import ./food { StackingOrder }
 import ./racks { Rack, bare_spaces, is_laid_out, refitted }
-import ./spaces { RackLetter, Space, TenantId, max_tenants }
+import ./spaces { Place, RackLetter, Space, TenantId, max_tenants }
 import ./tenants { Tenant, are_distinct, is_accounted_for }
 
 pub type Usd = Decimal(2)
@@ -27,6 +27,10 @@ pub Cooler is Json { is_saved = true }
 pub fn Cooler.blank() -> Cooler {
   racks = [Rack.standard(:a)]
   Cooler { racks, spaces: bare_spaces(racks), tenants: [], order: StackingOrder.usual(), rent: 0 }
+}
+
+pub fn Cooler.position_of(self, place: Place) -> Size? {
+  @spaces.find_where(space => space.place == place)
 }
 
 pub fn Cooler.paint(edit self, at: Size, brush: Brush) {

@@ -1,0 +1,52 @@
+// One shelf space, seen from the front.
+import ../rules/spaces { Bin, Place }
+import ../rules/streams { Flow, Stream }
+import ../state/kitchen
+import ./marks { FoodIcon }
+import ./wording { describe_space }
+
+pub fn tile_id(place: Place) -> HtmlName { "space-{place.code()}" }
+
+pub view SpaceTile(at: Size, flow: Flow) {
+  space = kitchen.cooler.spaces.get(at) else return
+
+  <button
+    class="space plain"
+    class.vacant={space.lease is none}
+    class.endangered={space.bin() is not none and flow.entering?.is_hazard == true}
+    id={tile_id(space.place)}
+    data-tenant={space.tenant()}
+    aria-label={describe_space(kitchen.cooler, space)}
+    style.--headroom={space.headroom}
+  >
+    <span class="room">
+      if flow.entering is some(stream) { <Drips stream={stream}/> }
+      if space.bin() is some(bin) {
+        <BinPicture bin={bin} is_too_tall={space.is_overfull()}/>
+      }
+    </span>
+    <span class="deck" class.tray={space.has_tray}></span>
+    <span class="edge">
+      <span class="tag">{kitchen.cooler.tenant(space.tenant())?.tag else "vacant"}</span>
+      if flow.leaving is some(stream) { <Drips stream={stream}/> }
+    </span>
+  </button>
+}
+
+view BinPicture(bin: Bin, is_too_tall: Bool) {
+  <span
+    class="bin"
+    class.too-tall={is_too_tall}
+    data-food={bin.food}
+    data-size={bin.size}
+    style.--inches={bin.size.inches}
+  >
+    if is_too_tall { <span class="warning-tape">"Too tall"</span> }
+    <FoodIcon food={bin.food}/>
+    <span class="food">{bin.food.short_label}</span>
+  </span>
+}
+
+view Drips(stream: Stream) {
+  <span class="drips" class.hazard={stream.is_hazard}></span>
+}

@@ -1,0 +1,29 @@
+import test_tabs { css, open_tab }
+import ../steps { codes, tile }
+
+with test_tabs
+
+test "each space shows its tenant, its contents and its shelf" {
+  tab = open_tab("/")
+  expect tab.count(css(".space")) == 52
+  expect tab.texts(tile("A2-2", part: ":is(.food, .tag)")) == ["Poultry", "Cluck"]
+  expect tab.name_of(tile("B2-1")) == "B2-1: Marea Ceviche, tub of raw seafood, solid tray"
+  expect tab.name_of(tile("A4-2")) == "A4-2: Cluck Truck, empty, wire shelf"
+  expect codes(tab, ":has(.tray)") == ["B2-1", "C3-3"]
+  expect codes(tab, ":has(.too-tall)") == ["C2-2"]
+}
+
+test "a hazard is drawn from its bin, through the empty shelves, to the food that it hits" {
+  tab = open_tab("/")
+  expect codes(tab, ":has(.edge .hazard)") == ["A2-2", "A3-2", "A4-2", "B1-2", "B3-4", "B4-4"]
+  expect codes(tab, ":has(.room .hazard)") == ["A3-2", "A4-2", "A5-2", "B2-2", "B4-4", "B5-4"]
+  expect codes(tab, ".endangered") == ["A5-2", "B2-2", "B5-4"]
+}
+
+test "a drip is drawn into a tray and not out of it, and from a bottom shelf to the floor" {
+  tab = open_tab("/")
+  expect tab.count(tile("C3-3", part: ".room .drips")) == 1
+  expect tab.count(tile("C3-3", part: ".edge .drips")) == 0
+  expect tab.count(tile("C4-3", part: ".drips")) == 0
+  expect tab.count(tile("C4-2", part: ".edge .drips")) == 1
+}

@@ -1,0 +1,12 @@
+// The phrases in which the page speaks of spaces and bins.
+import ../rules/cooler { Cooler }
+import ../rules/spaces { Bin, Space }
+
+pub fn bin_phrase(bin: Bin) -> Text { "{bin.size.label} of {bin.food.label}".lower_ascii() }
+
+pub fn describe_space(cooler: Cooler, space: Space) -> Text {
+  shelf = if space.has_tray { "solid tray" } else { "wire shelf" }
+  tenant = cooler.tenant(space.tenant()) else return "{space.place.code()}: vacant, {shelf}"
+  contents = space.bin().map(bin_phrase) else "empty"
+  "{space.place.code()}: {tenant.name}, {contents}, {shelf}"
+}
