@@ -35,3 +35,7 @@
 [data-food=poultry] { --food: light-dark(#cf9100, #f2c037) }
 
 .food-icon { flex: none; color: var(--food) }
+.tenant-dot { display: inline-block; flex: none; width: 12px; height: 12px; border: 2px solid var(--steel); border-radius: 50% }
+.tenant-dot[data-tenant] { border: 0; background: var(--tenant) }
+
+@media print { .screen-only { display: none !important } }

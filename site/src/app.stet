@@ -1,12 +1,64 @@
 // Shared Cooler Shelves: who has which shelf, what could drip on what, and who pays how much.
 import icons { Icon }
-import ./views/walk_in { WalkIn }
+import widgets/shortcuts { Command }
+import widgets/tooltips
+import ./state/kitchen
+import ./views/shelves { ShelvesScreen }
+
+type Shortcut = undo | redo
+
+const commands: List<Command<Shortcut>> = [
+  Command { id: :undo, label: "Undo", keys: "mod+z" },
+  Command { id: :redo, label: "Redo", keys: "mod+shift+z" },
+  Command { id: :redo, label: "Redo", keys: "mod+y" },
+]
 
 view Page() {
-  <div class="app">
-    <header>
+  var listener = shortcuts.Listener()
+
+  fn press(key: KeyEvent) {
+    match @listener.press(key, commands) else return {
+      :undo => kitchen.step_back()
+      :redo => kitchen.step_forward()
+    }
+  }
+
+  <div on.keydown={press(event)}>
+    <header class="screen-only">
       <h1><Icon name={icons.snowflake}/>"Shared Cooler Shelves"</h1>
+      <HistoryButtons/>
     </header>
-    <main><WalkIn/></main>
+    <main>
+      if kitchen.is_save_unreadable {
+        <p class="alert warning" role="alert">
+          "The cooler saved in this browser can't be read, so this is the example."
+        </p>
+      }
+      <ShelvesScreen/>
+    </main>
+    <tooltips.Tooltips/>
+  </div>
+}
+
+view HistoryButtons() {
+  <div class="history">
+    <button
+      class="ghost icon"
+      aria-label="Undo"
+      data-tip="Undo"
+      disabled={not kitchen.can_undo}
+      on.click={kitchen.step_back()}
+    >
+      <Icon name={icons.undo_2}/>
+    </button>
+    <button
+      class="ghost icon"
+      aria-label="Redo"
+      data-tip="Redo"
+      disabled={not kitchen.can_redo}
+      on.click={kitchen.step_forward()}
+    >
+      <Icon name={icons.redo_2}/>
+    </button>
   </div>
 }

@@ -1,9 +1,52 @@
-// The cooler, which is saved in the browser, and what's wrong with it.
+// The cooler, which is saved in the browser, with its history and what's wrong with it.
 import storage
+import extra/undo { History }
+import ../rules/cooler { Cooler }
 import ../rules/drips
 import ../rules/example { example_cooler }
 
-live store = storage.slot("cooler", example_cooler(), area: :unsent)
+live store =
+  storage.slot("cooler", example_cooler(), area: :unsent, on.outside_change: forget_history())
+
+var history = History<Cooler>.new(max_steps: 200)
+
+// This goes up whenever the cooler changes, so a gesture can tell that it has been overtaken.
+pub var revision = 0
 
 pub live cooler = @store.value
+pub live is_save_unreadable = @store.is_unreadable
+pub live can_undo = @history.can_undo()
+pub live can_redo = @history.can_redo()
 pub live hazards = drips.hazards(@cooler.spaces, @cooler.order)
+
+// Returns whether anything changed. With `extends_step`, Undo takes this back together with the
+// change before it.
+pub fn change(make_change: fn(edit Cooler), extends_step: Bool = false) -> ignorable Bool {
+  var changed = copy @cooler
+  make_change(edit changed)
+  if changed == @cooler { return false }
+  if not extends_step { @history.record(@cooler) }
+  save(changed)
+  true
+}
+
+pub fn step_back() {
+  var restored = copy @cooler
+  if @history.undo(edit restored) { save(restored) }
+}
+
+pub fn step_forward() {
+  var restored = copy @cooler
+  if @history.redo(edit restored) { save(restored) }
+}
+
+fn save(changed: Cooler) {
+  @store.set(changed)
+  @revision += 1
+}
+
+// Otherwise Undo would erase what was done in another tab.
+fn forget_history() {
+  @history.clear()
+  @revision += 1
+}

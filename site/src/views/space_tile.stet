@@ -2,6 +2,7 @@
 import ../rules/spaces { Bin, Place }
 import ../rules/streams { Flow, Stream }
 import ../state/kitchen
+import ../state/painting
 import ./marks { FoodIcon }
 import ./wording { describe_space }
 
@@ -18,6 +19,10 @@ pub view SpaceTile(at: Size, flow: Flow) {
     data-tenant={space.tenant()}
     aria-label={describe_space(kitchen.cooler, space)}
     style.--headroom={space.headroom}
+    // A finger that moves is scrolling, so it only paints by a tap.
+    on.pointerdown={if event.button == 0 and not event.touch { painting.begin_stroke(space.place) }}
+    on.pointerenter={painting.continue_stroke(space.place)}
+    on.click={painting.paint(space.place)}
   >
     <span class="room">
       if flow.entering is some(stream) { <Drips stream={stream}/> }

@@ -4,6 +4,7 @@ import ../rules/spaces { Place }
 import ../rules/streams { Flow, flows_through }
 import ../state/kitchen
 import ./space_tile { SpaceTile }
+import ./wording { inches }
 
 pub view WalkIn() {
   live flows = flows_through(kitchen.cooler.spaces, kitchen.cooler.order)
@@ -23,7 +24,7 @@ view RackFront(rack: Rack, flows: [Flow]) {
       for shelf, headroom in rack.shelves key shelf {
         <div class="shelf">
           <span class="shelf-name">
-            "{rack.letter.label}{shelf + 1}" <small>"{headroom}\u{2033}"</small>
+            "{rack.letter.label}{shelf + 1}" <small>{inches(headroom)}</small>
           </span>
           for column in 0..rack.columns {
             at = kitchen.cooler.position_of(Place { rack: rack.letter, shelf, column })

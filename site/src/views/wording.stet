@@ -2,6 +2,8 @@
 import ../rules/cooler { Cooler }
 import ../rules/spaces { Bin, Space }
 
+pub fn inches(count: Int) -> Text { "{count}\u{2033}" }
+
 pub fn bin_phrase(bin: Bin) -> Text { "{bin.size.label} of {bin.food.label}".lower_ascii() }
 
 pub fn describe_space(cooler: Cooler, space: Space) -> Text {

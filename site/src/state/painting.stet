@@ -1,0 +1,67 @@
+// The tool in the manager's hand, and the stroke that's under way.
+import ../rules/brush { Brush }
+import ../rules/food { Food }
+import ../rules/spaces { Bin, BinSize, Lease, Place, TenantId }
+import ./kitchen
+
+pub table Tool | label: Str {
+  paint        | "Paint"
+  tray         | "Solid tray"
+  wire         | "Wire shelf"
+  vacate       | "Vacate"
+}
+
+// `revision` is the cooler's, just after this stroke last changed it.
+data Stroke { revision: Int? = none }
+
+pub var tool = Tool.paint
+pub var food: Food? = Food.poultry
+pub var size = BinSize.tub
+var chosen_tenant: TenantId = 0
+var stroke: Stroke? = none
+
+// The one that was chosen may have been removed since.
+pub live tenant = kitchen.cooler.tenant(@chosen_tenant) else kitchen.cooler.tenants.first()
+
+// There's nothing to paint with until the kitchen has a tenant.
+pub live brush: Brush? = match @tool {
+  :paint => @tenant.map(it => Brush.lease(Lease { tenant: it.id, bin: @bin }))
+  :tray => Brush.tray
+  :wire => Brush.wire
+  :vacate => Brush.vacate
+}
+
+live bin = @food.map(it => Bin { food: it, size: @size })
+
+pub fn choose_tool(chosen: Tool) { @tool = chosen }
+
+pub fn choose_tenant(id: TenantId) { (@tool, @chosen_tenant) = (:paint, id) }
+
+pub fn choose_food(chosen: Food?) { (@tool, @food) = (:paint, chosen) }
+
+pub fn choose_size(chosen: BinSize) { (@tool, @size) = (:paint, chosen) }
+
+// Returns whether the space changed.
+pub fn paint(place: Place, extends_step: Bool = false) -> ignorable Bool {
+  loaded = @brush else return false
+  at = kitchen.cooler.position_of(place) else return false
+  kitchen.change(cooler => cooler.paint(at, loaded), extends_step: extends_step)
+}
+
+pub fn begin_stroke(place: Place) {
+  @stroke = Stroke {}
+  continue_stroke(place)
+}
+
+// A whole stroke is one step for Undo, unless something else changes the cooler partway.
+pub fn continue_stroke(place: Place) {
+  is_unbroken = (@stroke else return).revision == kitchen.revision
+  if paint(place, extends_step: is_unbroken) { @stroke = Stroke { revision: kitchen.revision } }
+}
+
+task end_stroke {
+  loop {
+    await Window.wait_for(["pointerup", "pointercancel", "contextmenu", "blur"])
+    @stroke = none
+  }
+}

@@ -1,0 +1,1 @@
+.easel { display: grid; grid-template-columns: minmax(0, 1fr); gap: 10px }

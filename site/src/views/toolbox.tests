@@ -1,0 +1,89 @@
+import test_tabs { css, open_tab, role }
+import ../steps { codes, tile }
+
+with test_tabs
+
+test "a space is painted with the chosen tenant, food and bin, and is still so after a reload" {
+  tab = open_tab("/")
+  for choice in ["Solid tray", "Zest", "Eggs", "Pan 6\u{2033}"] { tab.click(choice) }
+  tab.click(tile("A2-3"))
+  tab.reload()
+  expect tab.name_of(tile("A2-3")) == "A2-3: Zest Juice Bar, pan of raw eggs, wire shelf"
+  expect codes(tab, ".endangered") == ["A3-3", "A5-2", "B2-2", "B5-4"]
+}
+
+test "a space can be emptied or vacated, by the keyboard too" {
+  tab = open_tab("/")
+  tab.click("Nothing")
+  tab.press_in(tile("A2-2"), "enter")
+  expect tab.name_of(tile("A2-2")) == "A2-2: Bao House, empty, wire shelf"
+  tab.click("Vacate")
+  tab.click(tile("A2-2"))
+  expect tab.name_of(tile("A2-2")) == "A2-2: vacant, wire shelf"
+}
+
+test "a tray stops a drip, and wire lets one through" {
+  tab = open_tab("/")
+  tab.click("Solid tray")
+  tab.click(tile("A4-2"))
+  tab.click("Wire shelf")
+  tab.click(tile("B2-1"))
+  expect codes(tab, ".endangered") == ["B2-2", "B3-1", "B5-4"]
+}
+
+test "a stroke ends wherever the button is let go, and is one step to undo" {
+  tab = open_tab("/")
+  tab.click("Solid tray")
+  tab.hover(tile("B2-1"))
+  tab.pointer_down()
+  for target in [tile("B2-2"), tile("B2-3"), css("h1")] { tab.hover(target) }
+  tab.pointer_up()
+  tab.hover(tile("B2-4"))
+  expect codes(tab, ":has(.tray)") == ["B2-1", "B2-2", "B2-3", "C3-3"]
+  tab.click("Undo")
+  expect codes(tab, ":has(.tray)") == ["B2-1", "C3-3"] and tab.is_disabled("Undo")
+  tab.press("ctrl+shift+z")
+  expect tab.count(css(".tray")) == 4 and tab.is_disabled("Redo")
+}
+
+test "what's painted after an Undo in the middle of a stroke can be undone too" {
+  tab = open_tab("/")
+  tab.click("Solid tray")
+  tab.hover(tile("A1-1"))
+  tab.pointer_down()
+  tab.press("ctrl+z")
+  tab.hover(tile("A1-2"))
+  tab.pointer_up()
+  expect codes(tab, ":has(.tray)") == ["A1-2", "B2-1", "C3-3"]
+  tab.click("Undo")
+  expect codes(tab, ":has(.tray)") == ["B2-1", "C3-3"]
+}
+
+test "a right click paints nothing, and a double click is one step" {
+  tab = open_tab("/")
+  tab.right_click(tile("A2-3"))
+  expect tab.is_disabled("Undo")
+  tab.double_click(tile("A2-3"))
+  tab.click("Undo")
+  expect tab.is_disabled("Undo")
+}
+
+test "two tabs paint the same cooler, and neither can undo the other's work" {
+  (first, second) = (open_tab("/"), open_tab("/"))
+  for tab in [first, second] { tab.click("Solid tray") }
+  first.hover(tile("A1-1"))
+  first.pointer_down()
+  second.click(tile("A1-4"))
+  expect first.is_disabled("Undo")
+  first.hover(tile("A1-2"))
+  first.pointer_up()
+  first.click("Undo")
+  expect codes(second, ":has(.tray)") == ["A1-1", "A1-4", "B2-1", "C3-3"]
+}
+
+test "the page says so if what was saved can't be read" {
+  tab = open_tab("/")
+  tab.store(:unsent, "cooler", "not a cooler")
+  tab.reload()
+  expect tab.has_text(role(:alert), "can't be read") and tab.count(css(".space")) == 52
+}
