@@ -18,3 +18,9 @@ pub fn codes(tab: BrowserTab, selector: Str) -> List<Text> {
 
   found
 }
+
+// Picks each of the choices in the toolbox, and then clicks each of the spaces.
+pub fn paint(tab: BrowserTab, choices: [Str], spaces: [Str]) {
+  for choice in choices { tab.click(choice) }
+  for code in spaces { tab.click(tile(code)) }
+}

@@ -2,6 +2,7 @@
 import json { Json }
 import ./brush { Brush }
 import ./food { StackingOrder }
+import ./moves { Move, after_move }
 import ./racks { Rack, bare_spaces, is_laid_out, refitted }
 import ./spaces { Place, RackLetter, Space, TenantId, max_tenants }
 import ./tenants { Tenant, are_distinct, is_accounted_for }
@@ -36,6 +37,11 @@ pub fn Cooler.position_of(self, place: Place) -> Size? {
 pub fn Cooler.paint(edit self, at: Size, brush: Brush) {
   // allow(slow-guard): A cooler has a few hundred spaces at most.
   @spaces[at] = brush.applied_to(@spaces[at])
+}
+
+pub fn Cooler.make(edit self, move: Move) {
+  // allow(slow-guard): A cooler has a few hundred spaces at most.
+  @spaces = after_move(@spaces, move)
 }
 
 pub fn Cooler.tenant(self, id: TenantId?) -> Tenant? {

@@ -63,3 +63,20 @@ fn checked_swap(spaces: [Space], order: StackingOrder, movable: [Size]) -> Move?
   swap = try best_swap(spaces, order, movable)
   if objection_to(spaces, order, swap) is none { swap } else { none }
 }
+
+// A move's spaces, as they are just before it's made. A tray has no `to`.
+pub data Step { from: Space, to: Space? }
+
+pub fn steps_of(spaces: [Space], moves: [Move]) -> List<Step> {
+  var steps = List<Step>(), current: List<Space> = spaces
+  for move in moves {
+    steps.push(match move {
+      :swap(from, to) => Step { from: current[from], to: current[to] }
+      :add_tray(at) => Step { from: current[at], to: none }
+    })
+
+    current = after_move(current, move)
+  }
+
+  steps
+}

@@ -95,3 +95,10 @@ test "following a plan exposes no bin to a new drip, and leaves the rest of the 
 
   expect dripping_pairs(rack, order, names).is_empty()
 }
+
+test "a step shows its spaces as the earlier moves left them" {
+  rack = rack_of([[stocked(:poultry), vacant()]])
+  steps = steps_of(rack, [:swap(0, 1), :add_tray(1)])
+  expect steps[0] == Step { from: rack[0], to: rack[1] }
+  expect steps[1].from.lease == rack[0].lease and steps[1].from.place == rack[1].place
+}

@@ -1,4 +1,6 @@
 // The main screen, where the cooler is painted.
+import ./problems { DripReport, FitReport }
+import ./proposal { Proposal }
 import ./toolbox { Toolbox }
 import ./walk_in { WalkIn }
 
@@ -8,5 +10,10 @@ pub view ShelvesScreen() {
       <Toolbox/>
       <WalkIn/>
     </div>
+    <aside aria-label="Checks" tabindex="-1">
+      <DripReport/>
+      <FitReport/>
+      <Proposal/>
+    </aside>
   </div>
 }

@@ -9,10 +9,12 @@
   border: 0;
   border-radius: 4px;
   background: none;
+  transition: opacity 0.15s;
   user-select: none;
 }
 
-.space:hover, .space:focus-visible { z-index: 2; outline: 2px solid var(--foreground); outline-offset: -1px }
+.dimmed { opacity: 0.35 }
+.space:hover, .space:focus-visible, .lit { z-index: 2; outline: 2px solid var(--foreground); outline-offset: -1px }
 
 .room {
   display: flex;

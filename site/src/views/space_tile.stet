@@ -3,6 +3,7 @@ import ../rules/spaces { Bin, Place }
 import ../rules/streams { Flow, Stream }
 import ../state/kitchen
 import ../state/painting
+import ../state/pointing
 import ./marks { FoodIcon }
 import ./wording { describe_space }
 
@@ -15,6 +16,8 @@ pub view SpaceTile(at: Size, flow: Flow) {
     class="space plain"
     class.vacant={space.lease is none}
     class.endangered={space.bin() is not none and flow.entering?.is_hazard == true}
+    class.lit={pointing.spotlight.has(space.place)}
+    class.dimmed={not pointing.spotlight.is_empty() and not pointing.spotlight.has(space.place)}
     id={tile_id(space.place)}
     data-tenant={space.tenant()}
     aria-label={describe_space(kitchen.cooler, space)}

@@ -6,6 +6,10 @@ pub fn inches(count: Int) -> Text { "{count}\u{2033}" }
 
 pub fn bin_phrase(bin: Bin) -> Text { "{bin.size.label} of {bin.food.label}".lower_ascii() }
 
+pub fn tenant_name(cooler: Cooler, space: Space) -> Text {
+  cooler.tenant(space.tenant())?.name else "Vacant"
+}
+
 pub fn describe_space(cooler: Cooler, space: Space) -> Text {
   shelf = if space.has_tray { "solid tray" } else { "wire shelf" }
   tenant = cooler.tenant(space.tenant()) else return "{space.place.code()}: vacant, {shelf}"

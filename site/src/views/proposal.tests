@@ -1,0 +1,39 @@
+import test_tabs { css, open_tab }
+import ../steps { codes, paint, tile }
+
+with test_tabs
+
+test "the moves do what they say, clear every hazard, and are one step to undo" {
+  tab = open_tab("/")
+  expect tab.texts(css(".proposal :is(strong, small)")) == [
+    "Swap A2-2 with B2-2",
+    "Cluck Truck's raw poultry and Sugarloaf Bakery's ready-to-eat food",
+    "Move B3-4 to C3-3",
+    "Tamales Lupita's raw ground meat, trading for a vacant space",
+    "Move C2-2 to C3-1",
+    "Zest Juice Bar's produce, into their own empty space",
+  ]
+  tab.click("Make all 3")
+  expect tab.name_of(tile("B2-2")) == "B2-2: Cluck Truck, tub of raw poultry, wire shelf"
+  expect tab.name_of(tile("C3-3")) == "C3-3: Tamales Lupita, tub of raw ground meat, solid tray"
+  expect tab.name_of(tile("C2-2")) == "C2-2: Zest Juice Bar, empty, wire shelf"
+  expect tab.is_visible("No drip hazards") and tab.count(css(".proposal, .hazard, .too-tall")) == 0
+  tab.click("Undo")
+  expect tab.is_visible("3 drip hazards")
+}
+
+test "making the first move leaves the others as they were" {
+  tab = open_tab("/")
+  tab.click("Make the first")
+  expect tab.texts(css(".proposal strong")) == ["Move B3-4 to C3-3", "Move C2-2 to C3-1"]
+  expect codes(tab, ".endangered") == ["B5-4"]
+}
+
+test "the cooler isn't left dimmed when the move under the pointer goes" {
+  tab = open_tab("/")
+  for button in ["Make all 3", "Undo"] { tab.click(button) }
+  tab.hover(css(".proposal li:last-child"))
+  expect codes(tab, ".lit") == ["C2-2", "C3-1"]
+  tab.press("ctrl+y")
+  expect tab.count(css(".dimmed")) == 0
+}
