@@ -44,3 +44,24 @@ pub fn is_laid_out(racks: [Rack], spaces: [Space]) -> Bool {
 
   bare_spaces(racks) == spaces.map(space => Space { ..space, has_tray: false, lease: none })
 }
+
+pub type Direction = up | down | left | right
+
+// The next place that way, which may be in the next rack. It's none at the edge of the cooler.
+pub fn neighbor(racks: [Rack], place: Place, direction: Direction) -> Place? {
+  at = try racks.find_where(rack => rack.letter == place.rack)
+  (shelf, column) = (place.shelf, place.column)
+  match direction {
+    :up if shelf > 0 => Place { ..place, shelf: shelf - 1 }
+    :down if shelf + 1 < racks[at].shelves.size => Place { ..place, shelf: shelf + 1 }
+    :left if column > 0 => Place { ..place, column: column - 1 }
+    :left if at > 0 => racks[at - 1].nearest_place(shelf, max_columns)
+    :right if column + 1 < racks[at].columns => Place { ..place, column: column + 1 }
+    :right if at + 1 < racks.size => racks[at + 1].nearest_place(shelf, 0)
+    else => none
+  }
+}
+
+fn Rack.nearest_place(self, shelf: Size, column: Size) -> Place {
+  Place { rack: @letter, shelf: min(shelf, @shelves.size - 1), column: min(column, @columns - 1) }
+}

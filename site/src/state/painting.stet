@@ -4,11 +4,11 @@ import ../rules/food { Food }
 import ../rules/spaces { Bin, BinSize, Lease, Place, TenantId }
 import ./kitchen
 
-pub table Tool | label: Str {
-  paint        | "Paint"
-  tray         | "Solid tray"
-  wire         | "Wire shelf"
-  vacate       | "Vacate"
+pub table Tool | label: Str   | hint: Str {
+  paint        | "Paint"      | "Choose a tenant and what they keep, and then click or drag across spaces."
+  tray         | "Solid tray" | "Click or drag to lay trays. A tray goes under the bin in its space."
+  wire         | "Wire shelf" | "Click or drag to take trays away."
+  vacate       | "Vacate"     | "Click or drag to take spaces back from their tenants."
 }
 
 // `revision` is the cooler's, just after this stroke last changed it.

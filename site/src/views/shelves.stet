@@ -1,4 +1,5 @@
 // The main screen, where the cooler is painted.
+import ./inspector { Inspector }
 import ./problems { DripReport, FitReport }
 import ./proposal { Proposal }
 import ./toolbox { Toolbox }
@@ -9,6 +10,7 @@ pub view ShelvesScreen() {
     <div class="easel">
       <Toolbox/>
       <WalkIn/>
+      <Inspector/>
     </div>
     <aside aria-label="Checks" tabindex="-1">
       <DripReport/>

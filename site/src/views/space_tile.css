@@ -117,7 +117,8 @@
 
 .room .drips { flex: 1; align-self: end; margin-right: 7px }
 .edge .drips { position: absolute; inset: -6px 7px 0 auto }
-.drips.hazard { --drop: var(--hazard); --drop-size: 3px 4.6px; animation: fall 0.5s linear infinite }
+.drips.hazard { --drop: var(--hazard) }
+.drips:is(.hazard, .followed) { --drop-size: 3px 4.6px; animation: fall 0.5s linear infinite }
 
 .endangered .room .drips::after {
   content: "!";

@@ -1,4 +1,5 @@
 // One shelf space, seen from the front.
+import ../rules/racks { Direction, neighbor }
 import ../rules/spaces { Bin, Place }
 import ../rules/streams { Flow, Stream }
 import ../state/kitchen
@@ -19,12 +20,21 @@ pub view SpaceTile(at: Size, flow: Flow) {
     class.lit={pointing.spotlight.has(space.place)}
     class.dimmed={not pointing.spotlight.is_empty() and not pointing.spotlight.has(space.place)}
     id={tile_id(space.place)}
+    tabindex={if at == (pointing.current else 0) { 0 } else { -1 }}
     data-tenant={space.tenant()}
     aria-label={describe_space(kitchen.cooler, space)}
     style.--headroom={space.headroom}
     // A finger that moves is scrolling, so it only paints by a tap.
     on.pointerdown={if event.button == 0 and not event.touch { painting.begin_stroke(space.place) }}
-    on.pointerenter={painting.continue_stroke(space.place)}
+    on.pointerenter={
+      pointing.look_at(space.place)
+      painting.continue_stroke(space.place)
+    }
+    on.focus={pointing.look_at(space.place)}
+    on.keydown.up.prevent={move_focus(space.place, :up)}
+    on.keydown.down.prevent={move_focus(space.place, :down)}
+    on.keydown.left.prevent={move_focus(space.place, :left)}
+    on.keydown.right.prevent={move_focus(space.place, :right)}
     on.click={painting.paint(space.place)}
   >
     <span class="room">
@@ -39,6 +49,10 @@ pub view SpaceTile(at: Size, flow: Flow) {
       if flow.leaving is some(stream) { <Drips stream={stream}/> }
     </span>
   </button>
+}
+
+fn move_focus(from: Place, direction: Direction) {
+  Window.focus(tile_id(neighbor(kitchen.cooler.racks, from, direction) else return))
 }
 
 view BinPicture(bin: Bin, is_too_tall: Bool) {
@@ -56,5 +70,9 @@ view BinPicture(bin: Bin, is_too_tall: Bool) {
 }
 
 view Drips(stream: Stream) {
-  <span class="drips" class.hazard={stream.is_hazard}></span>
+  <span
+    class="drips"
+    class.hazard={stream.is_hazard}
+    class.followed={pointing.current == stream.source}
+  ></span>
 }

@@ -27,3 +27,17 @@ test "a drip is drawn into a tray and not out of it, and from a bottom shelf to 
   expect tab.count(tile("C4-3", part: ".drips")) == 0
   expect tab.count(tile("C4-2", part: ".edge .drips")) == 1
 }
+
+test "the arrow keys go from space to space and rack to rack, and stop at the edges" {
+  tab = open_tab("/")
+  tab.focus(tile("B4-4"))
+  for (key, code) in [
+    ("down", "B5-4"), ("down", "B5-4"), ("right", "C4-1"), ("up", "C3-1"), ("left", "B3-4"),
+    ("left", "B3-3"), ("right", "B3-4"),
+  ] {
+    tab.press(key)
+    expect tab.is_focused(tile(code))
+  }
+
+  expect codes(tab, `[tabindex="0"]`) == ["B3-4"]
+}

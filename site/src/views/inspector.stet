@@ -1,0 +1,55 @@
+// The lines under the cooler, which explain the space that's pointed at and the drawing's marks.
+import ../rules/cooler { Cooler }
+import ../rules/drips { endangered_by, trace_drip }
+import ../state/kitchen
+import ../state/painting
+import ../state/pointing
+import ./wording { describe_space }
+
+pub view Inspector() {
+  <div class="inspector screen-only">
+    <div class="readout">
+      if pointing.current is some(at) {
+        <strong>{describe_space(kitchen.cooler, kitchen.cooler.spaces[at])}</strong>
+        <span class="fate" role="status">{describe_drip(kitchen.cooler, at)}</span>
+      } else {
+        <strong>"Point at any bin to follow its drip."</strong>
+      }
+      <span class="hint muted">{painting.tool.hint}</span>
+    </div>
+    <ul class="legend muted" aria-label="Key">
+      <li><i class="key-hazard"></i>"Hazard"</li>
+      <li><i class="key-tray"></i>"Tray"</li>
+      <li><i class="key-drip"></i>"Harmless drip"</li>
+      <li><i class="key-wire"></i>"Wire"</li>
+    </ul>
+  </div>
+}
+
+fn describe_drip(cooler: Cooler, at: Size) -> Text {
+  space = cooler.spaces[at]
+  if space.bin() is none {
+    return if space.has_tray {
+      "Its tray catches any drip from above."
+    } else {
+      "A drip from above passes straight through."
+    }
+  }
+
+  drip = trace_drip(cooler.spaces, at)
+  end = cooler.spaces[drip.to]
+  match drip.lands_on {
+    :floor => "A drip falls to the floor."
+    :tray => "A drip is caught by the tray in {end.place.code()}."
+    :bin => {
+      food = end.bin()?.food else panic("the drip landed on a bin")
+      verdict = if endangered_by(cooler.spaces, cooler.order, at) is none {
+        "allows"
+      } else {
+        "forbids"
+      }
+
+      "A drip lands on the {food.label.lower_ascii()} in {end.place.code()}, which your stacking order {verdict}."
+    }
+  }
+}
