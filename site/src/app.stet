@@ -3,14 +3,16 @@ import icons { Icon }
 import widgets/shortcuts { Command }
 import widgets/tooltips
 import ./state/kitchen
+import ./state/moving
 import ./views/shelves { ShelvesScreen }
 
-type Shortcut = undo | redo
+type Shortcut = undo | redo | let_go
 
 const commands: List<Command<Shortcut>> = [
   Command { id: :undo, label: "Undo", keys: "mod+z" },
   Command { id: :redo, label: "Redo", keys: "mod+shift+z" },
   Command { id: :redo, label: "Redo", keys: "mod+y" },
+  Command { id: :let_go, label: "Put the bin back", keys: "escape" },
 ]
 
 view Page() {
@@ -20,6 +22,7 @@ view Page() {
     match @listener.press(key, commands) else return {
       :undo => kitchen.step_back()
       :redo => kitchen.step_forward()
+      :let_go => moving.let_go()
     }
   }
 

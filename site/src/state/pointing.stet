@@ -17,6 +17,8 @@ pub live current: Size? = if @last_seen is some(place) {
 // the pointer, so it puts the light out.
 pub live spotlight: List<Place> = if @lit_at_revision == kitchen.revision { @lit } else { [] }
 
+pub fn tile_id(place: Place) -> HtmlName { "space-{place.code()}" }
+
 pub fn shine_on(places: List<Place>) { (@lit, @lit_at_revision) = (places, kitchen.revision) }
 
 pub fn look_at(place: Place) { @last_seen = place }

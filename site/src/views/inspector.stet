@@ -1,7 +1,9 @@
 // The lines under the cooler, which explain the space that's pointed at and the drawing's marks.
 import ../rules/cooler { Cooler }
 import ../rules/drips { endangered_by, trace_drip }
+import ../rules/moves { Objection }
 import ../state/kitchen
+import ../state/moving
 import ../state/painting
 import ../state/pointing
 import ./wording { describe_space }
@@ -11,7 +13,13 @@ pub view Inspector() {
     <div class="readout">
       if pointing.current is some(at) {
         <strong>{describe_space(kitchen.cooler, kitchen.cooler.spaces[at])}</strong>
-        <span class="fate" role="status">{describe_drip(kitchen.cooler, at)}</span>
+        <span class="fate" role="status">
+          if moving.held != at and moving.objections.get(at) is some(objection) {
+            {describe_move(objection)}
+          } else {
+            {describe_drip(kitchen.cooler, at)}
+          }
+        </span>
       } else {
         <strong>"Point at any bin to follow its drip."</strong>
       }
@@ -24,6 +32,13 @@ pub view Inspector() {
       <li><i class="key-wire"></i>"Wire"</li>
     </ul>
   </div>
+}
+
+table describe_move(objection: Objection?) -> Str {
+  none                 => "This move is safe."
+  some(:too_tall)      => "A bin wouldn't fit after this move."
+  some(:less_headroom) => "This move would cost a tenant headroom."
+  some(:drip_hazard)   => "This move would create a drip hazard."
 }
 
 fn describe_drip(cooler: Cooler, at: Size) -> Text {

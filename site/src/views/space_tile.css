@@ -16,6 +16,11 @@
 .dimmed { opacity: 0.35 }
 .space:hover, .space:focus-visible, .lit { z-index: 2; outline: 2px solid var(--foreground); outline-offset: -1px }
 
+.held { z-index: 2; outline: 2px dashed var(--foreground); outline-offset: -1px }
+.held .bin { translate: 0 -6px; rotate: -4deg; box-shadow: 0 6px 10px #0004 }
+.safe { z-index: 1; outline: 2px solid var(--success-mark); outline-offset: -2px }
+.dragged { position: fixed; z-index: 10; width: 72px; translate: -45% -70%; rotate: -4deg; filter: drop-shadow(0 6px 6px #0005); pointer-events: none }
+
 .room {
   display: flex;
   flex-direction: column;

@@ -3,29 +3,25 @@ import ../rules/racks { Direction, neighbor }
 import ../rules/spaces { Bin, Place }
 import ../rules/streams { Flow, Stream }
 import ../state/kitchen
+import ../state/moving
 import ../state/painting
-import ../state/pointing
+import ../state/pointing { tile_id }
 import ./marks { FoodIcon }
 import ./wording { describe_space }
-
-pub fn tile_id(place: Place) -> HtmlName { "space-{place.code()}" }
 
 pub view SpaceTile(at: Size, flow: Flow) {
   space = kitchen.cooler.spaces.get(at) else return
 
   <button
-    class="space plain"
+    class="space plain {emphasis_of(at, space.place).name}"
     class.vacant={space.lease is none}
     class.endangered={space.bin() is not none and flow.entering?.is_hazard == true}
-    class.lit={pointing.spotlight.has(space.place)}
-    class.dimmed={not pointing.spotlight.is_empty() and not pointing.spotlight.has(space.place)}
     id={tile_id(space.place)}
     tabindex={if at == (pointing.current else 0) { 0 } else { -1 }}
     data-tenant={space.tenant()}
     aria-label={describe_space(kitchen.cooler, space)}
     style.--headroom={space.headroom}
-    // A finger that moves is scrolling, so it only paints by a tap.
-    on.pointerdown={if event.button == 0 and not event.touch { painting.begin_stroke(space.place) }}
+    on.pointerdown={press(space.place, event)}
     on.pointerenter={
       pointing.look_at(space.place)
       painting.continue_stroke(space.place)
@@ -35,7 +31,7 @@ pub view SpaceTile(at: Size, flow: Flow) {
     on.keydown.down.prevent={move_focus(space.place, :down)}
     on.keydown.left.prevent={move_focus(space.place, :left)}
     on.keydown.right.prevent={move_focus(space.place, :right)}
-    on.click={painting.paint(space.place)}
+    on.click={click(space.place)}
   >
     <span class="room">
       if flow.entering is some(stream) { <Drips stream={stream}/> }
@@ -51,8 +47,47 @@ pub view SpaceTile(at: Size, flow: Flow) {
   </button>
 }
 
+type Emphasis = usual | lit | dimmed | held | safe
+
+fn emphasis_of(at: Size, place: Place) -> Emphasis {
+  if moving.held == at { return :held }
+  if moving.objections.get(at) is some(objection) {
+    return if objection is none { :safe } else { :dimmed }
+  }
+
+  if pointing.spotlight.is_empty() { return :usual }
+  if pointing.spotlight.has(place) { :lit } else { :dimmed }
+}
+
+fn press(place: Place, pointer: PointerEvent) {
+  if pointer.button != 0 { return }
+  if painting.tool == :move { return moving.press(place, pointer.handle) }
+
+  // A finger that moves is scrolling, so it only paints by a tap.
+  if not pointer.touch { painting.begin_stroke(place) }
+}
+
+fn click(place: Place) {
+  if painting.tool == :move { moving.choose(place) } else { painting.paint(place) }
+}
+
 fn move_focus(from: Place, direction: Direction) {
   Window.focus(tile_id(neighbor(kitchen.cooler.racks, from, direction) else return))
+}
+
+// The bin that follows the pointer during a drag.
+pub view DraggedBin() {
+  point = moving.dragged_to else return
+  bin = kitchen.cooler.spaces[moving.held else return].bin() else return
+
+  <div
+    class="dragged"
+    style.left="{point.x}px"
+    style.top="{point.y}px"
+    style.--headroom={bin.size.inches}
+  >
+    <BinPicture bin={bin} is_too_tall={false}/>
+  </div>
 }
 
 view BinPicture(bin: Bin, is_too_tall: Bool) {

@@ -26,6 +26,7 @@ view Choices(label: Str, children: view()) {
 
 table icon_of(tool: Tool) -> icons.Drawing {
   :paint  => icons.paintbrush
+  :move   => icons.hand
   :tray   => icons.inbox
   :wire   => icons.grid_3x3
   :vacate => icons.eraser

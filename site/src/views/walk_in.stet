@@ -3,14 +3,16 @@ import ../rules/racks { Rack }
 import ../rules/spaces { Place }
 import ../rules/streams { Flow, flows_through }
 import ../state/kitchen
-import ./space_tile { SpaceTile }
+import ../state/moving
+import ./space_tile { DraggedBin, SpaceTile }
 import ./wording { inches }
 
 pub view WalkIn() {
   live flows = flows_through(kitchen.cooler.spaces, kitchen.cooler.order)
 
-  <div class="walk-in">
+  <div class="walk-in" on.touchmove={if moving.dragged_to is not none { event.prevent_default() }}>
     for rack in kitchen.cooler.racks { <RackFront rack={rack} flows={@flows}/> }
+    <DraggedBin/>
   </div>
 }
 

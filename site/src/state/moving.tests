@@ -1,0 +1,73 @@
+import test_tabs { css, open_blank_tab, open_tab, wait }
+import ../steps { codes, paint, tile }
+
+with test_tabs
+
+test "a bin that's picked up shows where it can safely go" {
+  tab = open_tab("/")
+  paint(tab, ["Move"], ["C2-2"])
+  expect codes(tab, ".safe") == ["B5-2", "C3-1", "C4-3"]
+  tab.click(tile("C4-3"))
+  expect tab.name_of(tile("C4-3")) == "C4-3: Zest Juice Bar, bucket of produce, wire shelf"
+  expect tab.name_of(tile("C2-2")) == "C2-2: vacant, wire shelf"
+  expect tab.count(css(".held, .safe, .dimmed")) == 0
+}
+
+test "the page says why a space isn't safe, and lets the bin go there anyway" {
+  tab = open_tab("/")
+  tab.click("Move")
+  for (from, to, verdict) in [
+    ("C2-2", "C3-1", "This move is safe."),
+    ("C2-2", "A2-3", "A bin wouldn't fit after this move."),
+    ("A5-2", "A2-3", "This move would cost a tenant headroom."),
+    ("A2-2", "A2-3", "This move would create a drip hazard."),
+  ] {
+    tab.press("escape")
+    tab.click(tile(from))
+    tab.hover(tile(to))
+    expect tab.texts(css(".fate")) == [verdict]
+  }
+
+  tab.click(tile("A2-3"))
+  expect codes(tab, ".endangered") == ["A3-3", "B2-2", "B5-4"]
+}
+
+test "a bin is let go at a second click, another tool or an Undo, and an empty space isn't picked up" {
+  tab = open_tab("/")
+  paint(tab, ["Solid tray"], ["A1-1"])
+  for interruption in [tile("A2-2"), "Vacate", "Undo"] {
+    paint(tab, ["Move"], ["A3-1", "A2-2"])
+    expect codes(tab, ".held") == ["A2-2"]
+    tab.click(interruption)
+    expect tab.count(css(".held")) == 0
+  }
+
+  expect tab.is_disabled("Undo")
+}
+
+test "a bin can be dragged to a space, and stays put if it's dropped outside" {
+  tab = open_tab("/")
+  tab.click("Move")
+  tab.drag(tile("B1-2"), css("h1"))
+  expect tab.is_disabled("Undo") and tab.count(css(".held")) == 0
+  tab.drag(tile("B1-2"), tile("B2-2"))
+  expect tab.texts(tile("B2-2", part: ".food")) == ["Eggs"] and tab.count(css(".held")) == 0
+}
+
+test "a finger paints by a tap, and a drag that's interrupted moves nothing" {
+  tab = open_blank_tab()
+  tab.add_touch_screen()
+  tab.visit("/")
+  tab.finger_down(tile("A2-3"), 20.0, 20.0)
+  tab.cancel_touch()
+  tab.tap("Move")
+  tab.finger_down(tile("A2-2"), 20.0, 20.0)
+  wait(1s)
+  tab.finger_move(tile("A2-3"), 20.0, 20.0)
+  expect tab.count(css(".held")) == 1
+  tab.cancel_touch()
+  expect tab.count(css(".held")) == 0 and tab.is_disabled("Undo")
+  tab.tap("Paint")
+  tab.tap(tile("A2-3"))
+  expect tab.texts(tile("A2-3", part: ".food")) == ["Poultry"]
+}
