@@ -38,4 +38,11 @@
 .tenant-dot { display: inline-block; flex: none; width: 12px; height: 12px; border: 2px solid var(--steel); border-radius: 50% }
 .tenant-dot[data-tenant] { border: 0; background: var(--tenant) }
 
+.named { display: inline-flex; align-items: center; gap: 8px; font-weight: 600 }
+
+/* A screen that's read from top to bottom. */
+.sheet { display: grid; grid-template-columns: minmax(0, 1fr); gap: 20px; max-width: 1040px; margin: 8px auto 0 }
+.sheet > header { display: flex; flex-wrap: wrap; align-items: end; gap: 12px }
+.sheet > header hgroup { flex: 1 1 16rem }
+
 @media print { .screen-only { display: none !important } }

@@ -1,10 +1,23 @@
 // Shared Cooler Shelves: who has which shelf, what could drip on what, and who pays how much.
 import icons { Icon }
 import widgets/shortcuts { Command }
+import widgets/tabs
+import widgets/toasts
 import widgets/tooltips
 import ./state/kitchen
 import ./state/moving
+import ./views/roster { TenantsScreen }
 import ./views/shelves { ShelvesScreen }
+
+table Screen | label: Str {
+  shelves    | "Shelves"
+  tenants    | "Tenants"
+}
+
+table icon_of(screen: Screen) -> icons.Drawing {
+  :shelves => icons.layout_grid
+  :tenants => icons.users
+}
 
 type Shortcut = undo | redo | let_go
 
@@ -16,6 +29,7 @@ const commands: List<Command<Shortcut>> = [
 ]
 
 view Page() {
+  var screen = Screen.shelves
   var listener = shortcuts.Listener()
 
   fn press(key: KeyEvent) {
@@ -29,6 +43,15 @@ view Page() {
   <div on.keydown={press(event)}>
     <header class="screen-only">
       <h1><Icon name={icons.snowflake}/>"Shared Cooler Shelves"</h1>
+      <tabs.Tabs
+        id="screens"
+        aria-label="Screens"
+        items={Screen.all}
+        selected={@screen}
+        on.select={@screen = value}
+      >
+        view label(item) { <ScreenName screen={item}/> }
+      </tabs.Tabs>
       <HistoryButtons/>
     </header>
     <main>
@@ -37,10 +60,24 @@ view Page() {
           "The cooler saved in this browser can't be read, so this is the example."
         </p>
       }
-      <ShelvesScreen/>
+      <tabs.Panel id="screens">
+        match @screen {
+          :shelves => <ShelvesScreen/>
+          :tenants => <TenantsScreen/>
+        }
+      </tabs.Panel>
     </main>
+    <toasts.ToastList/>
     <tooltips.Tooltips/>
   </div>
+}
+
+view ScreenName(screen: Screen) {
+  <Icon name={icon_of(screen)}/>
+  {screen.label}
+  if screen == :shelves and kitchen.hazards.size > 0 {
+    <span class="count" data-tip="Drip hazards">"{kitchen.hazards.size}"</span>
+  }
 }
 
 view HistoryButtons() {

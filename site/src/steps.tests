@@ -1,5 +1,5 @@
 // What the page tests share.
-import test_tabs { BrowserTab, css }
+import test_tabs { BrowserTab, css, open_tab }
 
 // The target for a space's tile, by its code, or for something in it.
 pub fn tile(code: Str, part: Str = "") -> Text { css("#space-{code} {part}") }
@@ -9,8 +9,8 @@ pub fn codes(tab: BrowserTab, selector: Str) -> List<Text> {
   var found = List<Text>()
   for rack in ["A", "B", "C"] {
     for shelf in 1..=5 {
-      for column in 1..=4 {
-        code = "{rack}{shelf}-{column}"
+      for across in 1..=4 {
+        code = "{rack}{shelf}-{across}"
         if tab.count(css("#space-{code}{selector}")) > 0 { found.push(code) }
       }
     }
@@ -23,4 +23,17 @@ pub fn codes(tab: BrowserTab, selector: Str) -> List<Text> {
 pub fn paint(tab: BrowserTab, choices: [Str], spaces: [Str]) {
   for choice in choices { tab.click(choice) }
   for code in spaces { tab.click(tile(code)) }
+}
+
+pub fn open_screen(name: Str) -> BrowserTab {
+  tab = open_tab("/")
+  go_to(tab, name)
+  tab
+}
+
+pub fn go_to(tab: BrowserTab, screen: Str) { tab.click(css("[role=tab]", showing: screen)) }
+
+// The cells in one of a table's columns, which count from 1.
+pub fn column(tab: BrowserTab, number: Int) -> List<Text> {
+  tab.texts(css("tbody tr > :nth-child({number})"))
 }

@@ -28,3 +28,17 @@ pub fn are_distinct(tenants: [Tenant]) -> Bool {
 pub fn is_accounted_for(space: Space, tenants: [Tenant]) -> Bool {
   space.lease is none or tenants.any(tenant => space.tenant() == tenant.id)
 }
+
+// The start of the name's first word.
+pub fn suggested_tag(name: Str) -> Text {
+  var tag = ""
+  for letter in name.trim().chars {
+    if letter == ' ' or tag.char_count() == 8 { break }
+    tag.push_char(letter)
+  }
+
+  tag
+}
+
+expect suggested_tag(" Bao House") == "Bao"
+expect suggested_tag("Pâtisserie Léa") == "Pâtisser"
