@@ -44,5 +44,6 @@
 .sheet { display: grid; grid-template-columns: minmax(0, 1fr); gap: 20px; max-width: 1040px; margin: 8px auto 0 }
 .sheet > header { display: flex; flex-wrap: wrap; align-items: end; gap: 12px }
 .sheet > header hgroup { flex: 1 1 16rem }
+.sheet > header h2 { font-size: 1.4rem }
 
 @media print { .screen-only { display: none !important } }

@@ -6,17 +6,20 @@ import widgets/toasts
 import widgets/tooltips
 import ./state/kitchen
 import ./state/moving
+import ./views/charges { ChargesScreen }
 import ./views/roster { TenantsScreen }
 import ./views/shelves { ShelvesScreen }
 
 table Screen | label: Str {
   shelves    | "Shelves"
   tenants    | "Tenants"
+  charges    | "Charges"
 }
 
 table icon_of(screen: Screen) -> icons.Drawing {
   :shelves => icons.layout_grid
   :tenants => icons.users
+  :charges => icons.receipt
 }
 
 type Shortcut = undo | redo | let_go
@@ -64,6 +67,7 @@ view Page() {
         match @screen {
           :shelves => <ShelvesScreen/>
           :tenants => <TenantsScreen/>
+          :charges => <ChargesScreen/>
         }
       </tabs.Panel>
     </main>

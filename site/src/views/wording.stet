@@ -1,6 +1,9 @@
-// The phrases in which the page speaks of spaces and bins.
-import ../rules/cooler { Cooler }
+// The phrases in which the page speaks of spaces, bins and money.
+import locale
+import ../rules/cooler { Cooler, Usd }
 import ../rules/spaces { Bin, Space }
+
+pub fn dollars(amount: Usd) -> Text { locale.money(amount, "USD") }
 
 pub fn inches(count: Int) -> Text { "{count}\u{2033}" }
 

@@ -1,0 +1,65 @@
+import test_tabs { css }
+import ../steps { column, go_to, open_screen, paint }
+
+with test_tabs
+
+// A space is $2,400 / 52 = $46.1538…. Rounding down leaves five cents, which go to the shares of
+// five spaces (.92 of a cent each), seven (.69) and four (.54).
+const example_charges: List<Text> = [
+  "$276.92", "$276.92", "$276.92", "$230.77", "$230.77", "$323.08", "$184.62", "$230.77", "$369.23",
+]
+
+test "the charges and the vacant share add up to the rent" {
+  tab = open_screen("Charges")
+  expect column(tab, 1)[5..]
+    == ["Sugarloaf Bakery", "Tamales Lupita", "Zest Juice Bar", "Vacant spaces"]
+  expect column(tab, 2) == ["6", "6", "6", "5", "5", "7", "4", "5", "8"]
+  expect column(tab, 3)[5..] == ["13.5%", "7.7%", "9.6%", "15.4%"]
+  expect column(tab, 4) == example_charges
+  expect tab.texts(css(".stats dd")) == ["$2,030.77", "$369.23", "$2,400.00"]
+}
+
+test "the bar is drawn to scale" {
+  bars = open_screen("Charges").bounding_boxes(css(".share-bar span"))
+  expect (bars[8].width - 2.0 * bars[6].width).abs() < 1.0
+}
+
+test "the proposed moves change nobody's charge, and painting does" {
+  tab = open_screen("Shelves")
+  tab.click("Make all 3")
+  go_to(tab, "Charges")
+  expect column(tab, 4) == example_charges
+  go_to(tab, "Shelves")
+  paint(tab, ["Nothing"], ["C4-3"])
+  go_to(tab, "Charges")
+  expect column(tab, 4)[0] == "$323.08" and column(tab, 4)[8] == "$323.08"
+}
+
+test "a new rent is divided, and one that isn't a sum of money is refused" {
+  tab = open_screen("Charges")
+  for typed in ["520", "-5", "lots", "", "1.005", "2000000"] {
+    tab.type("Monthly rent ($)", typed)
+    tab.press("tab")
+    expect tab.texts(css(".stats dd")) == ["$440.00", "$80.00", "$520.00"]
+  }
+}
+
+test "a slip has the month, the charge and the spaces, and is printed without the controls" {
+  tab = open_screen("Charges")
+  expect tab.is_visible("Charges for March 2027")
+  for _ in 0..4 { tab.click("Previous month") }
+  tab.click("Next month")
+  tab.click("Print")
+  tab.set_printing(true)
+  expect tab.count(css(".slip")) == 8 and not tab.is_visible("Print")
+  expect tab.texts(css(`.slip[data-tenant="6"] :is(h4, p, strong, li)`)) == [
+    "Tamales Lupita",
+    "Cooler rent, December 2026",
+    "$184.62",
+    "4/52 of $2,400.00, for",
+    "B1-4",
+    "B3-4",
+    "B5-3",
+    "B5-4",
+  ]
+}
