@@ -53,6 +53,13 @@ view Controls() {
       "Monthly rent ($)"
       <input inputmode="decimal" value={kitchen.cooler.rent} on.change={set_rent(value)}/>
     </label>
+    <MonthStepper/>
+    <button class="primary" on.click={Window.print()}><Icon name={icons.printer}/>"Print"</button>
+  </div>
+}
+
+view MonthStepper() {
+  <div class="month">
     <button
       class="icon"
       aria-label="Previous month"
@@ -61,10 +68,10 @@ view Controls() {
     >
       <Icon name={icons.chevron_left}/>
     </button>
+    <span>"{locale.month_name(@month.month, short: true)} {@month.year}"</span>
     <button class="icon" aria-label="Next month" data-tip="Next month" on.click={turn_month(1)}>
       <Icon name={icons.chevron_right}/>
     </button>
-    <button class="primary" on.click={Window.print()}><Icon name={icons.printer}/>"Print"</button>
   </div>
 }
 
