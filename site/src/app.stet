@@ -7,18 +7,21 @@ import widgets/tooltips
 import ./state/kitchen
 import ./state/moving
 import ./views/charges { ChargesScreen }
+import ./views/labels { LabelsScreen }
 import ./views/roster { TenantsScreen }
 import ./views/shelves { ShelvesScreen }
 
 table Screen | label: Str {
   shelves    | "Shelves"
   tenants    | "Tenants"
+  labels     | "Labels"
   charges    | "Charges"
 }
 
 table icon_of(screen: Screen) -> icons.Drawing {
   :shelves => icons.layout_grid
   :tenants => icons.users
+  :labels  => icons.tags
   :charges => icons.receipt
 }
 
@@ -67,6 +70,7 @@ view Page() {
         match @screen {
           :shelves => <ShelvesScreen/>
           :tenants => <TenantsScreen/>
+          :labels => <LabelsScreen/>
           :charges => <ChargesScreen/>
         }
       </tabs.Panel>
