@@ -9,6 +9,7 @@ import ./state/moving
 import ./views/charges { ChargesScreen }
 import ./views/labels { LabelsScreen }
 import ./views/roster { TenantsScreen }
+import ./views/setup { SetupScreen }
 import ./views/shelves { ShelvesScreen }
 
 table Screen | label: Str {
@@ -16,6 +17,7 @@ table Screen | label: Str {
   tenants    | "Tenants"
   labels     | "Labels"
   charges    | "Charges"
+  setup      | "Setup"
 }
 
 table icon_of(screen: Screen) -> icons.Drawing {
@@ -23,6 +25,7 @@ table icon_of(screen: Screen) -> icons.Drawing {
   :tenants => icons.users
   :labels  => icons.tags
   :charges => icons.receipt
+  :setup   => icons.settings_2
 }
 
 type Shortcut = undo | redo | let_go
@@ -72,6 +75,7 @@ view Page() {
           :tenants => <TenantsScreen/>
           :labels => <LabelsScreen/>
           :charges => <ChargesScreen/>
+          :setup => <SetupScreen/>
         }
       </tabs.Panel>
     </main>

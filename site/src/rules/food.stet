@@ -30,3 +30,10 @@ pub fn StackingOrder.rank(self, food: Food) -> Size {
 pub fn StackingOrder.belongs_below(self, food: Food, other: Food) -> Bool {
   @rank(food) > @rank(other)
 }
+
+// Whether the order lets a raw food drip on one that may be eaten without cooking.
+pub fn StackingOrder.puts_raw_on_top(self) -> Bool {
+  @foods.any(
+    upper => upper.is_raw and @foods.any(lower => not lower.is_raw and @belongs_below(lower, upper))
+  )
+}
