@@ -38,7 +38,11 @@
 .tenant-dot { display: inline-block; flex: none; width: 12px; height: 12px; border: 2px solid var(--steel); border-radius: 50% }
 .tenant-dot[data-tenant] { border: 0; background: var(--tenant) }
 
-.named { display: inline-flex; align-items: center; gap: 8px; font-weight: 600 }
+.named { display: flex; align-items: center; gap: 8px; font-weight: 600 }
+
+/* A value between the buttons that lower and raise it. */
+.stepper { display: flex; align-items: center; border-radius: var(--radius); background: var(--secondary) }
+.stepper span { min-width: 4.75rem; text-align: center }
 
 /* A screen that's read from top to bottom. */
 .sheet { display: grid; grid-template-columns: minmax(0, 1fr); gap: 20px; max-width: 1040px; margin: 8px auto 0 }

@@ -1,7 +1,5 @@
 .controls { display: flex; flex-wrap: wrap; align-items: end; gap: 8px }
 .controls label { width: 8.5rem }
-.month { display: flex; align-items: center; border-radius: var(--radius); background: var(--secondary) }
-.month span { min-width: 4.5rem; text-align: center }
 
 .share-bar { display: flex; gap: 2px; overflow: hidden; border-radius: 8px; font-size: 0.8rem; font-weight: 600; line-height: 36px; text-align: center }
 

@@ -59,7 +59,7 @@ view Controls() {
 }
 
 view MonthStepper() {
-  <div class="month">
+  <div class="stepper">
     <button
       class="icon"
       aria-label="Previous month"
