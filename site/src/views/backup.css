@@ -1,0 +1,1 @@
+.actions { display: grid; grid-template-columns: 1fr 1fr; gap: 8px }

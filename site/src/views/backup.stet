@@ -1,0 +1,63 @@
+// Keeping the cooler in a file, and starting over.
+import browser
+import icons { Icon }
+import json
+import uploads
+import widgets/dialog
+import widgets/toasts
+import ../rules/cooler { Cooler }
+import ../rules/example { example_cooler }
+import ../state/kitchen
+
+pub view Backup() {
+  <section class="stack" aria-label="Your cooler">
+    <hgroup>
+      <h2>"Your cooler"</h2>
+      <p>"It's saved as you go, but only in this browser."</p>
+    </hgroup>
+    <div class="actions">
+      <button on.click={download()}><Icon name={icons.download}/>"Download a copy"</button>
+      <uploads.FileButton
+        accept=".json"
+        multiple={false}
+        on.files={for file in value { open_copy(file) }}
+      >
+        <Icon name={icons.folder_open}/>"Open a copy"
+      </uploads.FileButton>
+      <button on.click={await replace_with(Cooler.blank(), "an empty one")}>
+        "Start an empty cooler"
+      </button>
+      <button on.click={await replace_with(example_cooler(), "the example")}>
+        "Load the example"
+      </button>
+    </div>
+  </section>
+}
+
+fn download() {
+  Files.download(File([json.encode(kitchen.cooler)], "cooler.json"))
+}
+
+action open_copy(file: File) {
+  queue if running
+
+  text = await Files.read_text(file)
+  if text is some(saved) and json.try_decode<Cooler>(saved) is some(opened) {
+    await replace_with(opened, Files.name(file))
+  } else {
+    toasts.show(
+      "{Files.name(file)} can't be read as a cooler, so nothing has changed.",
+      kind: :error,
+    )
+  }
+}
+
+fn replace_with(other: Cooler, name: Str) {
+  is_sure = await dialog.confirm(
+    "Replace this cooler with {name}?",
+    detail: "Its racks, tenants, stacking order and rent will go. You can undo that until you leave or reload the page.",
+    accept: "Replace",
+    is_destructive: true,
+  )
+  if is_sure { kitchen.change(cooler => cooler = other) }
+}
