@@ -1,0 +1,68 @@
+import json
+import random
+import test_tabs { BrowserTab, css, open_tab }
+import ./rules/cooler { Cooler }
+import ./rules/example { example_cooler }
+import ./rules/food { Food }
+import ./rules/racks { Rack, max_columns }
+import ./rules/spaces { Bin, BinSize, Lease, RackLetter }
+import ./steps { go_to, paint, tile }
+
+with test_tabs
+
+fn open_with(saved: Cooler) -> BrowserTab {
+  tab = open_tab("/")
+  tab.store(:unsent, "cooler", json.encode(saved))
+  tab
+}
+
+// Every rack is as large as it can be, and every space has a bin that was chosen at random.
+fn largest_jumble() -> Cooler {
+  var jumble = example_cooler(), rng = random.new(1)
+  for letter in RackLetter.all {
+    jumble.put_rack(Rack { letter, columns: max_columns, shelves: [9, 10, 12, 12, 12, 15, 18] })
+  }
+
+  for at in 0..jumble.spaces.size {
+    bin = Bin { food: Food.all[rng.below(7)], size: BinSize.all[rng.below(3)] }
+    jumble.paint(at, :lease(Lease { tenant: rng.below(8), bin }))
+  }
+
+  jumble
+}
+
+test "the largest cooler, stocked at random, is cleared of hazards" {
+  set_time_limit(120s)
+  tab = open_with(largest_jumble())
+  expect tab.count(css(".space")) == 336 and tab.count(css(".endangered")) > 100
+  tab.click(css(".proposal .primary"))
+  expect tab.is_visible("No drip hazards") and tab.count(css(".endangered")) == 0
+}
+
+test "a tray is proposed and laid where no swap is safe" {
+  var cramped = example_cooler()
+  for letter in [RackLetter.b, :c] { cramped.remove_rack(letter) }
+  cramped.put_rack(Rack { letter: :a, columns: 1, shelves: [12, 18] })
+  tab = open_with(cramped)
+  paint(tab, ["Cluck"], ["A1-1"])
+  expect tab.texts(css(".proposal :is(strong, small)"))
+    == ["Put a solid tray in A1-1", "Under Cluck Truck's raw poultry"]
+  tab.click("Make this move")
+  expect tab.count(tile("A1-1", part: ".tray")) == 1 and tab.count(css(".count")) == 0
+}
+
+test "every screen fits a phone" {
+  tab = open_tab("/")
+  tab.resize(360, 740)
+  for screen in Screen.all {
+    go_to(tab, screen.label)
+    expect not tab.overflows_horizontally(css("html"))
+  }
+}
+
+test "no screen breaks under random use" {
+  set_time_limit(120s)
+  tab = open_tab("/")
+  go_to(tab, Screen.all[each(0..Screen.all.size)].label)
+  tab.run_random_steps(60)
+}
