@@ -81,3 +81,25 @@ pub fn hazards(spaces: [Space], order: StackingOrder) -> List<Hazard> {
 
   found
 }
+
+// A real drip may run off a lid and go on falling. If the page finds no hazard, that's harmless
+// too: unless there's a tray between them, no food is anywhere above one that it belongs below.
+pub proof fn no_hazard_means_stacked_in_order(
+  spaces: [Space],
+  order: StackingOrder,
+  from: Size,
+  to: Size,
+) {
+  require from < to < spaces.size <= Size.max_items()
+  require hazards(spaces, order).is_empty()
+  require every at in from..to { not spaces[at].has_tray and not is_lowest(spaces, at) }
+  claim if spaces[from].bin() is some(upper) and spaces[to].bin() is some(lower) {
+    order.rank(upper.food) <= order.rank(lower.food)
+  }
+
+  decreases to - from
+
+  next = trace_drip(spaces, from).to
+  prove not hazards(spaces, order).has(Hazard { from, to: next })
+  if next < to { no_hazard_means_stacked_in_order(spaces, order, next, to) }
+}
