@@ -50,4 +50,7 @@
 .sheet > header hgroup { flex: 1 1 16rem }
 .sheet > header h2 { font-size: 1.4rem }
 
-@media print { .screen-only { display: none !important } }
+@media print {
+  :root { --background: white }
+  .screen-only { display: none !important }
+}

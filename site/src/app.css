@@ -27,4 +27,4 @@ header :global([role=tab]) { height: auto; min-height: 44px }
   main { padding-inline: 12px }
 }
 
-@media print { main { padding: 0 } }
+@media print { main { padding: 0; overflow-x: clip } }

@@ -30,12 +30,15 @@ test "a file that isn't a cooler changes nothing, and nor does Cancel" {
 }
 
 test "every screen makes sense with no tenants" {
-  tab = open_screen("Setup")
+  tab = open_screen("Shelves")
+  expect tab.is_visible(css(".example"))
+  go_to(tab, "Setup")
   for button in ["Start an empty cooler", "Replace"] { tab.click(button) }
   go_to(tab, "Shelves")
   tab.click(tile("A1-1"))
   expect tab.count(css(".space.vacant")) == 20 and tab.is_visible("No drip hazards")
   expect tab.has_text(css(".toolbox"), "Add a business under Tenants")
+  expect not tab.is_visible(css(".example"))
   go_to(tab, "Tenants")
   expect tab.has_text(css("main"), "Add the first tenant.")
   go_to(tab, "Labels")

@@ -35,7 +35,7 @@ pub view ChargesScreen() {
       <hgroup>
         <h2>"Charges for {@period}"</h2>
         <p>
-          "The rent is divided evenly over {kitchen.cooler.spaces.size.with_noun("space", "spaces")}, as they're painted now."
+          "The rent is divided evenly over {kitchen.cooler.spaces.size.with_noun("space", "spaces")}, as they're painted now. The kitchen pays for the vacant ones."
         </p>
       </hgroup>
       <Controls/>
@@ -81,7 +81,7 @@ view Totals(shares: [Share]) {
 
   <dl class="stats">
     <div><dt>"Tenants' charges"</dt><dd>{dollars(charged)}</dd></div>
-    <div><dt>"+ Vacant share, paid by the kitchen"</dt><dd>{dollars(vacant)}</dd></div>
+    <div><dt>"+ Vacant share"</dt><dd>{dollars(vacant)}</dd></div>
     <div><dt>"= Rent"</dt><dd>{dollars(kitchen.cooler.rent)}</dd></div>
   </dl>
 }

@@ -8,9 +8,9 @@
 .band h3 { margin: 0; color: inherit; font-size: 0.95rem; overflow-wrap: anywhere }
 .band b { white-space: nowrap }
 
-p { display: flex; align-items: center; gap: 8px; margin: 0; padding-inline: 10px }
+.contents, .notes { display: flex; align-items: center; gap: 8px; margin: 0; padding-inline: 10px }
 .contents { min-height: 52px; font-size: 1.1rem; font-weight: 700 }
 .contents :global(svg) { width: 28px; height: 28px }
-.notes { justify-content: space-between; padding-bottom: 6px; font-size: 0.66rem }
+.notes { justify-content: space-between; padding-bottom: 6px; font-size: 0.7rem }
 
 @media print { .labels { grid-template-columns: repeat(3, 1fr); gap: 2mm } }

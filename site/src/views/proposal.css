@@ -16,4 +16,4 @@ ol :global(li)::before {
 }
 
 p { margin: 6px 0 10px; color: var(--muted-foreground); font-size: 0.75rem; line-height: 1.3 }
-button { flex: 1 }
+button:not(.icon) { flex: 1 }

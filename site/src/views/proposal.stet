@@ -25,6 +25,14 @@ pub view Proposal() {
       if @moves.size > 1 {
         <button on.click={make(@moves[..1])}>"Make the first"</button>
       }
+      <button
+        class="icon"
+        aria-label="Print the moves"
+        data-tip="Print the shelves and the moves"
+        on.click={Window.print()}
+      >
+        <Icon name={icons.printer}/>
+      </button>
     </div>
   </section>
 }

@@ -37,3 +37,11 @@ test "the cooler isn't left dimmed when the move under the pointer goes" {
   tab.press("ctrl+y")
   expect tab.count(css(".dimmed")) == 0
 }
+
+test "the shelves and the moves are printed without the tools" {
+  tab = open_tab("/")
+  tab.click("Print the moves")
+  tab.set_printing(true)
+  expect tab.is_visible("Swap A2-2 with B2-2") and tab.is_visible(tile("A2-2"))
+  expect not tab.is_visible("Make all 3") and not tab.is_visible("Paint")
+}

@@ -5,5 +5,6 @@ aside { border: 1px solid var(--border); border-radius: 12px; background: var(--
 aside :global(section) { padding: 12px 14px }
 aside :global(section + section) { border-top: 1px solid var(--border) }
 aside :global(h2) { display: flex; align-items: center; gap: 8px; margin: 0; font-size: 0.95rem }
+aside .example { padding-block: 8px; font-size: 0.75rem }
 
 @media (max-width: 1000px), print { .workspace { grid-template-columns: minmax(0, 1fr) } }

@@ -47,7 +47,7 @@
 .edge { position: relative; display: flex; align-items: start }
 
 .tag {
-  max-width: calc(100% - 17px);
+  max-width: 100%;
   padding: 0 5px;
   overflow: hidden;
   border-radius: 0 0 4px 4px;
@@ -108,9 +108,10 @@
 }
 
 .too-tall { padding-top: 14px }
+.too-tall :global(svg) { display: none }
 .endangered .bin { box-shadow: 0 0 0 2px var(--hazard), 0 0 14px 2px color-mix(in srgb, var(--hazard) 55%, transparent) }
 
-/* Drips run down the right of a column, clear of the tags. */
+/* Drips run down the right of a column, away from the tags. */
 .drips {
   --drop: var(--water);
   --drop-size: 1.3px 2.2px;

@@ -19,6 +19,7 @@
   min-width: 0;
   max-width: calc(var(--columns) * 104px + 34px);
   padding-left: 26px;
+  break-inside: avoid;
 }
 
 h2 { margin: 0; overflow: hidden; font-size: 0.85rem; text-overflow: ellipsis; white-space: nowrap }
@@ -41,5 +42,10 @@ h2 b {
 .column-numbers, .shelf-name { color: var(--muted-foreground); font-size: 11px; text-align: center }
 .shelf-name { position: absolute; bottom: 20px; left: -29px; display: grid; width: 24px; font-weight: 600; line-height: 1.2 }
 .shelf-name small { font-size: 10px; font-weight: 400 }
+
+/* On a small screen the racks scroll sideways, so that the tools and the checks stay close by. */
+@media screen and (max-width: 1000px) { .walk-in { flex-wrap: nowrap } }
+
+@media print { .walk-in { padding: 0; overflow: visible; border: 0; background: none } }
 
 @media (min-width: 1500px) and (min-height: 900px) { .walk-in { --inch: 6px } }
