@@ -18,6 +18,7 @@ test "the hazards follow the kitchen's order, with a warning once raw food is on
   expect tab.is_visible(css(".alert")) and tab.texts(css(".count")) == ["3"]
   go_to(tab, "Shelves")
   expect codes(tab, ".endangered") == ["A5-2", "B4-3", "B5-4"]
+  expect tab.has_text(css(".drip-report"), "lets raw food drip")
   go_to(tab, "Setup")
   tab.click("Go back to the usual order")
   expect tab.texts(css(".named"))[4] == "Raw eggs"

@@ -20,6 +20,9 @@ pub view DripReport() {
         for hazard in kitchen.hazards key hazard.from { <HazardRow hazard={hazard}/> }
       </ul>
     }
+    if kitchen.cooler.order.puts_raw_on_top() {
+      <p class="warning">"Your stacking order lets raw food drip on food that won't be cooked."</p>
+    }
   </section>
 }
 
