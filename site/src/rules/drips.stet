@@ -100,6 +100,5 @@ pub proof fn no_hazard_means_stacked_in_order(
   decreases to - from
 
   next = trace_drip(spaces, from).to
-  prove not hazards(spaces, order).has(Hazard { from, to: next })
   if next < to { no_hazard_means_stacked_in_order(spaces, order, next, to) }
 }
