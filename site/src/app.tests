@@ -39,11 +39,26 @@ test "the largest cooler, stocked at random, is cleared of hazards" {
   expect tab.is_visible("No drip hazards") and tab.count(css(".endangered")) == 0
 }
 
+// The example, cut down to this much of its first rack.
+fn open_corner(rack: Rack) -> BrowserTab {
+  var corner = example_cooler()
+  for letter in [RackLetter.b, :c] { corner.remove_rack(letter) }
+  corner.put_rack(rack)
+  open_with(corner)
+}
+
+test "a move into a neighbor's empty space names the neighbor, and gives them the other" {
+  tab = open_corner(Rack { letter: :a, columns: 2, shelves: [12, 12] })
+  paint(tab, ["Cluck"], ["A1-1"])
+  paint(tab, ["Zest", "Nothing"], ["A2-2"])
+  expect tab.texts(css(".proposal :is(strong, small)"))
+    == ["Move A2-1 to A2-2", "Bao House's produce, trading spaces with Zest Juice Bar"]
+  tab.click("Make this move")
+  expect tab.name_of(tile("A2-1")) == "A2-1: Zest Juice Bar, empty, wire shelf"
+}
+
 test "a tray is proposed and laid where no swap is safe" {
-  var cramped = example_cooler()
-  for letter in [RackLetter.b, :c] { cramped.remove_rack(letter) }
-  cramped.put_rack(Rack { letter: :a, columns: 1, shelves: [12, 18] })
-  tab = open_with(cramped)
+  tab = open_corner(Rack { letter: :a, columns: 1, shelves: [12, 18] })
   paint(tab, ["Cluck"], ["A1-1"])
   expect tab.texts(css(".proposal :is(strong, small)"))
     == ["Put a solid tray in A1-1", "Under Cluck Truck's raw poultry"]

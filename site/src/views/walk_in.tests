@@ -41,3 +41,13 @@ test "the arrow keys go from space to space and rack to rack, and stop at the ed
 
   expect codes(tab, `[tabindex="0"]`) == ["B3-4"]
 }
+
+test "shelves are marked with their headroom, and bins are drawn to the same scale" {
+  tab = open_tab("/")
+  marks = tab.texts(css(`[aria-label="Rack C"] small`))
+  expect marks == ["12\u{2033}", "12\u{2033}", "18\u{2033}", "18\u{2033}"]
+  inch = tab.bounding_box(tile("A5-3", part: ".room")).height / 18.0
+  for (code, height) in [("A1-3", 6.0), ("A3-3", 9.0), ("A5-3", 15.0)] {
+    expect (tab.bounding_box(tile(code, part: ".bin")).height - height * inch).abs() < 1.0
+  }
+}
