@@ -20,7 +20,11 @@ pub view Proposal() {
     <p>"Made in this order, none creates a hazard or reduces anyone's space."</p>
     <div class="row screen-only">
       <button class="primary" on.click={make(@moves)}>
-        if @moves.size == 1 { "Make this move" } else { "Make all {@moves.size}" }
+        match @moves.size {
+          1 => "Make this move"
+          2 => "Make both"
+          else => "Make all {@moves.size}"
+        }
       </button>
       if @moves.size > 1 {
         <button on.click={make(@moves[..1])}>"Make the first"</button>

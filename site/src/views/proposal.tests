@@ -26,7 +26,7 @@ test "making the first move leaves the others as they were" {
   tab = open_tab("/")
   tab.click("Make the first")
   expect tab.texts(css(".proposal strong")) == ["Move B3-4 to C3-3", "Move C2-2 to C3-1"]
-  expect codes(tab, ".endangered") == ["B5-4"]
+  expect codes(tab, ".endangered") == ["B5-4"] and tab.is_visible("Make both")
 }
 
 test "the cooler isn't left dimmed when the move under the pointer goes" {
