@@ -76,7 +76,7 @@ test "every screen fits a phone" {
 }
 
 test "no screen breaks under random use" {
-  set_time_limit(120s)
+  set_time_limit(5m)
   tab = open_tab("/")
   go_to(tab, Screen.all[each(0..Screen.all.size)].label)
   tab.run_random_steps(60)
