@@ -7,6 +7,7 @@ import widgets/dialog
 import widgets/toasts
 import ../rules/cooler { Cooler }
 import ../rules/example { example_cooler }
+import ../rules/namesakes { first_clash }
 import ../state/kitchen
 
 pub view Backup() {
@@ -41,15 +42,21 @@ fn download() {
 action open_copy(file: File) {
   queue if running
 
+  name = Files.name(file)
   text = await Files.read_text(file)
-  if text is some(saved) and json.try_decode<Cooler>(saved) is some(opened) {
-    await replace_with(opened, Files.name(file))
-  } else {
-    toasts.show(
-      "{Files.name(file)} can't be read as a cooler, so nothing has changed.",
-      kind: :error,
-    )
+  opened =
+    json.try_decode<Cooler>(text else "") else return refuse(name, "can't be read as a cooler")
+
+  // This isn't a rule of Cooler itself, since one that's in the browser already would then be lost.
+  match first_clash(opened.tenants) {
+    some(:name(tenant)) => refuse(name, "has two tenants named {tenant.name}")
+    some(:tag(tenant)) => refuse(name, "has two tenants with the tag {tenant.tag}")
+    none => await replace_with(opened, name)
   }
+}
+
+fn refuse(name: Str, fault: Str) {
+  toasts.show("{name} {fault}, so nothing has changed.", kind: :error)
 }
 
 fn replace_with(other: Cooler, name: Str) {

@@ -1,3 +1,4 @@
+import json
 import test_tabs { BrowserTab, css }
 import ../steps { column, go_to, open_screen, tile }
 
@@ -27,6 +28,34 @@ test "a file that isn't a cooler changes nothing, and nor does Cancel" {
   expect tab.has_text(css(".toast"), "old.json can't be read as a cooler")
   for button in ["Start an empty cooler", "Cancel"] { tab.click(button) }
   expect tab.is_disabled("Undo")
+}
+
+// The example's file, after one of its names or tags has been changed by hand.
+fn edited_example(was: Str, now: Str) -> Text {
+  json.encode(example_cooler()).replace("\"{was}\"", "\"{now}\"")
+}
+
+test "a file in which two tenants share a name or a tag is refused, with the reason" {
+  (contents, reason) = each(
+    (edited_example("Zest Juice Bar", "Bao House").replace("Zest", "Bao"), "named Bao House"),
+    (edited_example("Zest Juice Bar", " BAO house"), "named Bao House"),
+    (edited_example("Zest", "lupita"), "with the tag Lupita"),
+  )
+  tab = open_screen("Setup")
+  choose_file(tab, contents)
+  expect not tab.is_visible("Replace") and tab.is_disabled("Undo")
+  expect tab.has_text(css(".toast"), "old.json has two tenants {reason}, so nothing has changed.")
+}
+
+test "twins that are already saved in the browser still load, and can be told apart" {
+  tab = open_screen("Tenants")
+  tab.store(:unsent, "cooler", edited_example("Zest", "Bao"))
+  for button in ["Edit Zest Juice Bar", "Save"] { tab.click(button) }
+  expect tab.texts(css(".alert")) == ["Bao House already has the tag Bao."]
+  tab.type("Shelf tag", "Juice")
+  tab.click("Save")
+  go_to(tab, "Shelves")
+  expect tab.texts(tile("C1-1", part: ".tag")) == ["Juice"]
 }
 
 test "every screen makes sense with no tenants" {

@@ -2,6 +2,7 @@
 import unicode
 import widgets/dialog
 import widgets/toasts
+import ../rules/namesakes { clash_with }
 import ../rules/spaces { spaces_rented }
 import ../rules/tenants { BinCount, Name, Tag, Tenant, suggested_tag }
 import ../state/kitchen
@@ -78,18 +79,12 @@ fn read_tenant(before: Tenant?, typed_name: Str, typed_tag: Str, peak_bins: BinC
   own_tag = unicode.trim(typed_tag)
   tag = Tag.of(if own_tag.is_empty() { suggested_tag(name) } else { own_tag })
     else fail Mistake { advice: "Shorten the tag to 8 characters." }
-  for other in kitchen.cooler.tenants {
-    if other.id == id { continue }
-    if unicode.name_key(other.name) == unicode.name_key(name) {
-      fail Mistake { advice: "{other.name} is already a tenant." }
-    }
-
-    if unicode.name_key(other.tag) == unicode.name_key(tag) {
-      fail Mistake { advice: "{other.name} already has the tag {other.tag}." }
-    }
+  entered = Tenant { id, name, tag, peak_bins }
+  match clash_with(kitchen.cooler.tenants, entered) {
+    some(:name(other)) => fail Mistake { advice: "{other.name} is already a tenant." }
+    some(:tag(other)) => fail Mistake { advice: "{other.name} already has the tag {other.tag}." }
+    none => entered
   }
-
-  Tenant { id, name, tag, peak_bins }
 }
 
 fn remove(take tenant: Tenant) {

@@ -1,0 +1,15 @@
+const lea = Tenant { id: 0, name: "Léa", tag: "L" }
+const bo = Tenant { id: 1, name: "Bo", tag: "B" }
+
+test "names clash whatever their case or padding, and however an accent was typed" {
+  name = each("Léa", "LÉA", "Le\u{301}a", "\u{a0}Léa ")
+  expect first_clash([lea, bo, Tenant { id: 2, name, tag: "X" }]) == :name(lea)
+}
+
+test "a tag clashes only with another tenant's tag" {
+  expect clash_with([lea, bo], Tenant { ..lea, tag: "b" }) == :tag(bo)
+  expect clash_with([lea, bo], Tenant { ..lea, tag: "Bo" }) is none
+  expect clash_with([lea, bo], lea) is none
+}
+
+expect first_clash([]) is none
