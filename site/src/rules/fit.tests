@@ -19,3 +19,15 @@ test "a bin that's too tall counts against its own tenant" {
   expect check_fit(rack, ann).is_good()
   expect check_fit(rack, Tenant { ..ann, id: 1 }).overfull == [rack[1]]
 }
+
+test "every bin that's too tall is named, and its space still counts toward the shortage" {
+  bucket = stocked(:eggs, size: :bucket)
+  rack = rack_of([[bucket, stocked(:eggs), empty(0)], [vacant(), stocked(:eggs, headroom: 8)]])
+  expect check_fit(rack, Tenant { ..ann, peak_bins: 5 })
+    == Fit { spaces: 4, bins: 3, overfull: [rack[0], rack[4]], spaces_short: 1 }
+}
+
+test "a tenant who rents nothing is short of every space that they need" {
+  expect check_fit([], Tenant { ..ann, peak_bins: 999 }).spaces_short == 999
+  expect check_fit([], ann).is_good()
+}
