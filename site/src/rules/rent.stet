@@ -6,6 +6,12 @@ import ./tenants { Tenant, are_distinct, is_accounted_for }
 // A share with no tenant is for the vacant spaces, and the kitchen pays it.
 pub data Share { tenant: Tenant?, spaces: Int, charge: Usd }
 
+// How far a charge is above its exact part, where a cent counts as the number of spaces in the
+// cooler.
+spec fn overcharge(cooler: Cooler, share: Share) -> Int {
+  share.charge.units * cooler.spaces.size - cooler.rent.units * share.spaces
+}
+
 // A share for each tenant, in their order, and then the vacant share.
 pub fn divide_rent(cooler: Cooler) -> List<Share> {
   claim result.sum(share => share.charge.units) == cooler.rent.units
@@ -18,9 +24,15 @@ pub fn divide_rent(cooler: Cooler) -> List<Share> {
   }
 
   // Nobody is a whole cent away from their exact part, so whoever has no spaces pays nothing.
-  claim every share in result {
-    (share.charge.units * cooler.spaces.size - cooler.rent.units * share.spaces).abs()
-      < cooler.spaces.size
+  claim every share in result { overcharge(cooler, share).abs() < cooler.spaces.size }
+
+  // No cent could be passed to a share that lost more by rounding down, or to an earlier one that
+  // lost the same. With the total, that settles who pays each odd cent.
+  claim every at, payer in result {
+    every other_at, other in result {
+      gap = overcharge(cooler, payer) - overcharge(cooler, other)
+      gap < cooler.spaces.size or (gap == cooler.spaces.size and at < other_at)
+    }
   }
 
   var counts: List<Int> = cooler.tenants.map(tenant => Int(spaces_rented(cooler.spaces, tenant.id)))
@@ -28,12 +40,76 @@ pub fn divide_rent(cooler: Cooler) -> List<Share> {
   proof spaces_are_counted_once(cooler.spaces, cooler.tenants)
   prove counts.sum() == cooler.spaces.size
 
-  charges = Usd(cooler.rent).split_by_weights(counts) else panic("a cooler has spaces")
+  cents = split_cents(cooler.rent.units, counts, cooler.spaces.size)
   List.filled_by(counts.size, at => Share {
     tenant: cooler.tenants.get(at),
     spaces: counts[at],
-    charge: charges[at],
+    charge: Usd.units(cents[at]),
   })
+}
+
+// Rounds each share down, and then gives each cent that's left to the share that has lost most.
+// std's `split_by_weights` does the same, but its claims don't say who gets those cents.
+fn split_cents(total: Int, counts: [Int], whole: Int) -> List<Int> {
+  proved require total >= 0 and whole > 0 and whole == counts.sum()
+  proved require every count in counts { count >= 0 }
+  claim result.size == counts.size and result.sum() == total
+  claim every at, count in counts { (result[at] * whole - total * count).abs() < whole }
+  claim every at, count in counts {
+    every other_at, other in counts {
+      gap = (result[at] * whole - total * count) - (result[other_at] * whole - total * other)
+      gap < whole or (gap == whole and at < other_at)
+    }
+  }
+
+  var cents = List<Int>(), losses = List<Int>()
+  for done, count in counts {
+    invariant cents.size == done and losses.size == done
+    invariant cents.sum() * whole + losses.sum() == total * counts[..done].sum()
+    invariant every at, loss in losses {
+      loss == total * counts[at] - cents[at] * whole and 0 <= loss < whole
+    }
+
+    cents.push(total * count / whole)
+    losses.push(total * count % whole)
+  }
+
+  while cents.sum() < total {
+    invariant cents.size == counts.size and losses.size == counts.size
+    invariant cents.sum() <= total and losses.sum() == (total - cents.sum()) * whole
+    invariant every at, loss in losses {
+      loss == total * counts[at] - cents[at] * whole and loss.abs() < whole
+    }
+
+    invariant every at, loss in losses {
+      every other_at, other in losses {
+        other - loss < whole or (other - loss == whole and at < other_at)
+      }
+    }
+
+    next = first_largest(losses)
+    prove losses.sum() > 0
+    prove losses[next] > 0
+    cents[next] += 1
+    losses[next] -= whole
+  }
+
+  cents
+}
+
+fn first_largest(numbers: [Int]) -> Size {
+  require numbers.size > 0
+  claim result < numbers.size
+  claim every at, number in numbers {
+    number < numbers[result] or (number == numbers[result] and at >= result)
+  }
+
+  var best: Size = 0
+  for at, number in numbers {
+    if number > numbers[best] { best = at }
+  }
+
+  best
 }
 
 proof fn spaces_are_counted_once(spaces: [Space], tenants: [Tenant]) {

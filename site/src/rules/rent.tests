@@ -1,6 +1,8 @@
+import random
 import ./cooler { Rent }
 import ./racks { Columns, Rack }
-import ./spaces { Lease, TenantId }
+import ./sketch { random_cooler }
+import ./spaces { Lease, RackLetter, TenantId }
 
 // There are three tenants and one shelf, whose first spaces go to `renters`.
 fn charges_for(rent: Rent, columns: Columns, renters: [TenantId]) -> List<Usd> {
@@ -29,4 +31,38 @@ test "the smallest and largest rents are divided" {
   expect charges_for(0, 3, [0]) == [0, 0, 0, 0]
   expect charges_for(0.01, 3, [0]) == [0, 0, 0, 0.01]
   expect charges_for(1_000_000, 3, [0]) == [333_333.33, 0, 0, 666_666.67]
+}
+
+test "a tie goes to the tenant who's listed first, and to the kitchen last" {
+  expect charges_for(0.01, 6, [2, 2, 1, 1]) == [0, 0.01, 0, 0]
+  expect charges_for(0.02, 6, [2, 2, 1, 1]) == [0, 0.01, 0.01, 0]
+}
+
+// The nth tenant has n spaces at $1,000 / 336 = $2.97619…, and so loses 13n mod 21 twenty-firsts
+// of a cent. The seven odd cents go to the shares of 8 spaces (20), 3 (18), 11 (17), 6 and the 258
+// that are vacant (15 each), 1 (13) and 9 (12).
+test "the odd cents are shared out among twelve tenants in the largest cooler" {
+  var cooler = Cooler { ..Cooler.blank(), rent: 1000 }, at = 0
+  for letter in RackLetter.all {
+    cooler.put_rack(Rack { letter, columns: 6, shelves: [9, 9, 9, 9, 9, 9, 9] })
+  }
+
+  for id in 0..12 {
+    cooler.put_tenant(Tenant { id, name: "Tenant {id}", tag: "T{id}" })
+    for _ in 0..=id {
+      cooler.paint(at, :lease(Lease { tenant: id }))
+      at += 1
+    }
+  }
+
+  expect divide_rent(cooler).map(share => share.charge)
+    == [2.98, 5.95, 8.93, 11.90, 14.88, 17.86, 20.83, 23.81, 26.79, 29.76, 32.74, 35.71, 767.86]
+}
+
+test "the charges are those of std's largest remainder method" (seed: u64) {
+  var rng = random.new(seed)
+  cooler = random_cooler(edit rng)
+  shares = divide_rent(cooler)
+  expect Usd(cooler.rent).split_by_weights(shares.map(share => share.spaces))
+    == shares.map(share => share.charge)
 }

@@ -1,6 +1,10 @@
 // Helpers for writing a small cooler out in a test.
-import ./food { Food }
-import ./spaces { Bin, BinSize, Headroom, Lease, Place, Space, TenantId }
+import random { Rng }
+import ./cooler { Cooler, Usd }
+import ./food { Food, StackingOrder }
+import ./racks { Rack, bare_spaces, max_shelves }
+import ./spaces { Bin, BinSize, Headroom, Lease, Place, RackLetter, Space, TenantId, max_tenants }
+import ./tenants { Tenant }
 
 pub fn vacant(headroom: Headroom = 12) -> Space {
   Space { place: Place { rack: :a, shelf: 0, column: 0 }, headroom }
@@ -31,4 +35,41 @@ pub fn rack_of(columns: [List<Space>]) -> List<Space> {
   }
 
   placed
+}
+
+// Up to three narrow racks of different shapes, mostly stocked. The tenants aren't in order of id.
+pub fn random_cooler(edit rng: Rng) -> Cooler {
+  racks = List.filled_by(1 + rng.below(3), at => random_rack(edit rng, RackLetter.all[2 * at]))
+  var tenants = List.filled_by(1 + rng.below(max_tenants), id => Tenant {
+    id,
+    name: "Tenant {id}",
+    tag: "T{id}",
+  })
+
+  var foods: List<Food> = Food.all, spaces = bare_spaces(racks)
+  rng.shuffle(edit tenants)
+  rng.shuffle(edit foods)
+  for edit space in spaces {
+    tenant = rng.below(tenants.size)
+    bin = Bin { food: foods[rng.below(foods.size)], size: BinSize.all[rng.below(3)] }
+    space.has_tray = rng.below(8) == 0
+    space.lease = match rng.below(6) {
+      0 => none
+      1 => Lease { tenant }
+      else => Lease { tenant, bin }
+    }
+  }
+
+  Cooler {
+    racks,
+    spaces,
+    tenants,
+    order: StackingOrder { foods },
+    rent: Usd.units(rng.below(100_000_001)),
+  }
+}
+
+pub fn random_rack(edit rng: Rng, letter: RackLetter) -> Rack {
+  shelves = List.filled_by(1 + rng.below(max_shelves), _ => Headroom(8 + 4 * rng.below(3)))
+  Rack { letter, columns: 1 + rng.below(3), shelves }
 }
