@@ -14,18 +14,93 @@ pub fn Rack.standard(letter: RackLetter) -> Rack {
   Rack { letter, columns: 4, shelves: [12, 12, 12, 12, 18] }
 }
 
+pub spec fn Rack.has(self, place: Place) -> Bool {
+  place.rack == @letter and place.column < @columns and place.shelf < @shelves.size
+}
+
+// Each space is on one of the racks' shelves, and has that shelf's headroom.
+pub spec fn are_in_racks(spaces: [Space], racks: [Rack]) -> Bool {
+  every space in spaces {
+    any rack in racks {
+      rack.has(space.place) and space.headroom == rack.shelves[space.place.shelf]
+    }
+  }
+}
+
+pub spec fn has_space_at(spaces: [Space], place: Place) -> Bool {
+  any space in spaces { space.place == place }
+}
+
+pub spec fn are_in_letter_order(racks: [Rack]) -> Bool {
+  every later, rack in racks {
+    every earlier in 0..later { Int(racks[earlier].letter) < Int(rack.letter) }
+  }
+}
+
+// Places go by rack, then by column, and then by shelf.
+spec fn comes_before(place: Place, rack: RackLetter, column: Int, shelf: Int) -> Bool {
+  if place.rack != rack { return Int(place.rack) < Int(rack) }
+  if place.column != column { place.column < column } else { place.shelf < shelf }
+}
+
+pub spec fn are_in_place_order(spaces: [Space]) -> Bool {
+  every later, space in spaces {
+    every earlier in 0..later {
+      comes_before(spaces[earlier].place, space.place.rack, space.place.column, space.place.shelf)
+    }
+  }
+}
+
 // The racks' spaces, all vacant, in the order that spaces.stet describes.
 pub fn bare_spaces(racks: [Rack]) -> List<Space> {
-  var bare = List<Space>()
-  for rack in racks {
-    for column in 0..rack.columns {
-      for shelf, headroom in rack.shelves {
-        bare.push(Space { place: Place { rack: rack.letter, shelf, column }, headroom })
-      }
+  claim are_in_racks(result, racks)
+  claim every rack in racks {
+    every place: Place {
+      if rack.has(place) { has_space_at(result, place) }
     }
   }
 
+  claim if are_in_letter_order(racks) { are_in_place_order(result) }
+
+  var bare = List<Space>()
+  spec var done = 0
+  for rack in racks {
+    invariant is_listed_up_to(bare, racks, done, 0, 0)
+
+    for column in 0..rack.columns {
+      invariant is_listed_up_to(bare, racks, done, column, 0)
+
+      for shelf, headroom in rack.shelves {
+        invariant is_listed_up_to(bare, racks, done, column, shelf)
+
+        bare.push(Space { place: Place { rack: rack.letter, shelf, column }, headroom })
+      }
+    }
+
+    spec done += 1
+  }
+
   bare
+}
+
+// What `bare_spaces` has listed when it comes to this column and shelf of `racks[at]`.
+spec fn is_listed_up_to(bare: [Space], racks: [Rack], at: Int, column: Int, shelf: Int) -> Bool {
+  0 <= at <= racks.size
+    and are_in_racks(bare, racks)
+    and (every earlier, rack in racks {
+      every place: Place {
+        if rack.has(place)
+            and (earlier < at
+              or (earlier == at and comes_before(place, rack.letter, column, shelf))) {
+          has_space_at(bare, place)
+        }
+      }
+    })
+    and if are_in_letter_order(racks) {
+      are_in_place_order(bare)
+        and (at == racks.size
+          or every space in bare { comes_before(space.place, racks[at].letter, column, shelf) })
+    }
 }
 
 // The racks' spaces, each with the tray and the lease that its place had before.
@@ -38,7 +113,19 @@ pub fn refitted(racks: [Rack], before: [Space]) -> List<Space> {
 
 // Whether the racks are in order of their letters, and these are just their spaces.
 pub fn is_laid_out(racks: [Rack], spaces: [Space]) -> Bool {
+  claim if result { are_in_letter_order(racks) }
+  claim if result { are_in_place_order(spaces) and are_in_racks(spaces, racks) }
+  claim if result {
+    every rack in racks {
+      every place: Place {
+        if rack.has(place) { has_space_at(spaces, place) }
+      }
+    }
+  }
+
   for at in 1..racks.size {
+    invariant are_in_letter_order(racks[..min(at, racks.size)])
+
     if Int(racks[at - 1].letter) >= Int(racks[at].letter) { return false }
   }
 
