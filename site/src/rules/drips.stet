@@ -65,13 +65,29 @@ pub fn endangered_by(spaces: [Space], order: StackingOrder, from: Size) -> Size?
 
 pub data Hazard { from: Size, to: Size }
 
+pub spec fn is_hazard_source(spaces: [Space], order: StackingOrder, from: Int) -> Bool {
+  opaque
+
+  0 <= from < spaces.size <= Size.max_items()
+    and any to: Size { is_hazard(spaces, order, from, to) }
+}
+
+// A bin's drip lands on one other at most, so this counts the hazards by their sources.
+pub spec fn hazard_count(spaces: [Space], order: StackingOrder) -> Int {
+  range_list(0, spaces.size).count(from => is_hazard_source(spaces, order, from))
+}
+
 pub fn hazards(spaces: [Space], order: StackingOrder) -> List<Hazard> {
   claim every hazard: Hazard {
     result.has(hazard) == is_hazard(spaces, order, hazard.from, hazard.to)
   }
 
+  // None is listed twice.
+  claim result.size == hazard_count(spaces, order)
+
   var found = List<Hazard>()
   for from in 0..spaces.size {
+    invariant found.size == range_list(0, from).count(at => is_hazard_source(spaces, order, at))
     invariant every hazard: Hazard {
       found.has(hazard) == (hazard.from < from and is_hazard(spaces, order, hazard.from, hazard.to))
     }

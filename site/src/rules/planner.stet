@@ -2,6 +2,9 @@
 import ./drips { hazards, is_hazard }
 import ./food { StackingOrder }
 import ./moves { Move, after_move, is_safe, objection_to }
+import ./progress {
+  has_problem, problem_count, safe_swap_clears_a_problem, tray_clears_a_problem, clears_a_problem,
+}
 import ./search { best_swap }
 import ./spaces { Space }
 
@@ -23,10 +26,26 @@ pub fn plan(spaces: [Space], order: StackingOrder) -> List<Move> {
     every to: Size { not is_hazard(after_moves(spaces, result), order, from, to) }
   }
 
+  // The plan is made again whenever the shelves are shown, so one that didn't end, or that
+  // panicked, would shut the manager out of a saved cooler.
+  claim every turn, move in result {
+    clears_a_problem(after_moves(spaces, result[..turn]), order, move)
+  }
+
+  claim result.size <= problem_count(spaces, order)
+  claim terminates
+  claim never panics
+
   var moves = List<Move>(), current: List<Space> = spaces
   while next_move(current, order) is some(move) {
     invariant current == after_moves(spaces, moves)
     invariant every turn, made in moves { is_safe(after_moves(spaces, moves[..turn]), order, made) }
+    invariant every turn, made in moves {
+      clears_a_problem(after_moves(spaces, moves[..turn]), order, made)
+    }
+
+    invariant moves.size + problem_count(current, order) <= problem_count(spaces, order)
+    decreases problem_count(current, order)
 
     current = after_move(current, move)
     moves.push(move)
@@ -36,9 +55,12 @@ pub fn plan(spaces: [Space], order: StackingOrder) -> List<Move> {
 }
 
 // This goes only by the shelves as they are, so making a plan's first move leaves the rest of the
-// plan as it was. Each move clears a problem and creates none, so the moves run out.
+// plan as it was.
 fn next_move(spaces: [Space], order: StackingOrder) -> Move? {
-  claim if result is some(move) { is_safe(spaces, order, move) }
+  claim if result is some(move) {
+    is_safe(spaces, order, move) and clears_a_problem(spaces, order, move)
+  }
+
   claim if result is none {
     every from: Size {
       every to: Size { not is_hazard(spaces, order, from, to) }
@@ -47,6 +69,7 @@ fn next_move(spaces: [Space], order: StackingOrder) -> Move? {
 
   // A tray has to be bought and washed, so it's the last resort.
   if hazards(spaces, order).first() is some(hazard) {
+    proof tray_clears_a_problem(spaces, order, hazard.from, hazard.to)
     return checked_swap(spaces, order, [hazard.from, hazard.to]) else Move.add_tray(hazard.from)
   }
 
@@ -58,10 +81,15 @@ fn next_move(spaces: [Space], order: StackingOrder) -> Move? {
 }
 
 fn checked_swap(spaces: [Space], order: StackingOrder, movable: [Size]) -> Move? {
-  claim if result is some(move) { is_safe(spaces, order, move) }
+  proved require every at in movable { has_problem(spaces, order, at) }
+  claim if result is some(move) {
+    is_safe(spaces, order, move) and clears_a_problem(spaces, order, move)
+  }
 
   swap = try best_swap(spaces, order, movable)
-  if objection_to(spaces, order, swap) is none { swap } else { none }
+  if objection_to(spaces, order, swap) is not none { return none }
+  proof safe_swap_clears_a_problem(spaces, order, swap)
+  swap
 }
 
 // A move's spaces, as they are just before it's made. A tray has no `to`.

@@ -1,6 +1,6 @@
 import random
 import ./food { Food }
-import ./sketch { empty, rack_of, stocked, vacant }
+import ./sketch { empty, rack_of, random_cooler, stocked, vacant }
 import ./spaces { Bin, BinSize, Lease }
 
 const usual = StackingOrder.usual()
@@ -39,6 +39,11 @@ test "a bin that's too tall is moved if there's room, and otherwise left" {
   expect plan(rack_of([[bucket, vacant(headroom: 14)]]), usual).is_empty()
 }
 
+test "two buckets don't take turns at the only space that's tall enough" {
+  rack = rack_of([[stocked(:eggs, size: :bucket), stocked(:eggs, size: :bucket, headroom: 15)]])
+  expect plan(rack, usual).is_empty()
+}
+
 fn random_space(edit rng: random.Rng) -> Space {
   bin = Bin { food: Food.all[rng.below(7)], size: BinSize.all[rng.below(3)] }
   lease: Lease? = match rng.below(6) {
@@ -50,6 +55,10 @@ fn random_space(edit rng: random.Rng) -> Space {
   Space { ..vacant(headroom: 8 + 4 * rng.below(3)), has_tray: rng.below(8) == 0, lease }
 }
 
+fn share_a_column(one: Space, other: Space) -> Bool {
+  one.place.rack == other.place.rack and one.place.column == other.place.column
+}
+
 // Which bins drip on which, by their names. This is a model, which shares no code with the rules:
 // it goes by shelf numbers, and not by the order of the list.
 fn dripping_pairs(rack: [Space], order: StackingOrder, names: [Int]) -> List<(Int, Int)> {
@@ -57,13 +66,10 @@ fn dripping_pairs(rack: [Space], order: StackingOrder, names: [Int]) -> List<(In
   for i, upper in rack {
     for j, lower in rack {
       (some(top), some(bottom)) = (upper.bin(), lower.bin()) else continue
-      if upper.place.column != lower.place.column or upper.place.shelf >= lower.place.shelf {
-        continue
-      }
+      if not share_a_column(upper, lower) or upper.place.shelf >= lower.place.shelf { continue }
 
       between = rack.filter(
-        it => it.place.column == upper.place.column
-          and upper.place.shelf < it.place.shelf < lower.place.shelf
+        it => share_a_column(it, upper) and upper.place.shelf < it.place.shelf < lower.place.shelf
       )
       if upper.has_tray or between.any(it => it.has_tray or it.bin() is not none) { continue }
       belongs_on_top = order.foods.first_where(food => food == top.food or food == bottom.food)
@@ -74,15 +80,8 @@ fn dripping_pairs(rack: [Space], order: StackingOrder, names: [Int]) -> List<(In
   pairs
 }
 
-test "following a plan exposes no bin to a new drip, and leaves the rest of the plan alone" (
-  seed: u64,
-) {
-  var rng = random.new(seed), foods = usual.foods, columns = List<List<Space>>()
-  rng.shuffle(edit foods)
-  order = StackingOrder { foods }
-  for _ in 0..3 { columns.push(List.filled_by(4, _ => random_space(edit rng))) }
-
-  var rack = rack_of(columns), names = List.filled_by(12, at => at)
+fn check_plan(take rack: List<Space>, order: StackingOrder) {
+  var names = List.filled_by(rack.size, at => at)
   moves = plan(rack, order)
   for turn, move in moves {
     before = dripping_pairs(rack, order, names)
@@ -94,6 +93,22 @@ test "following a plan exposes no bin to a new drip, and leaves the rest of the 
   }
 
   expect dripping_pairs(rack, order, names).is_empty()
+}
+
+test "following a plan exposes no bin to a new drip, and leaves the rest of the plan alone" (
+  seed: u64,
+) {
+  var rng = random.new(seed), foods = usual.foods, columns = List<List<Space>>()
+  rng.shuffle(edit foods)
+  order = StackingOrder { foods }
+  for _ in 0..3 { columns.push(List.filled_by(4, _ => random_space(edit rng))) }
+  check_plan(rack_of(columns), order)
+}
+
+test "so does following a plan for racks of different shapes" (seed: u64) {
+  var rng = random.new(seed)
+  cooler = random_cooler(edit rng)
+  check_plan(cooler.spaces, cooler.order)
 }
 
 test "a step shows its spaces as the earlier moves left them" {

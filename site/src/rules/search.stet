@@ -1,4 +1,5 @@
-// Looks for a good swap. Nothing here is proved, since the planner checks whatever it finds.
+// Looks for a good swap. That it's safe isn't proved here, since the planner checks whatever it
+// finds.
 import ./drips { hazards }
 import ./food { StackingOrder }
 import ./moves { Move, after_move, objection_to }
@@ -15,11 +16,22 @@ data Cost {
 
 Cost is Ordered
 
+pub spec fn moves_one_of(spaces: [Space], movable: [Size], move: Move) -> Bool {
+  move.is_within(spaces) and move is :swap(from, _) and movable.has(from)
+}
+
 // The best safe swap that moves the bin in one of these spaces.
 pub fn best_swap(spaces: [Space], order: StackingOrder, movable: [Size]) -> Move? {
+  proved require every from in movable { from < spaces.size }
+  claim if result is some(move) { moves_one_of(spaces, movable, move) }
+
   var best: (Cost, Move)? = none
   for from in movable {
+    invariant if best is some((_, move)) { moves_one_of(spaces, movable, move) }
+
     for to in 0..spaces.size {
+      invariant if best is some((_, move)) { moves_one_of(spaces, movable, move) }
+
       cost = cost_of(spaces, order, from, to) else continue
       if best is some((least, _)) and least <= cost { continue }
       best = (cost, Move.swap(from, to))
