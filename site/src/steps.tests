@@ -1,5 +1,7 @@
 // What the page tests share.
+import json
 import test_tabs { BrowserTab, css, open_tab }
+import ./rules/cooler { Cooler }
 
 // The target for a space's tile, by its code, or for something in it.
 pub fn tile(code: Str, part: Str = "") -> Text { css("#space-{code} {part}") }
@@ -36,4 +38,8 @@ pub fn go_to(tab: BrowserTab, screen: Str) { tab.click(css("[role=tab]", showing
 // The cells in one of a table's columns, which count from 1.
 pub fn column(tab: BrowserTab, number: Int) -> List<Text> {
   tab.texts(css("tbody tr > :nth-child({number})"))
+}
+
+pub fn saved_cooler(tab: BrowserTab) -> Cooler? {
+  json.try_decode<Cooler>(try tab.stored(:unsent, "cooler"))
 }

@@ -2,7 +2,7 @@
 import json { Json }
 import ./brush { Brush }
 import ./food { StackingOrder }
-import ./moves { Move, after_move }
+import ./moves { Move, after_move, after_moves }
 import ./racks { Rack, bare_spaces, is_laid_out, refitted }
 import ./spaces { Place, RackLetter, Space, TenantId, max_tenants }
 import ./tenants { Tenant, are_distinct, is_accounted_for }
@@ -34,14 +34,35 @@ pub fn Cooler.position_of(self, place: Place) -> Size? {
   @spaces.find_where(space => space.place == place)
 }
 
+pub spec fn differ_only_in_spaces(before: Cooler, after: Cooler) -> Bool {
+  after.racks == before.racks
+    and after.tenants == before.tenants
+    and after.order == before.order
+    and after.rent == before.rent
+}
+
 pub fn Cooler.paint(edit self, at: Size, brush: Brush) {
   // allow(slow-guard): A cooler has a few hundred spaces at most.
   @spaces[at] = brush.applied_to(@spaces[at])
 }
 
 pub fn Cooler.make(edit self, move: Move) {
+  require move.is_within(@spaces)
+  claim @spaces == after_move(old @spaces, move) and differ_only_in_spaces(old self, self)
+
   // allow(slow-guard): A cooler has a few hundred spaces at most.
   @spaces = after_move(@spaces, move)
+}
+
+pub fn Cooler.make_each(edit self, moves: [Move]) {
+  claim @spaces == after_moves(old @spaces, moves) and differ_only_in_spaces(old self, self)
+
+  for done, move in moves {
+    invariant @spaces == after_moves(old @spaces, moves[..done])
+      and differ_only_in_spaces(old self, self)
+
+    @make(move)
+  }
 }
 
 pub fn Cooler.tenant(self, id: TenantId?) -> Tenant? {

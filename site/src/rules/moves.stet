@@ -28,6 +28,20 @@ pub fn after_move(spaces: [Space], move: Move) -> List<Space> {
     result[at].place == space.place and result[at].headroom == space.headroom
   }
 
+  // Only the two spaces of a swap change hands, and each gets just what the other had.
+  claim every at, space in spaces {
+    result[at].lease == match move {
+      :swap(from, to) if at == from => spaces[to].lease
+      :swap(from, to) if at == to => spaces[from].lease
+      else => space.lease
+    }
+  }
+
+  // No tray is moved or taken away, and the only new one is the one that was asked for.
+  claim every at, space in spaces {
+    result[at].has_tray == (space.has_tray or move == :add_tray(at))
+  }
+
   var after: List<Space> = spaces
   match move {
     :swap(from, to) => {
@@ -38,6 +52,15 @@ pub fn after_move(spaces: [Space], move: Move) -> List<Space> {
   }
 
   after
+}
+
+pub spec fn after_moves(spaces: [Space], moves: [Move]) -> [Space] {
+  require spaces.size <= Size.max_items()
+  claim result.size == spaces.size
+
+  last = moves.last() else return spaces
+  before = after_moves(spaces, moves[..moves.size - 1])
+  if last.is_within(before) { after_move(before, last) } else { before }
 }
 
 // Any hazard after the move was there before it, between the same two bins.
@@ -51,7 +74,7 @@ pub spec fn creates_no_hazard(spaces: [Space], order: StackingOrder, move: Move)
   }
 }
 
-spec fn headroom_rented(spaces: [Space], tenant: TenantId) -> Int {
+pub spec fn headroom_rented(spaces: [Space], tenant: TenantId) -> Int {
   spaces.sum(space => if space.tenant() == tenant { space.headroom } else { 0 })
 }
 

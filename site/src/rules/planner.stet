@@ -1,21 +1,12 @@
 // Proposes the moves that clear a cooler's hazards, and finds room for bins that are too tall.
 import ./drips { hazards, is_hazard }
 import ./food { StackingOrder }
-import ./moves { Move, after_move, is_safe, objection_to }
+import ./moves { Move, after_move, after_moves, is_safe, objection_to }
 import ./progress {
   has_problem, problem_count, safe_swap_clears_a_problem, tray_clears_a_problem, clears_a_problem,
 }
 import ./search { best_swap }
 import ./spaces { Space }
-
-pub spec fn after_moves(spaces: [Space], moves: [Move]) -> [Space] {
-  require spaces.size <= Size.max_items()
-  claim result.size == spaces.size
-
-  last = moves.last() else return spaces
-  before = after_moves(spaces, moves[..moves.size - 1])
-  if last.is_within(before) { after_move(before, last) } else { before }
-}
 
 pub fn plan(spaces: [Space], order: StackingOrder) -> List<Move> {
   // Each move is safe when its turn comes, so the manager can stop after any of them.
@@ -95,9 +86,26 @@ fn checked_swap(spaces: [Space], order: StackingOrder, movable: [Size]) -> Move?
 // A move's spaces, as they are just before it's made. A tray has no `to`.
 pub data Step { from: Space, to: Space? }
 
+spec fn shows(step: Step, spaces: [Space], move: Move) -> Bool {
+  move.is_within(spaces) and match move {
+    :swap(from, to) => step.from == spaces[from] and step.to == spaces[to]
+    :add_tray(at) => step.from == spaces[at] and step.to is none
+  }
+}
+
 pub fn steps_of(spaces: [Space], moves: [Move]) -> List<Step> {
+  claim result.size == moves.size
+  claim every turn, move in moves {
+    shows(result[turn], after_moves(spaces, moves[..turn]), move)
+  }
+
   var steps = List<Step>(), current: List<Space> = spaces
-  for move in moves {
+  for done, move in moves {
+    invariant steps.size == done and current == after_moves(spaces, moves[..done])
+    invariant every turn, step in steps {
+      shows(step, after_moves(spaces, moves[..turn]), moves[turn])
+    }
+
     steps.push(match move {
       :swap(from, to) => Step { from: current[from], to: current[to] }
       :add_tray(at) => Step { from: current[at], to: none }

@@ -1,6 +1,6 @@
 // Divides the rent by the number of spaces that each tenant has.
 import ./cooler { Cooler, Usd }
-import ./spaces { Space, spaces_rented }
+import ./spaces { Space, TenantId, spaces_rented }
 import ./tenants { Tenant, are_distinct, is_accounted_for }
 
 // A share with no tenant is for the vacant spaces, and the kitchen pays it.
@@ -35,17 +35,24 @@ pub fn divide_rent(cooler: Cooler) -> List<Share> {
     }
   }
 
-  var counts: List<Int> = cooler.tenants.map(tenant => Int(spaces_rented(cooler.spaces, tenant.id)))
-  counts.push(cooler.spaces.count(space => space.lease is none))
-  proof spaces_are_counted_once(cooler.spaces, cooler.tenants)
-  prove counts.sum() == cooler.spaces.size
-
+  counts = spaces_by_share(cooler)
   cents = split_cents(cooler.rent.units, counts, cooler.spaces.size)
   List.filled_by(counts.size, at => Share {
     tenant: cooler.tenants.get(at),
     spaces: counts[at],
     charge: Usd.units(cents[at]),
   })
+}
+
+fn spaces_by_share(cooler: Cooler) -> List<Int> {
+  claim result.size == cooler.tenants.size + 1 and result.sum() == cooler.spaces.size
+  claim every at, tenant in cooler.tenants { result[at] == spaces_rented(cooler.spaces, tenant.id) }
+  claim result[cooler.tenants.size] == cooler.spaces.count(space => space.lease is none)
+
+  var counts: List<Int> = cooler.tenants.map(tenant => Int(spaces_rented(cooler.spaces, tenant.id)))
+  counts.push(cooler.spaces.count(space => space.lease is none))
+  proof spaces_are_counted_once(cooler.spaces, cooler.tenants)
+  counts
 }
 
 // Rounds each share down, and then gives each cent that's left to the share that has lost most.
@@ -110,6 +117,25 @@ fn first_largest(numbers: [Int]) -> Size {
   }
 
   best
+}
+
+pub proof fn trading_spaces_changes_no_charge(before: Cooler, after: Cooler) {
+  require after.tenants == before.tenants and after.rent == before.rent
+  require is_permutation(
+    after.spaces.map(space => space.lease),
+    before.spaces.map(space => space.lease),
+  )
+  require every id: TenantId {
+    spaces_rented(after.spaces, id) == spaces_rented(before.spaces, id)
+  }
+
+  claim divide_rent(after) == divide_rent(before)
+
+  prove after.spaces.map(space => space.lease).count(lease => lease is none)
+    == before.spaces.map(space => space.lease).count(lease => lease is none)
+  prove after.spaces.count(space => space.lease is none)
+    == before.spaces.count(space => space.lease is none)
+  prove spaces_by_share(after) == spaces_by_share(before)
 }
 
 proof fn spaces_are_counted_once(spaces: [Space], tenants: [Tenant]) {

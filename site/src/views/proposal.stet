@@ -41,9 +41,7 @@ pub view Proposal() {
   </section>
 }
 
-fn make(take moves: List<Move>) {
-  kitchen.change(cooler => for move in moves { cooler.make(move) })
-}
+fn make(take moves: List<Move>) { kitchen.change(cooler => cooler.make_each(moves)) }
 
 view StepRow(step: Step) {
   (from, mover) = (step.from.place.code(), contents(step.from))

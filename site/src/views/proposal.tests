@@ -1,5 +1,7 @@
 import test_tabs { css, open_tab }
-import ../steps { codes, paint, tile }
+import ../rules/example { example_cooler }
+import ../rules/outcome { after_proposed }
+import ../steps { codes, paint, saved_cooler, tile }
 
 with test_tabs
 
@@ -27,6 +29,21 @@ test "making the first move leaves the others as they were" {
   tab.click("Make the first")
   expect tab.texts(css(".proposal strong")) == ["Move B3-4 to C3-3", "Move C2-2 to C3-1"]
   expect codes(tab, ".endangered") == ["B5-4"] and tab.is_visible("Make both")
+}
+
+// What's proved of `after_proposed` holds for the buttons as long as this does.
+test "each button saves just its moves" {
+  (button, count) = each(("Make the first", 1), ("Make all 3", 3))
+  tab = open_tab("/")
+  tab.click(button)
+  expect saved_cooler(tab) == after_proposed(example_cooler(), count)
+}
+
+test "a move that another tab has made isn't made again" {
+  (first, second) = (open_tab("/"), open_tab("/"))
+  first.click("Make the first")
+  second.click("Make the first")
+  expect saved_cooler(first) == after_proposed(example_cooler(), 2)
 }
 
 test "the cooler isn't left dimmed when the move under the pointer goes" {
