@@ -3,6 +3,7 @@ import ./spaces { Headroom, Place, RackLetter, Space }
 
 pub const max_columns = 6
 pub const max_shelves = 7
+pub const max_spaces = RackLetter.all.size * max_columns * max_shelves
 
 pub type Columns = Int where 1 <= it <= max_columns
 
@@ -53,6 +54,7 @@ pub spec fn are_in_place_order(spaces: [Space]) -> Bool {
 
 // The racks' spaces, all vacant, in the order that spaces.stet describes.
 pub fn bare_spaces(racks: [Rack]) -> List<Space> {
+  claim result.size <= racks.size * max_columns * max_shelves
   claim are_in_racks(result, racks)
   claim every rack in racks {
     every place: Place {
@@ -86,6 +88,7 @@ pub fn bare_spaces(racks: [Rack]) -> List<Space> {
 // What `bare_spaces` has listed when it comes to this column and shelf of `racks[at]`.
 spec fn is_listed_up_to(bare: [Space], racks: [Rack], at: Int, column: Int, shelf: Int) -> Bool {
   0 <= at <= racks.size
+    and bare.size <= (at * max_columns + column) * max_shelves + shelf
     and are_in_racks(bare, racks)
     and (every earlier, rack in racks {
       every place: Place {
@@ -113,7 +116,7 @@ pub fn refitted(racks: [Rack], before: [Space]) -> List<Space> {
 
 // Whether the racks are in order of their letters, and these are just their spaces.
 pub fn is_laid_out(racks: [Rack], spaces: [Space]) -> Bool {
-  claim if result { are_in_letter_order(racks) }
+  claim if result { are_in_letter_order(racks) and spaces.size <= max_spaces }
   claim if result { are_in_place_order(spaces) and are_in_racks(spaces, racks) }
   claim if result {
     every rack in racks {
@@ -125,6 +128,7 @@ pub fn is_laid_out(racks: [Rack], spaces: [Space]) -> Bool {
 
   for at in 1..racks.size {
     invariant are_in_letter_order(racks[..min(at, racks.size)])
+    invariant at > racks.size or Int(racks[at - 1].letter) >= at - 1
 
     if Int(racks[at - 1].letter) >= Int(racks[at].letter) { return false }
   }

@@ -1,5 +1,6 @@
 // Divides the rent by the number of spaces that each tenant has.
 import ./cooler { Cooler, Usd }
+import ./racks { max_spaces }
 import ./spaces { Space, TenantId, spaces_rented }
 import ./tenants { Tenant, are_distinct, is_accounted_for }
 
@@ -35,6 +36,9 @@ pub fn divide_rent(cooler: Cooler) -> List<Share> {
     }
   }
 
+  claim terminates
+  claim never panics
+
   counts = spaces_by_share(cooler)
   cents = split_cents(cooler.rent.units, counts, cooler.spaces.size)
   List.filled_by(counts.size, at => Share {
@@ -58,7 +62,7 @@ fn spaces_by_share(cooler: Cooler) -> List<Int> {
 // Rounds each share down, and then gives each cent that's left to the share that has lost most.
 // std's `split_by_weights` does the same, but its claims don't say who gets those cents.
 fn split_cents(total: Int, counts: [Int], whole: Int) -> List<Int> {
-  proved require total >= 0 and whole > 0 and whole == counts.sum()
+  proved require 0 <= total <= 100_000_000 and 0 < whole <= max_spaces and whole == counts.sum()
   proved require every count in counts { count >= 0 }
   claim result.size == counts.size and result.sum() == total
   claim every at, count in counts { (result[at] * whole - total * count).abs() < whole }
@@ -93,6 +97,8 @@ fn split_cents(total: Int, counts: [Int], whole: Int) -> List<Int> {
         other - loss < whole or (other - loss == whole and at < other_at)
       }
     }
+
+    decreases total - cents.sum()
 
     next = first_largest(losses)
     prove losses.sum() > 0
