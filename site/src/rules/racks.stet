@@ -55,6 +55,7 @@ pub spec fn are_in_place_order(spaces: [Space]) -> Bool {
 // The racks' spaces, all vacant, in the order that spaces.stet describes.
 pub fn bare_spaces(racks: [Rack]) -> List<Space> {
   claim result.size <= racks.size * max_columns * max_shelves
+  claim every space in result { space.lease is none and not space.has_tray }
   claim are_in_racks(result, racks)
   claim every rack in racks {
     every place: Place {
@@ -89,6 +90,7 @@ pub fn bare_spaces(racks: [Rack]) -> List<Space> {
 spec fn is_listed_up_to(bare: [Space], racks: [Rack], at: Int, column: Int, shelf: Int) -> Bool {
   0 <= at <= racks.size
     and bare.size <= (at * max_columns + column) * max_shelves + shelf
+    and (every space in bare { space.lease is none and not space.has_tray })
     and are_in_racks(bare, racks)
     and (every earlier, rack in racks {
       every place: Place {
@@ -106,8 +108,19 @@ spec fn is_listed_up_to(bare: [Space], racks: [Rack], at: Int, column: Int, shel
     }
 }
 
+// A place that was there before has the same tenant, bin and tray, and a new one is vacant wire.
+pub spec fn keeps_contents(before: [Space], after: [Space]) -> Bool {
+  every space in after {
+    (every was in before {
+      was.place != space.place or (space.lease == was.lease and space.has_tray == was.has_tray)
+    }) and (has_space_at(before, space.place) or (space.lease is none and not space.has_tray))
+  }
+}
+
 // The racks' spaces, each with the tray and the lease that its place had before.
 pub fn refitted(racks: [Rack], before: [Space]) -> List<Space> {
+  claim if are_in_place_order(before) { keeps_contents(before, result) }
+
   bare_spaces(racks).map(bare => {
     kept = before.first_where(space => space.place == bare.place) else bare
     Space { ..bare, has_tray: kept.has_tray, lease: kept.lease }

@@ -1,5 +1,6 @@
 import test_tabs { css }
-import ../steps { codes, go_to, open_screen, tile }
+import ../rules/example { example_cooler }
+import ../steps { codes, go_to, open_screen, saved_cooler, tile }
 
 with test_tabs
 
@@ -26,6 +27,15 @@ test "the manager is told how many rented spaces a change removed" {
   expect tab.is_disabled("Remove rack C")
   go_to(tab, "Shelves")
   expect tab.count(css(".space")) == 9
+}
+
+test "a rack that grows and shrinks again leaves the saved cooler as it was" {
+  tab = open_screen("Setup")
+  for button in ["Add a shelf to rack B", "Add a column to rack B"] { tab.click(button) }
+  grown = saved_cooler(tab)?.spaces else []
+  expect grown.size == 62 and example_cooler().spaces.all(space => grown.has(space))
+  for button in ["Remove a shelf from rack B", "Remove a column from rack B"] { tab.click(button) }
+  expect saved_cooler(tab) == example_cooler()
 }
 
 test "Undo can take away the rack that's being pointed at" {

@@ -55,6 +55,14 @@ test "removing the tenant that's on the brush vacates their spaces, and loads an
   expect tab.texts(tile("A1-1", part: ".tag")) == ["Bao"]
 }
 
+test "a newcomer doesn't inherit the spaces of the tenant who left" {
+  tab = open_screen("Tenants")
+  for button in ["Edit Cluck Truck", "Remove"] { tab.click(button) }
+  add(tab, "Newcomer")
+  expect column(tab, 1)[7] == "Newcomer"
+  expect column(tab, 2) == ["6", "6", "5", "5", "7", "4", "5", "0"]
+}
+
 test "there's room for twelve tenants" {
   tab = open_screen("Tenants")
   for name in ["Nine", "Ten", "Eleven", "Twelve"] { add(tab, name) }
