@@ -33,6 +33,10 @@ pub fn StackingOrder.belongs_below(self, food: Food, other: Food) -> Bool {
 
 // Whether the order lets a raw food drip on one that may be eaten without cooking.
 pub fn StackingOrder.puts_raw_on_top(self) -> Bool {
+  claim result == any food: Food {
+    food != :ready and food != :produce and @rank(food) < max(@rank(:ready), @rank(:produce))
+  }
+
   @foods.any(
     upper => upper.is_raw and @foods.any(lower => not lower.is_raw and @belongs_below(lower, upper))
   )

@@ -40,9 +40,18 @@ pub data Space { place: Place, headroom: Headroom, has_tray: Bool = false, lease
 // "B2-3" is in rack B, on the second shelf from the top, third from the left.
 pub fn Place.code(self) -> Text { "{@rack.label}{@shelf + 1}-{@column + 1}" }
 
-pub fn Space.tenant(self) -> TenantId? { @lease?.tenant }
+// The other rules' claims are written in terms of these two.
+pub fn Space.tenant(self) -> TenantId? {
+  claim if @lease is some(lease) { result == lease.tenant } else { result is none }
 
-pub fn Space.bin(self) -> Bin? { (try @lease).bin }
+  @lease?.tenant
+}
+
+pub fn Space.bin(self) -> Bin? {
+  claim if @lease is some(lease) { result == lease.bin } else { result is none }
+
+  (try @lease).bin
+}
 
 pub fn Space.has_room_for(self, bin: Bin?) -> Bool {
   if bin is some(held) { held.size.inches <= @headroom } else { true }
