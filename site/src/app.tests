@@ -6,7 +6,7 @@ import ./rules/example { example_cooler }
 import ./rules/food { Food }
 import ./rules/racks { Rack, max_columns }
 import ./rules/spaces { Bin, BinSize, Lease, RackLetter }
-import ./steps { go_to, paint, tile }
+import ./steps { go_to, paint, saved_cooler, tile }
 
 with test_tabs
 
@@ -64,6 +64,19 @@ test "a tray is proposed and laid where no swap is safe" {
     == ["Put a solid tray in A1-1", "Under Cluck Truck's raw poultry"]
   tab.click("Make this move")
   expect tab.count(tile("A1-1", part: ".tray")) == 1 and tab.count(css(".count")) == 0
+}
+
+test "Undo goes back 200 changes, and no further" {
+  set_time_limit(120s)
+  tab = open_with(Cooler.blank())
+  go_to(tab, "Charges")
+  for rent in 1..=201 {
+    tab.type("Monthly rent ($)", "{rent}")
+    tab.press("tab")
+  }
+
+  for _ in 0..200 { tab.click("Undo") }
+  expect tab.is_disabled("Undo") and saved_cooler(tab) == Cooler { ..Cooler.blank(), rent: 1 }
 }
 
 test "every screen fits a phone" {
