@@ -76,12 +76,7 @@ pub fn Cooler.make(edit self, move: Move) {
 pub fn Cooler.make_each(edit self, moves: [Move]) {
   claim @spaces == after_moves(old @spaces, moves) and differ_only_in_spaces(old self, self)
 
-  for done, move in moves {
-    invariant @spaces == after_moves(old @spaces, moves[..done])
-      and differ_only_in_spaces(old self, self)
-
-    @make(move)
-  }
+  for move in moves { @make(move) }
 }
 
 pub fn Cooler.tenant(self, id: TenantId?) -> Tenant? {

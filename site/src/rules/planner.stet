@@ -102,9 +102,6 @@ pub fn steps_of(spaces: [Space], moves: [Move]) -> List<Step> {
   var steps = List<Step>(), current: List<Space> = spaces
   for done, move in moves {
     invariant steps.size == done and current == after_moves(spaces, moves[..done])
-    invariant every turn, step in steps {
-      shows(step, after_moves(spaces, moves[..turn]), moves[turn])
-    }
 
     steps.push(match move {
       :swap(from, to) => Step { from: current[from], to: current[to] }

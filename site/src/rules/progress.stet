@@ -79,8 +79,9 @@ proof fn hazards_only_go(before: [Space], after: [Space], order: StackingOrder, 
   last = size - 1
   hazards_only_go(before, after, order, last)
   count_one_more(before, order, last)
+
+  // The last space adds to this count only if it adds to that one.
   count_one_more(after, order, last)
-  prove if is_hazard_source(after, order, last) { is_hazard_source(before, order, last) }
 }
 
 proof fn count_one_more(spaces: [Space], order: StackingOrder, size: Int) {

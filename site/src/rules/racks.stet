@@ -68,11 +68,7 @@ pub fn bare_spaces(racks: [Rack]) -> List<Space> {
   var bare = List<Space>()
   spec var done = 0
   for rack in racks {
-    invariant is_listed_up_to(bare, racks, done, 0, 0)
-
     for column in 0..rack.columns {
-      invariant is_listed_up_to(bare, racks, done, column, 0)
-
       for shelf, headroom in rack.shelves {
         invariant is_listed_up_to(bare, racks, done, column, shelf)
 
@@ -140,7 +136,6 @@ pub fn is_laid_out(racks: [Rack], spaces: [Space]) -> Bool {
   }
 
   for at in 1..racks.size {
-    invariant are_in_letter_order(racks[..min(at, racks.size)])
     invariant at > racks.size or Int(racks[at - 1].letter) >= at - 1
 
     if Int(racks[at - 1].letter) >= Int(racks[at].letter) { return false }

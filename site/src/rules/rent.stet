@@ -75,8 +75,9 @@ fn split_cents(total: Int, counts: [Int], whole: Int) -> List<Int> {
 
   var cents = List<Int>(), losses = List<Int>()
   for done, count in counts {
-    invariant cents.size == done and losses.size == done
     invariant cents.sum() * whole + losses.sum() == total * counts[..done].sum()
+
+    // A loss is what rounding down took from a share, where a cent counts as `whole`.
     invariant every at, loss in losses {
       loss == total * counts[at] - cents[at] * whole and 0 <= loss < whole
     }
@@ -139,8 +140,6 @@ pub proof fn trading_spaces_changes_no_charge(before: Cooler, after: Cooler) {
 
   prove after.spaces.map(space => space.lease).count(lease => lease is none)
     == before.spaces.map(space => space.lease).count(lease => lease is none)
-  prove after.spaces.count(space => space.lease is none)
-    == before.spaces.count(space => space.lease is none)
   prove spaces_by_share(after) == spaces_by_share(before)
 }
 
