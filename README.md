@@ -29,26 +29,53 @@ These are **proved**, in site/src/rules:
 
 - **Drips** (drips.stet). A drip passes through empty wire shelves, and ends at the first bin, the
   first tray or the floor. The hazards are exactly the drips that land on a food which the kitchen's
-  order puts higher. If there are none, each column is in order, except where a tray comes between.
+  order puts higher, each listed once. If there are none, each column is in order, except where a tray
+  comes between. The bins to mark as endangered are just those that a hazard lands on (streams.stet).
+- **Columns** (racks.stet, columns.stet). Whatever the racks' shapes, each place on them has one space,
+  with its shelf's headroom. A drip goes straight down its own column, a shelf at a time, and the floor
+  is under the bottom shelf only.
 - **Moves** (moves.stet, planner.stet). Made in the order given, no proposed move creates a hazard:
   any that's left was there before, between the same two bins. Each tenant keeps as many spaces and at
   least as much headroom in all, no bin is lost or changes hands, and a moved bin fits where it goes.
-  After the last move there are no hazards.
+  A trade, even by hand, changes only its two spaces, and leaves every tray where it is.
+- **Planning ends** (planner.stet, progress.stet), and without a panic. Each move leaves fewer problems,
+  which are hazards and bins that are too tall, so there are no more moves than problems.
+- **Making the moves** (outcome.stet). Making a plan's moves up to any point leaves a cooler with no
+  new hazard and no tray gone. Nobody has less space or a different charge, and the racks, tenants,
+  order and rent are as they were. Making them all leaves no hazard.
 - **Fit** (fit.stet). A tenant passes exactly when none of their bins is taller than its shelf's
-  headroom, and they rent a space for each bin that they have at their busiest.
+  headroom, and they rent a space for each bin that they have at their busiest. The check names just
+  their bins that are too tall, and the fewest extra spaces that would be enough.
 - **Rent** (rent.stet). The tenants' charges and the vacant share add up to the rent exactly. Each is
-  less than a cent from its exact part, by the number of spaces.
+  less than a cent from its exact part, by the number of spaces. Odd cents go to the shares that lost
+  most by rounding down. In a tie they go to the earlier tenant, and to the vacant share last.
+  Dividing always ends, and can't overflow.
+- **Editing** (cooler.stet). Painting changes one space, and there either its tray or its tenant and
+  bin. Adding or editing a tenant changes no space, and removing one vacates only theirs and keeps the
+  trays. Adding, reshaping or removing a rack keeps the tenant, bin and tray of each place that's
+  still there, and new places are vacant wire. None of these changes another tenant, another rack, the
+  order or the rent.
+- **Names** (namesakes.stet). The check on tenants objects exactly when two share a name or a tag,
+  whatever their case or the spaces around them.
 
-It's **checked at every change and every load** that the spaces match the racks, and that each rented
-space has a known tenant.
+These are **checked as the page runs**:
 
-These are **only tested**:
+- At every change and every load, that the spaces match the racks, and that each rented space has a
+  known tenant. The proofs about a cooler rest on this.
+- In the tenant form and in "Open a copy", that no two tenants share a name or a tag. A cooler that's
+  already saved in the browser loads even if two do, so that it isn't lost. A copy of it won't open
+  unless one of them was renamed first.
 
-- That the list of spaces runs down each column of each rack, which the proofs take as given.
-- That planning comes to an end, prefers a swap to a tray, and finds room for a bin that's too tall.
-  It takes the best move for one problem at a time, so there may be a shorter plan.
-- All that the page draws, says and prints, and painting, Undo, saving and editing racks and tenants.
-  Printing is tested by its style sheet, and not on paper.
+The proofs stop at those functions, so these are **only tested**:
+
+- That each control calls the right one with the right values, such as "Make the first" with the first
+  move of the current plan, and that the result is what's saved.
+- That the check at every change never refuses a fair edit or move. The claims on editing and on
+  making moves cover only those that go through.
+- That planning prefers a swap to a tray, and finds room for a bin that's too tall. It takes the best
+  move for one problem at a time, so there may be a shorter plan. No claim limits how long it takes.
+- All that the page draws, says and prints, and Undo, saving and loading. Printing is tested by its
+  style sheet, and not on paper.
 
 ## Where the brief was silent
 
@@ -59,8 +86,7 @@ These are **only tested**:
 - A move trades two spaces, with their tenants and bins, and trays stay put. Where no trade is safe,
   the page proposes a tray. It never rents anyone more space, so a shortage is left to the manager.
 - A move by hand may be unsafe, since it may record what someone has done. The page marks the safe ones.
-- Every space costs the same, stocked or empty, so moves change nobody's charge. Odd cents go to the
-  shares that lost most by rounding, and to the earlier tenant in a tie.
+- Every space costs the same, stocked or empty, so moves change nobody's charge.
 - Money is in dollars. The month is only a heading: charges go by the shelves as they're painted now.
 - If two tabs save within a few milliseconds, the later one wins.
 
