@@ -1,6 +1,7 @@
 // The cooler, which is saved in the browser, with its history and what's wrong with it.
 import storage
 import extra/undo { History }
+import widgets/toasts
 import ../rules/cooler { Cooler }
 import ../rules/drips
 import ../rules/example { example_cooler }
@@ -22,6 +23,7 @@ pub live hazards = drips.hazards(@cooler.spaces, @cooler.order)
 // Returns whether anything changed. With `extends_step`, Undo takes this back together with the
 // change before it.
 pub fn change(make_change: fn(edit Cooler), extends_step: Bool = false) -> ignorable Bool {
+  if not check_up_to_date() { return false }
   var changed = copy @cooler
   make_change(edit changed)
   if changed == @cooler { return false }
@@ -31,15 +33,31 @@ pub fn change(make_change: fn(edit Cooler), extends_step: Bool = false) -> ignor
 }
 
 pub fn step_back() {
+  if not check_up_to_date() { return }
   var restored = copy @cooler
   if @history.undo(edit restored) { save(restored) }
 }
 
 pub fn step_forward() {
+  if not check_up_to_date() { return }
   var restored = copy @cooler
   if @history.redo(edit restored) { save(restored) }
 }
 
+// A tab can miss the news of another's save. If this one has, it catches up and returns false,
+// since what the manager asked for was chosen on shelves that are out of date.
+pub fn check_up_to_date() -> Bool {
+  seen = copy @revision
+  @store.read_again()
+  if @revision == seen { return true }
+  toasts.show(
+    "Another tab had changed this cooler, so you may need to repeat what you just did.",
+    kind: :warning,
+  )
+  false
+}
+
+// This replaces the whole cooler, so call `check_up_to_date` first.
 fn save(changed: Cooler) {
   @store.set(changed)
   @revision += 1

@@ -1,6 +1,6 @@
 import json
-import test_tabs { BrowserTab, css, open_tab }
-import ../steps { go_to, paint, saved_cooler, tile }
+import test_tabs { BrowserTab, css, open_tab, role }
+import ../steps { codes, go_to, paint, saved_cooler, tile }
 
 with test_tabs
 
@@ -28,6 +28,7 @@ test "no control acts on a cooler that its tab hasn't shown yet" {
     ("Tenants", "Edit Bao House", "Remove"),
     ("Setup", "Add a rack", "Remove a shelf from rack A"),
     ("Setup", "Load the example", "Replace"),
+    ("Setup", "Add a rack", "Download a copy"),
   )
   tab = open_tab("/")
   paint(tab, ["Solid tray"], ["A5-1"])
@@ -37,4 +38,27 @@ test "no control acts on a cooler that its tab hasn't shown yet" {
   tab.press_in(last, "enter")
   expect saved_cooler(tab) == newer
   expect tab.count(css(".toast")) == 1 and tab.has_text(css(".toast"), "Another tab")
+}
+
+test "a new tenant stays in the form while the tab catches up" {
+  tab = open_tab("/")
+  go_to(tab, "Tenants")
+  tab.click("Add a tenant")
+  tab.type("Business name", "Newcomer")
+  save_unheard(tab, newer)
+  for _ in 0..2 { tab.click("Save") }
+  expect saved_cooler(tab)?.rent == 999
+  expect (saved_cooler(tab)?.tenants else []).map(tenant => tenant.name) == ["Newcomer"]
+}
+
+test "changes that couldn't be saved are kept, and saved with the next one that can be" {
+  tab = open_tab("/")
+  paint(tab, ["Solid tray"], ["A1-1"])
+  tab.set_storage_full(true)
+  paint(tab, [], ["A1-2", "A1-3"])
+  expect tab.has_text(role(:alert), "couldn't be saved")
+  tab.set_storage_full(false)
+  tab.click(tile("A1-4"))
+  tab.reload()
+  expect codes(tab, ":has(.tray)") == ["A1-1", "A1-2", "A1-3", "A1-4", "B2-1", "C3-3"]
 }

@@ -36,6 +36,7 @@ pub view Backup() {
 }
 
 fn download() {
+  if not kitchen.check_up_to_date() { return }
   Files.download(File([json.encode(kitchen.cooler)], "cooler.json"))
 }
 

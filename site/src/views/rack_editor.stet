@@ -119,7 +119,7 @@ fn reshape(letter: RackLetter, alter: fn(edit Rack)) {
 // The shelves aren't in sight here, so the manager is told if any rented spaces go.
 fn refit(make_change: fn(edit Cooler)) {
   before = count_rented()
-  kitchen.change(make_change)
+  if not kitchen.change(make_change) { return }
   lost = before - count_rented()
   if lost > 0 {
     toasts.show(

@@ -26,7 +26,9 @@ pub view TenantForm(tenant: Tenant?, on.close) {
     }
 
     kitchen.change(cooler => cooler.put_tenant(entered))
-    on.close()
+
+    // If another tab's change got in the way, what was typed stays in the form.
+    if kitchen.cooler.tenants.has(entered) { on.close() }
   }
 
   title = if tenant is none { "New tenant" } else { "Edit tenant" }
@@ -89,6 +91,6 @@ fn read_tenant(before: Tenant?, typed_name: Str, typed_tag: Str, peak_bins: BinC
 
 fn remove(take tenant: Tenant) {
   freed = spaces_rented(kitchen.cooler.spaces, tenant.id).with_noun("space", "spaces")
-  kitchen.change(cooler => cooler.remove_tenant(tenant.id))
+  if not kitchen.change(cooler => cooler.remove_tenant(tenant.id)) { return }
   toasts.show("Removed {tenant.name}, and vacated {freed}. Undo brings them back.")
 }
