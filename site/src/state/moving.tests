@@ -32,6 +32,13 @@ test "the page says why a space isn't safe, and lets the bin go there anyway" {
   expect codes(tab, ".endangered") == ["A3-3", "B2-2", "B5-4"]
 }
 
+test "a move that would drip poultry on produce says so, though it costs headroom too" {
+  tab = open_tab("/")
+  paint(tab, ["Move"], ["B5-3"])
+  tab.hover(tile("A2-3"))
+  expect tab.texts(css(".fate")) == ["This move would create a drip hazard."]
+}
+
 test "a bin is let go at a second click, another tool or an Undo, and an empty space isn't picked up" {
   tab = open_tab("/")
   paint(tab, ["Solid tray"], ["A1-1"])
