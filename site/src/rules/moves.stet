@@ -103,6 +103,11 @@ pub fn objection_to(spaces: [Space], order: StackingOrder, move: Move) -> Object
   require move.is_within(spaces)
   claim (result is none) == is_safe(spaces, order, move)
 
+  // The reason is a true one. The manager may overrule it, so it never hides a new hazard.
+  claim (result == :drip_hazard) == not creates_no_hazard(spaces, order, move)
+  claim if result == :too_tall { not moved_bins_fit(spaces, move) }
+  claim if result == :less_headroom { not keeps_space(spaces, move) }
+
   if squeezes_a_bin(spaces, move) { return :too_tall }
   if takes_headroom(spaces, move) { return :less_headroom }
   if creates_hazard(spaces, order, move) { return :drip_hazard }
