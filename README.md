@@ -37,7 +37,8 @@ These are **proved**, in site/src/rules:
 - **Moves** (moves.stet, planner.stet). Made in the order given, no proposed move creates a hazard:
   any that's left was there before, between the same two bins. Each tenant keeps as many spaces and at
   least as much headroom in all, no bin is lost or changes hands, and a moved bin fits where it goes.
-  A trade, even by hand, changes only its two spaces, and leaves every tray where it is.
+  A trade, even by hand, changes only its two spaces, and leaves every tray where it is. The reason
+  that's found against an unsafe move is a true one, and is the new hazard whenever there is one.
 - **Planning ends** (planner.stet, progress.stet), and without a panic. Each move leaves fewer problems,
   which are hazards and bins that are too tall, so there are no more moves than problems.
 - **Making the moves** (outcome.stet). Making a plan's moves up to any point leaves a cooler with no

@@ -98,6 +98,15 @@ pub spec fn is_safe(spaces: [Space], order: StackingOrder, move: Move) -> Bool {
     and moved_bins_fit(spaces, move)
 }
 
+// Planning asks this of every swap that it considers, so the quick checks come first.
+pub fn may_propose(spaces: [Space], order: StackingOrder, move: Move) -> Bool {
+  require move.is_within(spaces)
+  claim result == is_safe(spaces, order, move)
+
+  if squeezes_a_bin(spaces, move) or takes_headroom(spaces, move) { return false }
+  not creates_hazard(spaces, order, move)
+}
+
 // Why the page wouldn't propose this move, or none if it's safe.
 pub fn objection_to(spaces: [Space], order: StackingOrder, move: Move) -> Objection? {
   require move.is_within(spaces)
@@ -108,9 +117,9 @@ pub fn objection_to(spaces: [Space], order: StackingOrder, move: Move) -> Object
   claim if result == :too_tall { not moved_bins_fit(spaces, move) }
   claim if result == :less_headroom { not keeps_space(spaces, move) }
 
+  if creates_hazard(spaces, order, move) { return :drip_hazard }
   if squeezes_a_bin(spaces, move) { return :too_tall }
   if takes_headroom(spaces, move) { return :less_headroom }
-  if creates_hazard(spaces, order, move) { return :drip_hazard }
   none
 }
 

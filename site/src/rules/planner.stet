@@ -1,7 +1,7 @@
 // Proposes the moves that clear a cooler's hazards, and finds room for bins that are too tall.
 import ./drips { hazards, is_hazard }
 import ./food { StackingOrder }
-import ./moves { Move, after_move, after_moves, is_safe, objection_to }
+import ./moves { Move, after_move, after_moves, is_safe, may_propose }
 import ./progress {
   has_problem, problem_count, safe_swap_clears_a_problem, tray_clears_a_problem, clears_a_problem,
 }
@@ -78,7 +78,7 @@ fn checked_swap(spaces: [Space], order: StackingOrder, movable: [Size]) -> Move?
   }
 
   swap = try best_swap(spaces, order, movable)
-  if objection_to(spaces, order, swap) is not none { return none }
+  if not may_propose(spaces, order, swap) { return none }
   proof safe_swap_clears_a_problem(spaces, order, swap)
   swap
 }

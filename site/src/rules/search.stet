@@ -2,7 +2,7 @@
 // finds.
 import ./drips { hazards }
 import ./food { StackingOrder }
-import ./moves { Move, after_move, objection_to }
+import ./moves { Move, after_move, may_propose }
 import ./spaces { Space, is_lowest }
 
 // What's wrong with a swap, with what matters most first.
@@ -45,7 +45,7 @@ pub fn best_swap(spaces: [Space], order: StackingOrder, movable: [Size]) -> Move
 // columns that the swap touches are traced.
 fn cost_of(spaces: [Space], order: StackingOrder, from: Size, to: Size) -> Cost? {
   (nearby, swap) = columns_around(spaces, from, to)
-  if objection_to(nearby, order, swap) is not none { return none }
+  if not may_propose(nearby, order, swap) { return none }
   (here, there) = (spaces[from].place, spaces[to].place)
   Cost {
     change_in_problems: count_problems(after_move(nearby, swap), order)
