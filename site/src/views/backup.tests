@@ -1,6 +1,6 @@
 import json
 import test_tabs { BrowserTab, css }
-import ../steps { column, go_to, open_screen, tile }
+import ../steps { codes, column, go_to, open_screen, paint, tile }
 
 with test_tabs
 
@@ -77,4 +77,18 @@ test "every screen makes sense with no tenants" {
   tab.press("enter")
   expect column(tab, 1) == ["Vacant spaces"]
   expect tab.texts(css(".stats dd")) == ["$0.00", "$1,250.50", "$1,250.50"]
+}
+
+fn open_with_unreadable(saved: Str) -> BrowserTab {
+  tab = open_screen("Shelves")
+  tab.store(:unsent, "cooler", saved)
+  tab.reload()
+  tab
+}
+
+test "a click on a space doesn't take away the warning about an unreadable save" {
+  tab = open_with_unreadable("not a cooler")
+  paint(tab, ["Solid tray"], ["A1-2"])
+  expect codes(tab, ":has(.tray)") == ["A1-2", "B2-1", "C3-3"]
+  expect tab.has_text(css("main"), "can't be read")
 }
