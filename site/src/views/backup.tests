@@ -92,3 +92,15 @@ test "a click on a space doesn't take away the warning about an unreadable save"
   expect codes(tab, ":has(.tray)") == ["A1-2", "B2-1", "C3-3"]
   expect tab.has_text(css("main"), "can't be read")
 }
+
+test "a save that can't be read can be downloaded, whatever is done next" {
+  saved = each("not a cooler", edited_example("eggs", "a food from a later version"))
+  tab = open_with_unreadable(saved)
+  go_to(tab, "Setup")
+  buttons: List<Text> =
+    each([], ["Add a rack", "Add a rack", "Undo"], ["Start an empty cooler", "Replace"])
+  for button in buttons { tab.click(button) }
+  if each(false, true) { tab.reload() }
+  tab.click("Download it")
+  expect tab.downloads().map(file => file.text()) == [saved]
+}
