@@ -13,7 +13,6 @@ h1 { display: flex; align-items: center; gap: 9px; margin: 0; font-size: 1.05rem
 h1 :global(svg) { width: 28px; height: 28px; padding: 5px; border-radius: 8px; background: var(--primary); color: var(--primary-foreground) }
 
 main { max-width: 1720px; margin: auto; padding: 16px 20px 32px }
-main > .alert { margin-bottom: 16px }
 .history { display: flex; margin-left: auto }
 
 header :global([role=tablist]) { align-self: stretch; border: 0; box-shadow: none }

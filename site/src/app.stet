@@ -7,6 +7,7 @@ import widgets/toasts
 import widgets/tooltips
 import ./state/kitchen
 import ./state/moving
+import ./views/backup { UnreadableSave }
 import ./views/charges { ChargesScreen }
 import ./views/labels { LabelsScreen }
 import ./views/roster { TenantsScreen }
@@ -65,11 +66,7 @@ view Page() {
       <HistoryButtons/>
     </header>
     <main>
-      if kitchen.is_save_unreadable {
-        <p class="alert warning" role="alert">
-          "The cooler saved in this browser can't be read, so this is the example."
-        </p>
-      }
+      <UnreadableSave/>
       <tabs.Panel id="screens">
         match @screen {
           :shelves => <ShelvesScreen/>

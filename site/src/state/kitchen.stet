@@ -6,8 +6,15 @@ import ../rules/cooler { Cooler }
 import ../rules/drips
 import ../rules/example { example_cooler }
 
+const save_key = "cooler"
+
+// A slot moves text that it can't read to this key, when it first saves over it.
+const set_aside_key = "cooler.unread"
+
 live store =
-  storage.slot("cooler", example_cooler(), area: :unsent, on.outside_change: forget_history())
+  storage.slot(save_key, example_cooler(), area: :unsent, on.outside_change: forget_history())
+
+live set_aside = storage.slot(set_aside_key, example_cooler(), area: :unsent)
 
 var history = History<Cooler>.new(max_steps: 200)
 
@@ -15,10 +22,20 @@ var history = History<Cooler>.new(max_steps: 200)
 pub var revision = 0
 
 pub live cooler = @store.value
-pub live is_save_unreadable = @store.is_unreadable
 pub live can_undo = @history.can_undo()
 pub live can_redo = @history.can_redo()
 pub live hazards = drips.hazards(@cooler.spaces, @cooler.order)
+
+// A save that can't be read may be the manager's only copy, so it's on offer until they discard it.
+live unreadable_key: Text? = if @store.is_unreadable {
+  save_key
+} else if @set_aside.is_unreadable or @set_aside.found is not none {
+  set_aside_key
+} else {
+  none
+}
+
+pub live has_unreadable_save = @unreadable_key is not none
 
 // Returns whether anything changed. With `extends_step`, Undo takes this back together with the
 // change before it.
@@ -67,4 +84,10 @@ fn save(changed: Cooler) {
 fn forget_history() {
   @history.clear()
   @revision += 1
+}
+
+pub fn unreadable_save() -> Text? { Storage.get(:unsent, try @unreadable_key) }
+
+pub fn discard_unreadable_save() {
+  if check_up_to_date() { _ = Storage.set(:unsent, @unreadable_key else return, none) }
 }

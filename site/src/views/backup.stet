@@ -69,3 +69,27 @@ fn replace_with(other: Cooler, name: Str) {
   )
   if is_sure { kitchen.change(cooler => cooler = other) }
 }
+
+pub view UnreadableSave() {
+  if not kitchen.has_unreadable_save { return }
+  <div class="alert warning screen-only" role="alert">
+    <p>"A cooler saved in this browser can't be read, so the page began again with the example."</p>
+    <button on.click={download_unreadable()}>"Download it"</button>
+    <button on.click={await ask_to_discard()}>"Discard it"</button>
+  </div>
+}
+
+fn download_unreadable() {
+  saved = kitchen.unreadable_save() else return
+  Files.download(File([saved], "unreadable-cooler.json"))
+}
+
+fn ask_to_discard() {
+  is_sure = await dialog.confirm(
+    "Discard the cooler that can't be read?",
+    detail: "This can't be undone, so download it first if it may be worth mending.",
+    accept: "Discard",
+    is_destructive: true,
+  )
+  if is_sure { kitchen.discard_unreadable_save() }
+}

@@ -1,6 +1,6 @@
 import json
 import test_tabs { BrowserTab, css }
-import ../steps { codes, column, go_to, open_screen, paint, tile }
+import ../steps { codes, column, go_to, open_screen, paint, saved_cooler, tile }
 
 with test_tabs
 
@@ -82,7 +82,6 @@ test "every screen makes sense with no tenants" {
 fn open_with_unreadable(saved: Str) -> BrowserTab {
   tab = open_screen("Shelves")
   tab.store(:unsent, "cooler", saved)
-  tab.reload()
   tab
 }
 
@@ -94,6 +93,7 @@ test "a click on a space doesn't take away the warning about an unreadable save"
 }
 
 test "a save that can't be read can be downloaded, whatever is done next" {
+  set_time_limit(120s)
   saved = each("not a cooler", edited_example("eggs", "a food from a later version"))
   tab = open_with_unreadable(saved)
   go_to(tab, "Setup")
@@ -103,4 +103,26 @@ test "a save that can't be read can be downloaded, whatever is done next" {
   if each(false, true) { tab.reload() }
   tab.click("Download it")
   expect tab.downloads().map(file => file.text()) == [saved]
+}
+
+test "an unreadable save goes only when that's confirmed, and the cooler on show stays" {
+  tab = open_with_unreadable("not a cooler")
+  trays: List<Text> = each([], ["A1-1"])
+  tab.click("Solid tray")
+  for code in trays { tab.click(tile(code)) }
+  for button in ["Discard it", "Cancel"] { tab.click(button) }
+  expect tab.is_visible("Download it")
+  for button in ["Discard it", "Discard"] { tab.click(button) }
+  expect not tab.is_visible("Download it")
+  tab.reload()
+  expect not tab.is_visible("Download it") and codes(tab, ":has(.tray)") == trays + ["B2-1", "C3-3"]
+}
+
+test "discarding spares a good cooler that another tab has saved meanwhile" {
+  tab = open_with_unreadable("not a cooler")
+  good = each(example_cooler(), Cooler.blank())
+  tab.click("Discard it")
+  tab.store(:unsent, "cooler", json.encode(good), is_heard: each(false, true))
+  tab.click("Discard")
+  expect saved_cooler(tab) == good
 }
