@@ -58,6 +58,14 @@ test "twins that are already saved in the browser still load, and can be told ap
   expect tab.texts(tile("C1-1", part: ".tag")) == ["Juice"]
 }
 
+test "a cooler with twins isn't downloaded as if its copy would open" {
+  tab = open_screen("Setup")
+  tab.store(:unsent, "cooler", edited_example("Zest", "Bao"))
+  tab.click("Download a copy")
+  expect tab.downloads().size == 0
+  expect tab.has_text(css(".toast"), "two tenants with the tag Bao")
+}
+
 test "every screen makes sense with no tenants" {
   tab = open_screen("Shelves")
   expect tab.is_visible(css(".example"))
