@@ -66,6 +66,17 @@ test "a cooler with twins isn't downloaded as if its copy would open" {
   expect tab.has_text(css(".toast"), "two tenants with the tag Bao")
 }
 
+test "a cooler is downloaded exactly when its copy would open" {
+  name = each("Bao", "bao house", "Bao  House")
+  saved = edited_example("Zest Juice Bar", name).replace("Zest", each("Juice", "LUPITA "))
+  tab = open_screen("Setup")
+  tab.store(:unsent, "cooler", saved)
+  tab.click("Download a copy")
+  choose_file(tab, saved)
+  expected: List<Text> = if tab.is_visible("Replace") { [saved] } else { [] }
+  expect tab.downloads().map(file => file.text()) == expected
+}
+
 test "every screen makes sense with no tenants" {
   tab = open_screen("Shelves")
   expect tab.is_visible(css(".example"))
