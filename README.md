@@ -66,8 +66,8 @@ These are **checked as the page runs**:
 - At every change and every load, that the spaces match the racks, and that each rented space has a
   known tenant. The proofs about a cooler rest on this.
 - In the tenant form and in "Open a copy", that no two tenants share a name or a tag. A cooler that's
-  already saved in the browser loads even if two do, so that it isn't lost. A copy of it won't open
-  unless one of them was renamed first.
+  already saved in the browser loads even if two do, so that it isn't lost. Its copy wouldn't open,
+  so "Download a copy" asks for one of them to be renamed first.
 
 The proofs stop at those functions, so these are **only tested**:
 

@@ -37,6 +37,14 @@ pub view Backup() {
 
 fn download() {
   if not kitchen.check_up_to_date() { return }
+  if describe_twins(kitchen.cooler) is some(twins) {
+    return toasts.show(
+      "This cooler has {twins}, so a copy wouldn't open. Change one of them under Tenants first.",
+      kind: :error,
+      duration: 0s,
+    )
+  }
+
   Files.download(File([json.encode(kitchen.cooler)], "cooler.json"))
 }
 
@@ -48,11 +56,16 @@ action open_copy(file: File) {
   opened =
     json.try_decode<Cooler>(text else "") else return refuse(name, "can't be read as a cooler")
 
-  // This isn't a rule of Cooler itself, since one that's in the browser already would then be lost.
-  match first_clash(opened.tenants) {
-    some(:name(tenant)) => refuse(name, "has two tenants named {tenant.name}")
-    some(:tag(tenant)) => refuse(name, "has two tenants with the tag {tenant.tag}")
-    none => await replace_with(opened, name)
+  if describe_twins(opened) is some(twins) { return refuse(name, "has {twins}") }
+  await replace_with(opened, name)
+}
+
+// A copy can't have twins. This isn't a rule of Cooler itself, since one that's in the browser
+// already would then be lost.
+fn describe_twins(cooler: Cooler) -> Text? {
+  match try first_clash(cooler.tenants) {
+    :name(tenant) => "two tenants named {tenant.name}"
+    :tag(tenant) => "two tenants with the tag {tenant.tag}"
   }
 }
 
