@@ -32,6 +32,15 @@ test "a blank or repeated name or tag is refused, with the reason" {
   expect tab.is_disabled("Undo")
 }
 
+test "a second space inside a name doesn't make it another name" {
+  tab = open_screen("Tenants")
+  tab.click("Edit Zest Juice Bar")
+  tab.type("Business name", "Bao  House")
+  tab.click("Save")
+  expect column(tab, 1).count(name => name == "Bao House") == 1
+  expect tab.texts(css("form .alert")) == ["Bao House is already a tenant."]
+}
+
 test "an edit counts once it's saved, and not if it's left half done" {
   tab = open_screen("Tenants")
   tab.click("Edit Green Fork Salads")
