@@ -58,8 +58,8 @@ These are **proved**, in site/src/rules:
   trays. Adding, reshaping or removing a rack keeps the tenant, bin and tray of each place that's
   still there, and new places are vacant wire. None of these changes another tenant, another rack, the
   order or the rent.
-- **Names** (namesakes.stet). The check on tenants objects exactly when two share a name or a tag,
-  whatever their case or the spaces around them.
+- **Names** (namesakes.stet). The check on tenants objects exactly when two share a name or a tag.
+  That it sees past case, extra spaces and invisible characters is only tested.
 
 These are **checked as the page runs**:
 

@@ -1,13 +1,20 @@
 // Shelves, labels and slips tell tenants apart by their names and tags, so no two may share one.
-import unicode { name_key }
+import unicode
 import ./tenants { Tenant }
 
 // What's taken already, and the tenant who has it.
 pub type Clash = name(Tenant) | tag(Tenant)
 
+// A name without what a reader would overlook: its case, extra spaces and invisible characters.
+fn appearance(name: Str) -> Text {
+  visible = unicode.split_where(name, unicode.is_default_ignorable).join("")
+  unicode.name_key(unicode.words(visible).join(" "))
+}
+
 pub spec fn look_alike(one: Tenant, other: Tenant) -> Bool {
   one.id != other.id
-    and (name_key(one.name) == name_key(other.name) or name_key(one.tag) == name_key(other.tag))
+    and (appearance(one.name) == appearance(other.name)
+      or appearance(one.tag) == appearance(other.tag))
 }
 
 pub spec fn are_told_apart(tenants: [Tenant]) -> Bool {
@@ -22,8 +29,8 @@ pub fn clash_with(tenants: [Tenant], tenant: Tenant) -> Clash? {
 
   for other in tenants {
     if other.id == tenant.id { continue }
-    if name_key(other.name) == name_key(tenant.name) { return :name(other) }
-    if name_key(other.tag) == name_key(tenant.tag) { return :tag(other) }
+    if appearance(other.name) == appearance(tenant.name) { return :name(other) }
+    if appearance(other.tag) == appearance(tenant.tag) { return :tag(other) }
   }
 
   none
