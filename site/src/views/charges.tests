@@ -1,4 +1,4 @@
-import test_tabs { css }
+import test_tabs { css, wait }
 import ../steps { column, go_to, open_screen, paint }
 
 with test_tabs
@@ -62,4 +62,13 @@ test "a slip has the month, the charge and the spaces, and is printed without th
     "B5-3",
     "B5-4",
   ]
+}
+
+test "a page that's left open into April doesn't bill for March" {
+  set_time_limit(120s)
+  tab = open_screen("Charges")
+  go_to(tab, "Tenants")
+  wait(24h * 31)
+  go_to(tab, "Charges")
+  expect tab.texts(css("h2")) == ["Charges for April 2027"]
 }
