@@ -1,4 +1,6 @@
-import test_tabs { css, wait }
+import clock { FakeClock }
+import test_tabs { css, open_blank_tab, wait }
+import time
 import ../steps { column, go_to, open_screen, paint }
 
 with test_tabs
@@ -71,4 +73,25 @@ test "a page that's left open into April doesn't bill for March" {
   wait(24h * 31)
   go_to(tab, "Charges")
   expect tab.texts(css("h2")) == ["Charges for April 2027"]
+}
+
+test "once a month has begun in the kitchen, an open page bills for it" {
+  (zone, evening, period) = each(
+    ("America/Los_Angeles", "2027-03-31T23:50:00-07:00", "April 2027"),
+    ("Asia/Tokyo", "2027-12-31T23:50:00+09:00", "January 2028"),
+    ("UTC", "2028-02-29T23:50:00Z", "March 2028"),
+  )
+  with Clock = FakeClock { ms: (time.parse(evening) else panic("it's a time")).ms() } {
+    tab = open_blank_tab()
+    tab.set_time_zone(zone)
+    tab.visit("/")
+    go_to(tab, "Charges")
+    if each(false, true) { tab.click("Previous month") }
+    heading = tab.texts(css("h2"))
+    wait(5m)
+    expect tab.texts(css("h2")) == heading and heading != ["Charges for {period}"]
+    wait(10m)
+    expect tab.texts(css("h2")) == ["Charges for {period}"]
+    expect tab.count(css(".slip"), showing: period) == 8
+  }
 }
