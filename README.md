@@ -91,6 +91,7 @@ The proofs stop at those functions, so these are **only tested**:
 - A move by hand may be unsafe, since it may record what someone has done. The page marks the safe ones.
 - Every space costs the same, stocked or empty, so moves change nobody's charge.
 - Money is in dollars. The month is only a heading: charges go by the shelves as they're painted now.
+  It turns to each new month within a minute, even if another was chosen.
 - A tab that has missed another's save catches up at its next change, and asks for that change again.
   If two tabs save within a few milliseconds, the later one wins, since the browser has no lock.
 

@@ -22,6 +22,15 @@ fn this_month() -> YearMonth {
   YearMonth { year: today.year, month: today.month }
 }
 
+// The page may stay open for weeks, so it turns to each new month, as a reload would.
+task follow_calendar {
+  loop {
+    current = this_month()
+    while this_month() == current { await sleep(1m) }
+    @month = this_month()
+  }
+}
+
 fn turn_month(by_months: Int) { @month = @month.plus_months(by_months) else return }
 
 fn set_rent(rent: Rent) { kitchen.change(cooler => cooler.rent = rent) }
