@@ -36,3 +36,12 @@ test "there's a warning until the hazards are cleared, and only the labels are p
   go_to(tab, "Labels")
   expect not tab.is_visible(css(".alert"))
 }
+
+test "the labels come back when the chosen rack is undone" {
+  tab = open_screen("Setup")
+  tab.click("Add a rack")
+  go_to(tab, "Labels")
+  tab.type("Rack", "Rack D")
+  tab.click("Undo")
+  expect tab.count(css(".shelf-label")) == 45
+}
