@@ -1,5 +1,5 @@
 import test_tabs { css }
-import ../steps { go_to, open_screen }
+import ../steps { go_to, open_screen, paint }
 
 with test_tabs
 
@@ -44,4 +44,20 @@ test "the labels come back when the chosen rack is undone" {
   tab.type("Rack", "Rack D")
   tab.click("Undo")
   expect tab.count(css(".shelf-label")) == 45
+}
+
+// Rack C has five spaces of Smoke's, five of Zest's and a vacant one with a tray.
+test "a filter is dropped when its tenant or rack goes, and the other is kept" {
+  (screen, buttons, count) = each(
+    ("Tenants", ["Edit Smoke & Oak", "Remove"], 6),
+    ("Tenants", ["Edit Zest Juice Bar", "Remove"], 5),
+    ("Setup", ["Remove rack B", "Remove rack C"], 1),
+  )
+  (tab, other) = (open_screen("Labels"), open_screen("Shelves"))
+  paint(other, ["Smoke"], ["A1-1"])
+  tab.type("Tenant", "Smoke & Oak")
+  tab.type("Rack", "Rack C")
+  go_to(other, screen)
+  for button in buttons { other.click(button) }
+  expect tab.count(css(".shelf-label")) == count
 }
