@@ -16,6 +16,14 @@ pub view LabelsScreen() {
     .filter(space => @includes_vacant or needs_label(space))
     .sorted_by(space => space.place.code())
 
+  // Undo or another tab may take away what was chosen.
+  task drop_lost_filters {
+    restart on kitchen.revision
+
+    if kitchen.cooler.tenant(@tenant) is none { @tenant = none }
+    if kitchen.cooler.racks.all(it => @rack != it.letter) { @rack = none }
+  }
+
   <div class="sheet">
     <header class="screen-only">
       <hgroup>
