@@ -52,5 +52,6 @@
 
 @media print {
   :root { --background: white }
+  :focus-visible { outline: 0 }
   .screen-only { display: none !important }
 }

@@ -9,16 +9,19 @@
   border: 0;
   border-radius: 4px;
   background: none;
-  transition: opacity 0.15s;
   user-select: none;
 }
 
-.dimmed { opacity: 0.35 }
-.space:hover, .space:focus-visible, .lit { z-index: 2; outline: 2px solid var(--foreground); outline-offset: -1px }
+/* What's pointed at or held makes no difference on paper. */
+@media screen {
+  .space { transition: opacity 0.15s }
+  .dimmed { opacity: 0.35 }
+  .space:hover, .space:focus-visible, .lit { z-index: 2; outline: 2px solid var(--foreground); outline-offset: -1px }
+  .held { z-index: 2; outline: 2px dashed var(--foreground); outline-offset: -1px }
+  .held .bin { translate: 0 -6px; rotate: -4deg; box-shadow: 0 6px 10px #0004 }
+  .safe { z-index: 1; outline: 2px solid var(--success-mark); outline-offset: -2px }
+}
 
-.held { z-index: 2; outline: 2px dashed var(--foreground); outline-offset: -1px }
-.held .bin { translate: 0 -6px; rotate: -4deg; box-shadow: 0 6px 10px #0004 }
-.safe { z-index: 1; outline: 2px solid var(--success-mark); outline-offset: -2px }
 .dragged { position: fixed; z-index: 10; width: 72px; translate: -45% -70%; rotate: -4deg; filter: drop-shadow(0 6px 6px #0005); pointer-events: none }
 
 .room {
@@ -115,6 +118,7 @@
 .drips {
   --drop: var(--water);
   --drop-size: 1.3px 2.2px;
+  --large-drop: 3px 4.6px;
   position: relative;
   z-index: 1;
   width: 10px;
@@ -123,8 +127,8 @@
 
 .room .drips { flex: 1; align-self: end; margin-right: 7px }
 .edge .drips { position: absolute; inset: -6px 7px 0 auto }
-.drips.hazard { --drop: var(--hazard) }
-.drips:is(.hazard, .followed) { --drop-size: 3px 4.6px; animation: fall 0.5s linear infinite }
+.drips.hazard { --drop: var(--hazard); --drop-size: var(--large-drop) }
+@media screen { .drips:is(.hazard, .followed) { --drop-size: var(--large-drop); animation: fall 0.5s linear infinite } }
 
 .endangered .room .drips::after {
   content: "!";
