@@ -111,6 +111,34 @@ test "so does following a plan for racks of different shapes" (seed: u64) {
   check_plan(cooler.spaces, cooler.order)
 }
 
+fn has_safe_swap(spaces: [Space], order: StackingOrder, from: Size) -> Bool {
+  for to in 0..spaces.size {
+    if may_propose(spaces, order, :swap(from, to)) { return true }
+  }
+
+  false
+}
+
+// The claims would allow a plan of nothing but trays. The search traces only two columns, and this
+// tries each swap on the whole cooler.
+test "a tray is laid, or a tall bin left, only where no swap is safe" (seed: u64) {
+  var rng = random.new(seed), cooler = random_cooler(edit rng)
+  for move in plan(cooler.spaces, cooler.order) {
+    if move is :add_tray(at) {
+      [hazard] = hazards(cooler.spaces, cooler.order).filter(it => it.from == at)
+        else panic("a tray goes under the source of a hazard")
+      expect not has_safe_swap(cooler.spaces, cooler.order, hazard.from)
+      expect not has_safe_swap(cooler.spaces, cooler.order, hazard.to)
+    }
+
+    cooler.make(move)
+  }
+
+  for at, space in cooler.spaces {
+    expect not (space.is_overfull() and has_safe_swap(cooler.spaces, cooler.order, at))
+  }
+}
+
 test "a step shows its spaces as the earlier moves left them" {
   rack = rack_of([[stocked(:poultry), vacant()]])
   steps = steps_of(rack, [:swap(0, 1), :add_tray(1)])
