@@ -80,6 +80,11 @@ pub fn Cooler.make_each(edit self, moves: [Move]) {
 }
 
 pub fn Cooler.tenant(self, id: TenantId?) -> Tenant? {
+  // This puts the name on each label, so it finds the tenant who has the id, and nobody else.
+  claim every tenant: Tenant {
+    (result == tenant) == (@tenants.has(tenant) and id == tenant.id)
+  }
+
   @tenants.first_where(tenant => id == tenant.id)
 }
 
