@@ -36,7 +36,7 @@ test "no control acts on a cooler that its tab hasn't shown yet" {
   tab.click(first)
   save_unheard(tab, newer)
   tab.press_in(last, "enter")
-  expect saved_cooler(tab) == newer
+  expect saved_cooler(tab) == newer and tab.downloads().is_empty()
   expect tab.count(css(".toast")) == 1 and tab.has_text(css(".toast"), "Another tab")
 }
 
