@@ -76,7 +76,7 @@ fn refuse(name: Str, fault: Str) {
 fn replace_with(other: Cooler, name: Str) {
   is_sure = await dialog.confirm(
     "Replace this cooler with {name}?",
-    detail: "Its racks, tenants, stacking order and rent will go. You can undo that until you leave or reload the page.",
+    detail: "Its racks, tenants, stacking order and rent will go. You can undo that until you leave or reload the page, or make a change in another tab.",
     accept: "Replace",
     is_destructive: true,
   )
