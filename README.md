@@ -6,8 +6,25 @@ browser. It's written in Stet, whose pages are experimental, and has only been t
 
     stet run --watch    # serves it at http://127.0.0.1:8080 (needs Node 22.15 or later)
     stet prove          # proves the rules
-    stet test           # runs the tests, some of them in Chromium
+    stet test           # runs the tests, some of them in Chromium (add --scripts for test/)
     stet release        # writes the site to site/dist
+
+## Questions for the owner
+
+The proofs allow each of these, and the brief doesn't settle them. Answer the first before a release.
+
+1. **May a move put raw food over someone's empty rented space?** Today it may, since only a bin can be
+   endangered. The example's first move puts poultry over Sugarloaf's B4-2. That was safe for any food,
+   and is then safe only for poultry, but its label still says "Reserved" and it still counts toward
+   their busiest day. Planning could avoid that, with more trays, or the label could say what's safe.
+2. **May one tenant's food drip on another's of the same kind?** Today that's harmless, so nothing is
+   said about allergens. Counting it as a hazard would take many more trays.
+3. **Should a plan drop a tray that its later moves make needless?** Today it doesn't, so that making
+   the first move leaves the rest as they were. That's about 1 tray in 25 on random coolers.
+4. **Should a past month's charges be kept?** Today a slip for last month goes by today's shelves and
+   rent, so it can differ from what was billed.
+5. **Should an old copy in which two tenants share a name or a tag open, with one of them renamed?**
+   Today it's refused until the file is edited by hand.
 
 ## Using it
 
@@ -75,16 +92,18 @@ The proofs stop at those functions, so these are **only tested**:
   move of the current plan, and that the result is what's saved.
 - That the check at every change never refuses a fair edit or move. The claims on editing and on
   making moves cover only those that go through.
-- That planning prefers a swap to a tray, and finds room for a bin that's too tall. It takes the best
-  move for one problem at a time, so there may be a shorter plan. No claim limits how long it takes.
+- That planning lays a tray, or leaves a bin that's too tall, only where no swap is safe at that point.
+  It takes the best move for one problem at a time, so there may be a shorter plan. No claim limits how
+  long it takes. Timed by hand, a click on the largest cooler took 0.2 s when it was stocked at random,
+  and 1.7 s in the worst case found, where most bins are too tall.
 - All that the page draws, says and prints, and Undo, saving and loading. Printing is tested by its
-  style sheet, and not on paper.
+  style sheet (test/printing.sh compares pictures of it), and not on paper.
 
 ## Where the brief was silent
 
 - A space holds one bin: a 6-inch pan, a 9-inch tub or a 15-inch bucket.
-- Drips fall straight down. A tray lies under its space's bin, so it doesn't shelter that bin. Two bins
-  of the same kind of food are no hazard to each other, even if they're different tenants'.
+- Drips fall straight down. A tray lies under its space's bin, so it doesn't shelter that bin, and it
+  takes up no headroom.
 - Any stacking order is accepted, with a warning if it puts raw food above produce or ready-to-eat food.
 - A move trades two spaces, with their tenants and bins, and trays stay put. Where no trade is safe,
   the page proposes a tray. It never rents anyone more space, so a shortage is left to the manager.
@@ -92,6 +111,7 @@ The proofs stop at those functions, so these are **only tested**:
 - Every space costs the same, stocked or empty, so moves change nobody's charge.
 - Money is in dollars. The month is only a heading: charges go by the shelves as they're painted now.
   It turns to each new month within a minute, even if another was chosen.
+- A rent, a headroom or a rack's name is saved at Enter, or on leaving its field.
 - A tab that has missed another's save catches up at its next change, and asks for that change again.
   If two tabs save within a few milliseconds, the later one wins, since the browser has no lock.
 
