@@ -39,7 +39,7 @@ It opens on an example with eight tenants and a few things wrong.
   copy, or start an empty cooler.
 
 Undo (Ctrl+Z) goes back 200 changes. A reload, or a change in another tab, clears that history.
-If the saved cooler can't be read, the page begins again with the example, and offers what was saved as
+If the saved cooler can't be read, the page opens on the example, and offers what was saved as
 a download until it's discarded.
 
 ## The rules that it keeps

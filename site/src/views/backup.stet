@@ -86,7 +86,7 @@ fn replace_with(other: Cooler, name: Str) {
 pub view UnreadableSave() {
   if not kitchen.has_unreadable_save { return }
   <div class="alert warning screen-only" role="alert">
-    <p>"A cooler saved in this browser can't be read, so the page began again with the example."</p>
+    <p>"A cooler saved in this browser can't be read, so it isn't the one shown here."</p>
     <button on.click={download_unreadable()}>"Download it"</button>
     <button on.click={await ask_to_discard()}>"Discard it"</button>
   </div>
