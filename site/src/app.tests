@@ -1,4 +1,3 @@
-import json
 import random
 import test_tabs { BrowserTab, css, open_tab }
 import ./rules/cooler { Cooler }
@@ -6,15 +5,9 @@ import ./rules/example { example_cooler }
 import ./rules/food { Food }
 import ./rules/racks { Rack, max_columns }
 import ./rules/spaces { Bin, BinSize, Lease, RackLetter }
-import ./steps { go_to, paint, saved_cooler, tile }
+import ./steps { go_to, open_with, paint, saved_cooler, tile }
 
 with test_tabs
-
-fn open_with(saved: Cooler) -> BrowserTab {
-  tab = open_tab("/")
-  tab.store(:unsent, "cooler", json.encode(saved))
-  tab
-}
 
 // Every rack is as large as it can be, and every space has a bin that was chosen at random.
 fn largest_jumble() -> Cooler {

@@ -27,6 +27,12 @@ pub fn paint(tab: BrowserTab, choices: [Str], spaces: [Str]) {
   for code in spaces { tab.click(tile(code)) }
 }
 
+pub fn open_with(saved: Cooler) -> BrowserTab {
+  tab = open_tab("/")
+  tab.store(:unsent, "cooler", json.encode(saved))
+  tab
+}
+
 pub fn open_screen(name: Str) -> BrowserTab {
   tab = open_tab("/")
   go_to(tab, name)

@@ -44,6 +44,27 @@ test "two buckets don't take turns at the only space that's tall enough" {
   expect plan(rack, usual).is_empty()
 }
 
+test "poultry isn't moved over a neighbor's empty space" {
+  rack = rack_of([[stocked(:poultry), stocked(:ready)], [vacant(), empty(1)]])
+  expect plan(rack, usual) == [:swap(1, 2)]
+}
+
+test "a neighbor isn't handed an empty space that's safe for less than theirs was" {
+  rack = rack_of([[stocked(:poultry), stocked(:ready, headroom: 18), empty(1)]])
+  expect plan(rack, usual) == [:add_tray(0)]
+}
+
+test "a bin may go to its tenant's own empty space, whatever is safe in the one that it leaves" {
+  rack = rack_of([[stocked(:poultry), stocked(:ready)], [empty(0), stocked(:poultry)]])
+  expect plan(rack, usual) == [:swap(0, 2)]
+}
+
+test "ready-to-eat food isn't moved under a neighbor's empty space" {
+  rack = rack_of([[stocked(:poultry), stocked(:ready)], [empty(1), vacant()]])
+  expect plan(rack, usual) == [:swap(0, 3)]
+  expect not may_propose(rack, usual, :swap(1, 3))
+}
+
 fn random_space(edit rng: random.Rng) -> Space {
   bin = Bin { food: Food.all[rng.below(7)], size: BinSize.all[rng.below(3)] }
   lease: Lease? = match rng.below(6) {

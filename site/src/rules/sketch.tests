@@ -37,6 +37,17 @@ pub fn rack_of(columns: [List<Space>]) -> List<Space> {
   placed
 }
 
+// That rack in a cooler with the usual order, whose tenants 0 and 1 are X and Y.
+pub fn cooler_of(columns: [List<Space>]) -> Cooler {
+  shelves = columns[0].map(space => space.headroom)
+  Cooler {
+    ..Cooler.blank(),
+    racks: [Rack { letter: :a, columns: columns.size, shelves }],
+    spaces: rack_of(columns),
+    tenants: [Tenant { id: 0, name: "X", tag: "X" }, Tenant { id: 1, name: "Y", tag: "Y" }],
+  }
+}
+
 // Up to three narrow racks of different shapes, mostly stocked. The tenants aren't in order of id.
 pub fn random_cooler(edit rng: Rng) -> Cooler {
   racks = List.filled_by(1 + rng.below(3), at => random_rack(edit rng, RackLetter.all[2 * at]))

@@ -1,5 +1,6 @@
 import test_tabs { css, open_blank_tab, open_tab, wait }
-import ../steps { codes, paint, tile }
+import ../rules/sketch { cooler_of, empty, stocked, vacant }
+import ../steps { codes, open_with, paint, tile }
 
 with test_tabs
 
@@ -37,6 +38,21 @@ test "a move that would drip poultry on produce says so, though it costs headroo
   paint(tab, ["Move"], ["B5-3"])
   tab.hover(tile("A2-3"))
   expect tab.texts(css(".fate")) == ["This move would create a drip hazard."]
+}
+
+test "a move that spoils an empty rented space isn't marked safe, and can still be made" {
+  (neighbors, from, to, food) = each(
+    ([vacant(), empty(1)], "A1-1", "A1-2", "Poultry"),
+    ([empty(1), vacant()], "A2-1", "A2-2", "Ready"),
+  )
+  tab = open_with(cooler_of([[stocked(:poultry), stocked(:ready)], neighbors]))
+  paint(tab, ["Move"], [from])
+  tab.hover(tile(to))
+  expect not codes(tab, ".safe").has(to)
+  expect tab.texts(css(".fate"))
+    == ["This move would make an empty rented space unsafe for a food that it could hold now."]
+  tab.click(tile(to))
+  expect tab.texts(tile(to, part: ".food")) == [food]
 }
 
 test "a bin is let go at a second click, another tool or an Undo, and an empty space isn't picked up" {
