@@ -1,6 +1,7 @@
 // The moves that the page may propose, and the check that each of them has to pass.
 import ./drips { endangered_by, is_hazard }
-import ./food { StackingOrder }
+import ./food { Food, StackingOrder }
+import ./safe_foods { is_safe_for }
 import ./spaces { Space, TenantId, spaces_rented }
 
 // In a swap, two spaces trade their tenants and their bins. Trays stay on their shelves.
@@ -17,6 +18,15 @@ pub fn Move.is_within(self, spaces: [Space]) -> Bool {
 
 // Whether the move gives this space another tenant's lease, or another bin.
 pub fn Move.changes(self, at: Size) -> Bool { self is :swap(from, to) and (at == from or at == to) }
+
+// The space that this one is traded with, or itself if it isn't traded.
+fn Move.counterpart(self, at: Size) -> Size {
+  match self {
+    :swap(from, to) if at == from => to
+    :swap(from, to) if at == to => from
+    else => at
+  }
+}
 
 pub fn after_move(spaces: [Space], move: Move) -> List<Space> {
   require move.is_within(spaces)
@@ -92,10 +102,32 @@ pub spec fn moved_bins_fit(spaces: [Space], move: Move) -> Bool {
   }
 }
 
+spec fn receives_own_bin(spaces: [Space], move: Move, at: Size) -> Bool {
+  move.is_within(spaces)
+    and at < spaces.size
+    and after_move(spaces, move)[at].bin() is not none
+    and after_move(spaces, move)[at].tenant() == spaces[at].tenant()
+}
+
+// Each empty rented space, wherever it ends up, is safe for every food that it was before, unless
+// its own tenant's bin moves in.
+pub spec fn keeps_safe_foods(spaces: [Space], order: StackingOrder, move: Move) -> Bool {
+  move.is_within(spaces) and every at, space in spaces {
+    if space.is_reserved() and not receives_own_bin(spaces, move, at) {
+      every food: Food {
+        if is_safe_for(spaces, order, at, food) {
+          is_safe_for(after_move(spaces, move), order, move.counterpart(at), food)
+        }
+      }
+    }
+  }
+}
+
 pub spec fn is_safe(spaces: [Space], order: StackingOrder, move: Move) -> Bool {
   creates_no_hazard(spaces, order, move)
     and keeps_space(spaces, move)
     and moved_bins_fit(spaces, move)
+    and keeps_safe_foods(spaces, order, move)
 }
 
 // Planning asks this of every swap that it considers, so the quick checks come first.

@@ -101,12 +101,38 @@ fn dripping_pairs(rack: [Space], order: StackingOrder, names: [Int]) -> List<(In
   pairs
 }
 
+// Tries a bin of each food in the space.
+fn foods_by_trial(rack: [Space], order: StackingOrder, at: Size) -> List<Food> {
+  order.foods.filter(food => {
+    var column = rack.filter(it => share_a_column(it, rack[at]))
+    shelf = rack[at].place.shelf
+    column[shelf].lease = stocked(food).lease
+    dripping_pairs(column, order, column.map(it => Int(it.place.shelf)))
+      .all(((upper, lower)) => upper != shelf and lower != shelf)
+  })
+}
+
+fn loses_a_food(rack: [Space], order: StackingOrder, move: Move) -> Bool {
+  after = after_move(rack, move)
+  var origins = List.filled_by(rack.size, at => at)
+  if move is :swap(from, to) { origins.swap(from, to) }
+  for now, was in origins {
+    if rack[was].lease is none or rack[was].bin() is not none { continue }
+    if after[was].bin() is not none and after[was].tenant() == rack[was].tenant() { continue }
+    left = foods_by_trial(after, order, now)
+    if foods_by_trial(rack, order, was).any(food => not left.has(food)) { return true }
+  }
+
+  false
+}
+
 fn check_plan(take rack: List<Space>, order: StackingOrder) {
   var names = List.filled_by(rack.size, at => at)
   moves = plan(rack, order)
   for turn, move in moves {
     before = dripping_pairs(rack, order, names)
     expect before.size == hazards(rack, order).size
+    expect not loses_a_food(rack, order, move)
     rack = after_move(rack, move)
     if move is :swap(from, to) { names.swap(from, to) }
     expect dripping_pairs(rack, order, names).all(pair => before.has(pair))
