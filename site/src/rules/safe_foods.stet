@@ -1,7 +1,7 @@
 // Which foods could be put in an empty space.
-import ./drips { is_hazard }
+import ./drips { is_exposed, is_hazard, trace_drip }
 import ./food { Food, StackingOrder }
-import ./spaces { Bin, Lease, Space }
+import ./spaces { Bin, Lease, Space, is_lowest }
 
 // A bin's owner and size make no difference to a hazard.
 spec fn with_bin(spaces: [Space], at: Size, food: Food) -> [Space] {
@@ -18,4 +18,48 @@ pub spec fn is_safe_for(spaces: [Space], order: StackingOrder, at: Size, food: F
     not is_hazard(with_bin(spaces, at, food), order, at, other)
       and not is_hazard(with_bin(spaces, at, food), order, other, at)
   }
+}
+
+pub fn safe_foods(spaces: [Space], order: StackingOrder, at: Size) -> List<Food> {
+  require at < spaces.size
+  claim every food: Food { result.has(food) == is_safe_for(spaces, order, at, food) }
+
+  // They're a run of the kitchen's order, so they can be given by its ends.
+  claim if result.first() is some(first) {
+    every step, food in result { order.foods.get(order.rank(first) + step) == food }
+  }
+
+  from = food_over(spaces, at).map(food => order.rank(food)) else 0
+  to = food_under(spaces, at).map(food => order.rank(food) + 1) else order.foods.size
+  if from < to { order.foods[from..to] } else { [] }
+}
+
+// The food that drips into this space.
+fn food_over(spaces: [Space], at: Size) -> Food? {
+  require at < spaces.size
+  claim every food: Food {
+    (result == food) == any from: Size {
+      is_exposed(spaces, from, at) and spaces[from].bin()?.food == food
+    }
+  }
+
+  for from in reverse 0..at {
+    if spaces[from].has_tray or is_lowest(spaces, from) { break }
+    if spaces[from].bin() is some(bin) { return bin.food }
+  }
+
+  none
+}
+
+// The food that a bin in this space would drip on.
+fn food_under(spaces: [Space], at: Size) -> Food? {
+  require at < spaces.size
+  claim every food: Food {
+    (result == food) == any to: Size {
+      is_exposed(spaces, at, to) and spaces[to].bin()?.food == food
+    }
+  }
+
+  drip = trace_drip(spaces, at)
+  if drip.lands_on == :bin { spaces[drip.to].bin()?.food } else { none }
 }
