@@ -11,19 +11,15 @@ browser. It's written in Stet, whose pages are experimental, and has only been t
 
 ## Questions for the owner
 
-The proofs allow each of these, and the brief doesn't settle them. Answer the first before a release.
+The proofs allow each of these, and the brief doesn't settle them.
 
-1. **May a move put raw food over someone's empty rented space?** Today it may, since only a bin can be
-   endangered. The example's first move puts poultry over Sugarloaf's B4-2. That was safe for any food,
-   and is then safe only for poultry, but its label still says "Reserved" and it still counts toward
-   their busiest day. Planning could avoid that, with more trays, or the label could say what's safe.
-2. **May one tenant's food drip on another's of the same kind?** Today that's harmless, so nothing is
+1. **May one tenant's food drip on another's of the same kind?** Today that's harmless, so nothing is
    said about allergens. Counting it as a hazard would take many more trays.
-3. **Should a plan drop a tray that its later moves make needless?** Today it doesn't, so that making
+2. **Should a plan drop a tray that its later moves make needless?** Today it doesn't, so that making
    the first move leaves the rest as they were. That's about 1 tray in 25 on random coolers.
-4. **Should a past month's charges be kept?** Today a slip for last month goes by today's shelves and
+3. **Should a past month's charges be kept?** Today a slip for last month goes by today's shelves and
    rent, so it can differ from what was billed.
-5. **Should an old copy in which two tenants share a name or a tag open, with one of them renamed?**
+4. **Should an old copy in which two tenants share a name or a tag open, with one of them renamed?**
    Today it's refused until the file is edited by hand.
 
 ## Using it
@@ -58,6 +54,11 @@ These are **proved**, in site/src/rules:
   least as much headroom in all, no bin is lost or changes hands, and a moved bin fits where it goes.
   A trade, even by hand, changes only its two spaces, and leaves every tray where it is. The reason
   that's found against an unsafe move is a true one, and is the new hazard whenever there is one.
+- **Empty rented spaces** (safe_foods.stet, moves.stet). The foods that are found safe in a space are
+  exactly those of which a bin, put there now, would be at neither end of a hazard, and they're a run
+  of the kitchen's order. After each proposed move, every empty rented space is safe for each food that
+  it was just before. One that was traded is judged in its new place. The one exception is a space
+  that receives its own tenant's bin, whatever is then safe in the space that the bin left.
 - **Planning ends** (planner.stet, progress.stet), and without a panic. Each move leaves fewer problems,
   which are hazards and bins that are too tall, so there are no more moves than problems.
 - **Making the moves** (outcome.stet). Making a plan's moves up to any point leaves a cooler with no

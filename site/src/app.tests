@@ -40,14 +40,15 @@ fn open_corner(rack: Rack) -> BrowserTab {
   open_with(corner)
 }
 
-test "a move into a neighbor's empty space names the neighbor, and gives them the other" {
+test "two tenants' bins are swapped, by name, where a neighbor's empty space would be spoiled" {
   tab = open_corner(Rack { letter: :a, columns: 2, shelves: [12, 12] })
   paint(tab, ["Cluck"], ["A1-1"])
   paint(tab, ["Zest", "Nothing"], ["A2-2"])
   expect tab.texts(css(".proposal :is(strong, small)"))
-    == ["Move A2-1 to A2-2", "Bao House's produce, trading spaces with Zest Juice Bar"]
+    == ["Swap A1-1 with A2-1", "Cluck Truck's raw poultry and Bao House's produce"]
   tab.click("Make this move")
-  expect tab.name_of(tile("A2-1")) == "A2-1: Zest Juice Bar, empty, wire shelf"
+  expect tab.name_of(tile("A2-1")) == "A2-1: Cluck Truck, tub of raw poultry, wire shelf"
+  expect tab.name_of(tile("A2-2")) == "A2-2: Zest Juice Bar, empty, wire shelf"
 }
 
 test "a tray is proposed and laid where no swap is safe" {

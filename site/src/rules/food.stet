@@ -27,6 +27,13 @@ pub fn StackingOrder.rank(self, food: Food) -> Size {
   @foods.find(food) else panic("an order has every food")
 }
 
+// An order has only as many places as there are foods, so none is in it twice.
+pub proof fn ranks_are_positions(order: StackingOrder) {
+  claim every at, food in order.foods { order.rank(food) == at }
+
+  pigeonhole_in_range(Food.all, food => order.rank(food), 0, order.foods.size)
+}
+
 pub fn StackingOrder.belongs_below(self, food: Food, other: Food) -> Bool {
   @rank(food) > @rank(other)
 }

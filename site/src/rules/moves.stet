@@ -1,13 +1,13 @@
 // The moves that the page may propose, and the check that each of them has to pass.
 import ./drips { endangered_by, is_hazard }
 import ./food { Food, StackingOrder }
-import ./safe_foods { is_safe_for }
+import ./safe_foods { is_safe_for, safe_foods }
 import ./spaces { Space, TenantId, spaces_rented }
 
 // In a swap, two spaces trade their tenants and their bins. Trays stay on their shelves.
 pub type Move = swap(from: Size, to: Size) | add_tray(at: Size)
 
-pub type Objection = too_tall | less_headroom | drip_hazard
+pub type Objection = too_tall | less_headroom | drip_hazard | spoiled_space
 
 pub fn Move.is_within(self, spaces: [Space]) -> Bool {
   match self {
@@ -136,7 +136,7 @@ pub fn may_propose(spaces: [Space], order: StackingOrder, move: Move) -> Bool {
   claim result == is_safe(spaces, order, move)
 
   if squeezes_a_bin(spaces, move) or takes_headroom(spaces, move) { return false }
-  not creates_hazard(spaces, order, move)
+  not creates_hazard(spaces, order, move) and not spoils_a_space(spaces, order, move)
 }
 
 // Why the page wouldn't propose this move, or none if it's safe.
@@ -148,10 +148,12 @@ pub fn objection_to(spaces: [Space], order: StackingOrder, move: Move) -> Object
   claim (result == :drip_hazard) == not creates_no_hazard(spaces, order, move)
   claim if result == :too_tall { not moved_bins_fit(spaces, move) }
   claim if result == :less_headroom { not keeps_space(spaces, move) }
+  claim if result == :spoiled_space { not keeps_safe_foods(spaces, order, move) }
 
   if creates_hazard(spaces, order, move) { return :drip_hazard }
   if squeezes_a_bin(spaces, move) { return :too_tall }
   if takes_headroom(spaces, move) { return :less_headroom }
+  if spoils_a_space(spaces, order, move) { return :spoiled_space }
   none
 }
 
@@ -185,6 +187,21 @@ fn creates_hazard(spaces: [Space], order: StackingOrder, move: Move) -> Bool {
     to = endangered_by(after, order, from) else continue
     if move.changes(from) or move.changes(to) { return true }
     if endangered_by(spaces, order, from) != to { return true }
+  }
+
+  false
+}
+
+fn spoils_a_space(spaces: [Space], order: StackingOrder, move: Move) -> Bool {
+  require move.is_within(spaces)
+  claim result == not keeps_safe_foods(spaces, order, move)
+
+  after = after_move(spaces, move)
+  for at, space in spaces {
+    if not space.is_reserved() { continue }
+    if after[at].bin() is not none and after[at].tenant() == space.tenant() { continue }
+    left = safe_foods(after, order, move.counterpart(at))
+    if safe_foods(spaces, order, at).any(food => not left.has(food)) { return true }
   }
 
   false

@@ -14,12 +14,12 @@ test "two bins that are the wrong way up are swapped" {
   expect plan(rack_of([[stocked(:poultry), stocked(:ready, tenant: 1)]]), usual) == [:swap(0, 1)]
 }
 
-test "a tenant's own empty space is tried before a vacant one or a neighbor's" {
+test "a tenant's own empty space is tried before a vacant one, and a neighbor's is left alone" {
   rack =
     rack_of([[stocked(:poultry), stocked(:ready, tenant: 1)], [empty(2)], [vacant()], [empty(0)]])
   expect plan(rack, usual) == [:swap(0, 4)]
   expect plan(rack[..4], usual) == [:swap(0, 3)]
-  expect plan(rack[..3], usual) == [:swap(0, 2)]
+  expect plan(rack[..3], usual) == [:swap(0, 1)]
 }
 
 test "one swap that clears two hazards is better than two moves" {

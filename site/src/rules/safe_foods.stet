@@ -1,6 +1,6 @@
 // Which foods could be put in an empty space.
 import ./drips { is_exposed, is_hazard, trace_drip }
-import ./food { Food, StackingOrder }
+import ./food { Food, StackingOrder, ranks_are_positions }
 import ./spaces { Bin, Lease, Space, is_lowest }
 
 // A bin's owner and size make no difference to a hazard.
@@ -14,6 +14,8 @@ spec fn with_bin(spaces: [Space], at: Size, food: Food) -> [Space] {
 
 // A bin of this food, put there now, would be at neither end of a hazard.
 pub spec fn is_safe_for(spaces: [Space], order: StackingOrder, at: Size, food: Food) -> Bool {
+  opaque
+
   at < spaces.size and every other: Size {
     not is_hazard(with_bin(spaces, at, food), order, at, other)
       and not is_hazard(with_bin(spaces, at, food), order, other, at)
@@ -31,6 +33,13 @@ pub fn safe_foods(spaces: [Space], order: StackingOrder, at: Size) -> List<Food>
 
   from = food_over(spaces, at).map(food => order.rank(food)) else 0
   to = food_under(spaces, at).map(food => order.rank(food) + 1) else order.foods.size
+  prove every food: Food {
+    is_safe_for(spaces, order, at, food) == (from <= order.rank(food) < to)
+  } by {
+    neighbors_decide(spaces, order, at, food)
+  }
+
+  proof ranks_are_positions(order)
   if from < to { order.foods[from..to] } else { [] }
 }
 
@@ -62,4 +71,21 @@ fn food_under(spaces: [Space], at: Size) -> Food? {
 
   drip = trace_drip(spaces, at)
   if drip.lands_on == :bin { spaces[drip.to].bin()?.food } else { none }
+}
+
+proof fn neighbors_decide(spaces: [Space], order: StackingOrder, at: Size, food: Food) {
+  require at < spaces.size <= Size.max_items()
+
+  spec is_endangered = food_over(spaces, at) is some(upper) and order.belongs_below(upper, food)
+  spec endangers = food_under(spaces, at) is some(lower) and order.belongs_below(food, lower)
+  claim is_safe_for(spaces, order, at, food) == not (is_endangered or endangers)
+
+  stocked = with_bin(spaces, at, food)
+  prove every from: Size {
+    is_exposed(stocked, from, at) == is_exposed(spaces, from, at)
+  }
+
+  prove every to: Size { is_exposed(stocked, at, to) == is_exposed(spaces, at, to) }
+  prove is_endangered == any from: Size { is_hazard(stocked, order, from, at) }
+  prove endangers == any to: Size { is_hazard(stocked, order, at, to) }
 }

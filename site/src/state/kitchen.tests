@@ -20,7 +20,7 @@ test "laying a tray doesn't erase a rent that this tab hadn't heard of" {
 
 test "no control acts on a cooler that its tab hasn't shown yet" {
   (screen, first, last) = each(
-    ("Shelves", "Move", "Make all 3"),
+    ("Shelves", "Move", "Make all 4"),
     ("Shelves", "Vacate", tile("A1-1")),
     ("Shelves", "Paint", "Undo"),
     ("Shelves", "Undo", "Redo"),

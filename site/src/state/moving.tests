@@ -7,7 +7,7 @@ with test_tabs
 test "a bin that's picked up shows where it can safely go" {
   tab = open_tab("/")
   paint(tab, ["Move"], ["C2-2"])
-  expect codes(tab, ".safe") == ["B5-2", "C3-1", "C4-3"]
+  expect codes(tab, ".safe") == ["C3-1", "C4-3"]
   tab.click(tile("C4-3"))
   expect tab.name_of(tile("C4-3")) == "C4-3: Zest Juice Bar, bucket of produce, wire shelf"
   expect tab.name_of(tile("C2-2")) == "C2-2: vacant, wire shelf"

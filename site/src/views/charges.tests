@@ -28,7 +28,7 @@ test "the bar is drawn to scale" {
 
 test "the proposed moves change nobody's charge, and painting does" {
   tab = open_screen("Shelves")
-  tab.click("Make all 3")
+  tab.click("Make all 4")
   go_to(tab, "Charges")
   expect column(tab, 4) == example_charges
   go_to(tab, "Shelves")

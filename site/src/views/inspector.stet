@@ -39,6 +39,7 @@ table describe_move(objection: Objection?) -> Str {
   some(:too_tall)      => "A bin wouldn't fit after this move."
   some(:less_headroom) => "This move would cost a tenant headroom."
   some(:drip_hazard)   => "This move would create a drip hazard."
+  some(:spoiled_space) => "This move would make an empty rented space unsafe for a food that it could hold now."
 }
 
 fn describe_drip(cooler: Cooler, at: Size) -> Text {

@@ -32,7 +32,7 @@ test "there's a warning until the hazards are cleared, and only the labels are p
   expect not tab.is_visible(css("h1, h2, select, .alert")) and tab.is_visible("A2-2")
   tab.set_printing(false)
   go_to(tab, "Shelves")
-  tab.click("Make all 3")
+  tab.click("Make all 4")
   go_to(tab, "Labels")
   expect not tab.is_visible(css(".alert"))
 }
