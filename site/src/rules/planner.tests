@@ -186,6 +186,15 @@ test "a tray is laid, or a tall bin left, only where no swap is safe" (seed: u64
   }
 }
 
+// The wording of a proposed move relies on this.
+test "a bin is never sent to a neighbor's empty space" (seed: u64) {
+  var rng = random.new(seed)
+  cooler = random_cooler(edit rng)
+  for step in steps_of(cooler.spaces, plan(cooler.spaces, cooler.order)) {
+    if step.to is some(to) and to.is_reserved() { expect to.tenant() == step.from.tenant() }
+  }
+}
+
 test "a step shows its spaces as the earlier moves left them" {
   rack = rack_of([[stocked(:poultry), vacant()]])
   steps = steps_of(rack, [:swap(0, 1), :add_tray(1)])

@@ -51,7 +51,7 @@ view StepRow(step: Step) {
     <Finding places={[step.from.place, target.place]}>
       if target.bin() is none {
         <strong>"Move {from} to {to}"</strong>
-        <small>"{mover}, {terms_of_move(step.from, target)}"</small>
+        <small>"{mover}, {terms_of_move(target)}"</small>
       } else {
         <strong>"Swap {from} with {to}"</strong>
         <small>"{mover} and {contents(target)}"</small>
@@ -74,8 +74,8 @@ fn possessive(name: Str) -> Text {
   if name.ends_with("s") { "{name}'" } else { "{name}'s" }
 }
 
-fn terms_of_move(from: Space, to: Space) -> Text {
-  if to.lease is none { return "trading for a vacant space" }
-  if to.tenant() == from.tenant() { return "into their own empty space" }
-  "trading spaces with {tenant_name(kitchen.cooler, to)}"
+// No bin is sent to a neighbor's empty space. The one that it left is either too low or unsafe for
+// its food, so the neighbor would lose by the trade.
+fn terms_of_move(to: Space) -> Text {
+  if to.lease is none { "trading for a vacant space" } else { "into their own empty space" }
 }
