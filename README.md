@@ -31,6 +31,8 @@ It opens on an example with eight tenants and a few things wrong.
   that clear them are listed beside the cooler. The arrow keys and Enter work on the spaces too.
 - **Tenants.** Add up to 12, each with the number of bins that they have at their busiest.
 - **Labels** and **Charges** print the shelf labels, and the month's charges with a slip for each tenant.
+  An empty rented space's label says which foods are safe there, and so does pointing at the space. A
+  run of four to six foods is given by its ends.
 - **Setup.** Shape up to 8 racks, drag the foods into your own stacking order, download or open a
   copy, or start an empty cooler.
 

@@ -6,19 +6,24 @@ import ../state/kitchen
 import ../state/moving
 import ../state/painting
 import ../state/pointing
-import ./wording { describe_space }
+import ./wording { describe_safe_foods, describe_space }
 
 pub view Inspector() {
   <div class="inspector screen-only">
     <div class="readout">
       if pointing.current is some(at) {
         <strong>{describe_space(kitchen.cooler, kitchen.cooler.spaces[at])}</strong>
-        <span class="fate" role="status">
-          if moving.held != at and moving.objections.get(at) is some(objection) {
-            {describe_move(objection)}
-          } else {
-            {describe_drip(kitchen.cooler, at)}
+        <span role="status">
+          if kitchen.cooler.spaces[at].is_reserved() {
+            <span class="safe-foods">{describe_safe_foods(kitchen.cooler, at)}</span> " "
           }
+          <span class="fate">
+            if moving.held != at and moving.objections.get(at) is some(objection) {
+              {describe_move(objection)}
+            } else {
+              {describe_drip(kitchen.cooler, at)}
+            }
+          </span>
         </span>
       } else {
         <strong>"Point at any bin to follow its drip."</strong>

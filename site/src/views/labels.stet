@@ -3,7 +3,7 @@ import icons { Icon }
 import ../rules/spaces { RackLetter, Space, TenantId }
 import ../state/kitchen
 import ./marks { FoodIcon }
-import ./wording { inches, tenant_name }
+import ./wording { describe_safe_foods, inches, tenant_name }
 
 pub view LabelsScreen() {
   var tenant: TenantId? = none
@@ -65,6 +65,8 @@ pub view LabelsScreen() {
 fn needs_label(space: Space) -> Bool { space.lease is not none or space.has_tray }
 
 view ShelfLabel(space: Space) {
+  at = kitchen.cooler.position_of(space.place) else return
+
   <article class="shelf-label" data-tenant={space.tenant()}>
     <div class="band">
       <h3>{tenant_name(kitchen.cooler, space)}</h3>
@@ -72,10 +74,13 @@ view ShelfLabel(space: Space) {
     </div>
     if space.bin() is some(bin) {
       <p class="contents"><FoodIcon food={bin.food}/>{bin.food.label}</p>
+    } else if space.lease is none {
+      <p class="contents muted">"Available to rent"</p>
     } else {
-      <p class="contents muted">
-        if space.lease is none { "Available to rent" } else { "Reserved" }
-      </p>
+      <div class="reserved">
+        <p class="contents muted">"Reserved"</p>
+        <p class="safe-foods">{describe_safe_foods(kitchen.cooler, at)}</p>
+      </div>
     }
     <p class="notes">
       <span>"Bins up to {inches(space.headroom)}"</span>

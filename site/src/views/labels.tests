@@ -1,5 +1,8 @@
-import test_tabs { css }
-import ../steps { go_to, open_screen, paint }
+import test_tabs { BrowserTab, css }
+import ../rules/cooler { Cooler }
+import ../rules/food { StackingOrder }
+import ../rules/sketch { cooler_of, empty, stocked, vacant }
+import ../steps { go_to, open_screen, open_with, paint, tile }
 
 with test_tabs
 
@@ -60,4 +63,81 @@ test "a filter is dropped when its tenant or rack goes, and the other is kept" {
   go_to(other, screen)
   for button in buttons { other.click(button) }
   expect tab.count(css(".shelf-label")) == count
+}
+
+// The space's label has these words, and so has the readout when the space is pointed at.
+fn expect_safe_foods(tab: BrowserTab, code: Str, words: Text) {
+  go_to(tab, "Labels")
+  at = tab.texts(css(".shelf-label:has(.safe-foods) b")).find(code) else panic("it has a label")
+  expect tab.texts(css(".safe-foods"))[at] == words
+  go_to(tab, "Shelves")
+  tab.hover(tile(code))
+  expect tab.texts(css(".safe-foods")) == [words]
+}
+
+test "an empty rented space says what's safe in it, as trays come and go" {
+  tab = open_with(cooler_of([
+    [stocked(:seafood), empty(1), stocked(:eggs)],
+    [stocked(:poultry), empty(1), stocked(:ready)],
+  ]))
+  expect_safe_foods(tab, "A2-1", "Safe for raw seafood, raw whole cuts and raw eggs only.")
+  expect_safe_foods(tab, "A2-2", "No food is safe here.")
+  paint(tab, ["Solid tray"], ["A2-2"])
+  expect_safe_foods(tab, "A2-2", "Safe for raw poultry only.")
+  paint(tab, ["Solid tray"], ["A1-2"])
+  expect_safe_foods(tab, "A2-2", "Safe for any food.")
+  paint(tab, ["Wire shelf"], ["A2-2"])
+  expect_safe_foods(tab, "A2-2", "Safe for ready-to-eat food only.")
+}
+
+test "a neighbor's space stays safe after the proposed move, and says so if one by hand spoils it" {
+  tab = open_with(cooler_of([[stocked(:poultry), stocked(:ready)], [vacant(), empty(1)]]))
+  tab.click("Make this move")
+  expect_safe_foods(tab, "A2-2", "Safe for any food.")
+  paint(tab, ["Undo", "Move"], ["A1-1", "A1-2"])
+  expect_safe_foods(tab, "A2-2", "Safe for raw poultry only.")
+}
+
+test "a tenant who moves into their own empty space is told what's safe in the one they left" {
+  tab = open_with(cooler_of([[stocked(:poultry), stocked(:ready)], [empty(0), stocked(:poultry)]]))
+  tab.click("Make this move")
+  expect_safe_foods(tab, "A1-1", "Safe for ready-to-eat food only.")
+}
+
+test "only the empty rented spaces' labels name safe foods, whatever the filter" {
+  tab = open_screen("Labels")
+  expect tab.texts(css(".shelf-label:has(.safe-foods) b"))
+    == ["A3-1", "A4-2", "A4-4", "B4-2", "C3-1"]
+  tab.type("Tenant", "Green Fork Salads")
+  expect tab.texts(css(".safe-foods")) == ["Safe for produce only."]
+}
+
+// A4 paper is 718 pixels wide inside its margins.
+test "the longest words fit a printed label, and make it no larger than the others" {
+  (order, words) = each(
+    (
+      StackingOrder.usual(),
+      "Safe for ready-to-eat food through raw ground meat in the stacking order.",
+    ),
+    (
+      StackingOrder {
+        foods: [:ready, :whole_cuts, :ground_meat, :produce, :seafood, :eggs, :poultry],
+      },
+      "Safe for ready-to-eat food, raw whole cuts and raw ground meat only.",
+    ),
+  )
+  cooler = cooler_of([
+    [stocked(:ready), empty(1), stocked(:ground_meat)],
+    [stocked(:ready), stocked(:ready), stocked(:ready)],
+    [stocked(:ready), stocked(:ready), stocked(:ready)],
+  ])
+  tab = open_with(Cooler { ..cooler, order })
+  go_to(tab, "Labels")
+  tab.resize(718, 1000)
+  tab.set_printing(true)
+  expect tab.is_visible(words) and not tab.overflows_horizontally(css(".safe-foods"))
+  boxes = tab.bounding_boxes(css(".shelf-label"))
+  expect boxes.all(
+    box => box.height == boxes[0].height and (box.width - boxes[0].width).abs() < 1.0
+  )
 }

@@ -1,6 +1,8 @@
 // The phrases in which the page speaks of spaces, bins and money.
 import locale
 import ../rules/cooler { Cooler, Usd }
+import ../rules/food { Food }
+import ../rules/safe_foods { safe_foods }
 import ../rules/spaces { Bin, Space }
 
 pub fn dollars(amount: Usd) -> Text { locale.money(amount, "USD") }
@@ -18,4 +20,17 @@ pub fn describe_space(cooler: Cooler, space: Space) -> Text {
   tenant = cooler.tenant(space.tenant()) else return "{space.place.code()}: vacant, {shelf}"
   contents = space.bin().map(bin_phrase) else "empty"
   "{space.place.code()}: {tenant.name}, {contents}, {shelf}"
+}
+
+// A long run is given by its ends, so that it fits on a label.
+pub fn describe_safe_foods(cooler: Cooler, at: Size) -> Text {
+  names = safe_foods(cooler.spaces, cooler.order, at).map(food => food.label.lower_ascii())
+  if names.size == Food.all.size { return "Safe for any food." }
+  match names {
+    [] => "No food is safe here."
+    [one] => "Safe for {one} only."
+    [one, two] => "Safe for {one} and {two} only."
+    [one, two, three] => "Safe for {one}, {two} and {three} only."
+    else => "Safe for {names[0]} through {names[names.size - 1]} in the stacking order."
+  }
 }

@@ -1,0 +1,32 @@
+import random
+import ../rules/drips { hazards }
+import ../rules/food { StackingOrder }
+import ../rules/sketch { random_cooler, stocked }
+
+// The foods that a reader would take these words to allow.
+fn foods_meant(words: Str, order: StackingOrder) -> List<Food> {
+  if words == "Safe for any food." { return order.foods }
+  (before, some(after)) = words.cut_text(" through ") else return foods_named(words, order)
+  ([first], [last]) =
+    (foods_named(before, order), foods_named(after, order)) else panic("a run has two ends")
+  order.foods[order.rank(first)..order.rank(last) + 1]
+}
+
+fn foods_named(words: Str, order: StackingOrder) -> List<Food> {
+  order.foods.filter(food => words.contains(food.label.lower_ascii()))
+}
+
+test "a food is called safe exactly when a bin of it there would be in no hazard" (seed: u64) {
+  var rng = random.new(seed)
+  cooler = random_cooler(edit rng)
+  for at, space in cooler.spaces {
+    if not space.is_reserved() { continue }
+    harmless = cooler.order.foods.filter(food => {
+      var tried = copy cooler.spaces
+      tried[at].lease = stocked(food).lease
+      hazards(tried, cooler.order).all(hazard => hazard.from != at and hazard.to != at)
+    })
+
+    expect foods_meant(describe_safe_foods(cooler, at), cooler.order) == harmless
+  }
+}
