@@ -65,6 +65,15 @@ test "ready-to-eat food isn't moved under a neighbor's empty space" {
   expect not may_propose(rack, usual, :swap(1, 3))
 }
 
+test "produce isn't moved under poultry, though another bin would be between them" {
+  rack = rack_of([
+    [stocked(:produce), stocked(:ready), stocked(:ready)],
+    [stocked(:poultry), stocked(:ready), vacant()],
+  ])
+  expect plan(rack, usual)[0] == :swap(0, 2)
+  check_plan(rack, usual)
+}
+
 fn random_space(edit rng: random.Rng) -> Space {
   bin = Bin { food: Food.all[rng.below(7)], size: BinSize.all[rng.below(3)] }
   lease: Lease? = match rng.below(6) {

@@ -55,6 +55,19 @@ test "a move that spoils an empty rented space isn't marked safe, and can still 
   expect tab.texts(tile(to, part: ".food")) == [food]
 }
 
+test "a move that's out of order in its column isn't marked safe, and can still be made" {
+  tab = open_with(cooler_of([
+    [stocked(:produce), stocked(:ready), stocked(:ready)],
+    [stocked(:poultry), stocked(:ready), vacant()],
+  ]))
+  paint(tab, ["Move"], ["A1-1"])
+  tab.hover(tile("A3-2"))
+  expect codes(tab, ".safe") == ["A3-1"]
+  expect tab.texts(css(".fate")) == ["This move would put a bin out of order in its column."]
+  tab.click(tile("A3-2"))
+  expect tab.texts(tile("A3-2", part: ".food")) == ["Produce"]
+}
+
 test "a bin is let go at a second click, another tool or an Undo, and an empty space isn't picked up" {
   tab = open_tab("/")
   paint(tab, ["Solid tray"], ["A1-1"])
