@@ -8,7 +8,7 @@ pub type Surface = bin | tray | floor
 pub data Drip { from: Size, to: Size, lands_on: Surface }
 
 // A drip leaves a space downward if that has no tray, and enters the next if there is one.
-spec fn is_open_below(spaces: [Space], at: Size) -> Bool {
+pub spec fn is_open_below(spaces: [Space], at: Size) -> Bool {
   at < spaces.size and not spaces[at].has_tray and not is_lowest(spaces, at)
 }
 

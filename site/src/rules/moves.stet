@@ -3,6 +3,7 @@ import ./drips { endangered_by, is_hazard }
 import ./food { Food, StackingOrder }
 import ./safe_foods { is_safe_for, safe_foods }
 import ./spaces { Space, TenantId, spaces_rented }
+import ./stacking { is_in_order }
 
 // In a swap, two spaces trade their tenants and their bins. Trays stay on their shelves.
 pub type Move = swap(from: Size, to: Size) | add_tray(at: Size)
@@ -123,11 +124,18 @@ pub spec fn keeps_safe_foods(spaces: [Space], order: StackingOrder, move: Move) 
   }
 }
 
+pub spec fn moved_bins_are_in_order(spaces: [Space], order: StackingOrder, move: Move) -> Bool {
+  move.is_within(spaces) and every at: Size {
+    if move.changes(at) { is_in_order(after_move(spaces, move), order, at) }
+  }
+}
+
 pub spec fn is_safe(spaces: [Space], order: StackingOrder, move: Move) -> Bool {
   creates_no_hazard(spaces, order, move)
     and keeps_space(spaces, move)
     and moved_bins_fit(spaces, move)
     and keeps_safe_foods(spaces, order, move)
+    and moved_bins_are_in_order(spaces, order, move)
 }
 
 // Planning asks this of every swap that it considers, so the quick checks come first.

@@ -135,6 +135,28 @@ fn loses_a_food(rack: [Space], order: StackingOrder, move: Move) -> Bool {
   false
 }
 
+fn breaks_the_order(rack: [Space], order: StackingOrder, move: Move) -> Bool {
+  :swap(from, to) = move else return false
+  after = after_move(rack, move)
+  for i, upper in after {
+    for j, lower in after {
+      if i != from and i != to and j != from and j != to { continue }
+      (some(top), some(bottom)) = (upper.bin(), lower.bin()) else continue
+      if not share_a_column(upper, lower) or upper.place.shelf >= lower.place.shelf { continue }
+
+      is_parted = after.any(
+        it => it.has_tray
+          and share_a_column(it, upper)
+          and upper.place.shelf <= it.place.shelf < lower.place.shelf
+      )
+      belongs_on_top = order.foods.first_where(food => food == top.food or food == bottom.food)
+      if not is_parted and belongs_on_top != top.food { return true }
+    }
+  }
+
+  false
+}
+
 fn check_plan(take rack: List<Space>, order: StackingOrder) {
   var names = List.filled_by(rack.size, at => at)
   moves = plan(rack, order)
@@ -142,6 +164,7 @@ fn check_plan(take rack: List<Space>, order: StackingOrder) {
     before = dripping_pairs(rack, order, names)
     expect before.size == hazards(rack, order).size
     expect not loses_a_food(rack, order, move)
+    expect not breaks_the_order(rack, order, move)
     rack = after_move(rack, move)
     if move is :swap(from, to) { names.swap(from, to) }
     expect dripping_pairs(rack, order, names).all(pair => before.has(pair))
