@@ -61,6 +61,8 @@ These are **proved**, in site/src/rules:
   of the kitchen's order. After each proposed move, every empty rented space is safe for each food that
   it was just before. One that was traded is judged in its new place. The one exception is a space
   that receives its own tenant's bin, whatever is then safe in the space that the bin left.
+- **A column's order** (stacking.stet, moves.stet). After a proposed trade, each bin that it moved is in
+  the kitchen's order with every bin above and below it, as far as a tray that comes between them.
 - **Planning ends** (planner.stet, progress.stet), and without a panic. Each move leaves fewer problems,
   which are hazards and bins that are too tall, so there are no more moves than problems.
 - **Making the moves** (outcome.stet). Making a plan's moves up to any point leaves a cooler with no
@@ -111,6 +113,8 @@ The proofs stop at those functions, so these are **only tested**:
 - A move trades two spaces, with their tenants and bins, and trays stay put. Where no trade is safe,
   the page proposes a tray. It never rents anyone more space, so a shortage is left to the manager.
 - A move by hand may be unsafe, since it may record what someone has done. The page marks the safe ones.
+  Of the others it gives the first reason that applies: a new hazard, a bin that wouldn't fit, lost
+  headroom, an empty rented space that would lose a food, and then the column's order.
 - Every space costs the same, stocked or empty, so moves change nobody's charge.
 - Money is in dollars. The month is only a heading: charges go by the shelves as they're painted now.
   It turns to each new month within a minute, even if another was chosen.

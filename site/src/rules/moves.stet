@@ -3,12 +3,12 @@ import ./drips { endangered_by, is_hazard }
 import ./food { Food, StackingOrder }
 import ./safe_foods { is_safe_for, safe_foods }
 import ./spaces { Space, TenantId, spaces_rented }
-import ./stacking { is_in_order }
+import ./stacking { is_in_order, is_misplaced }
 
 // In a swap, two spaces trade their tenants and their bins. Trays stay on their shelves.
 pub type Move = swap(from: Size, to: Size) | add_tray(at: Size)
 
-pub type Objection = too_tall | less_headroom | drip_hazard | spoiled_space
+pub type Objection = too_tall | less_headroom | drip_hazard | spoiled_space | out_of_order
 
 pub fn Move.is_within(self, spaces: [Space]) -> Bool {
   match self {
@@ -144,7 +144,9 @@ pub fn may_propose(spaces: [Space], order: StackingOrder, move: Move) -> Bool {
   claim result == is_safe(spaces, order, move)
 
   if squeezes_a_bin(spaces, move) or takes_headroom(spaces, move) { return false }
-  not creates_hazard(spaces, order, move) and not spoils_a_space(spaces, order, move)
+  not misplaces_a_bin(spaces, order, move)
+    and not creates_hazard(spaces, order, move)
+    and not spoils_a_space(spaces, order, move)
 }
 
 // Why the page wouldn't propose this move, or none if it's safe.
@@ -157,11 +159,13 @@ pub fn objection_to(spaces: [Space], order: StackingOrder, move: Move) -> Object
   claim if result == :too_tall { not moved_bins_fit(spaces, move) }
   claim if result == :less_headroom { not keeps_space(spaces, move) }
   claim if result == :spoiled_space { not keeps_safe_foods(spaces, order, move) }
+  claim if result == :out_of_order { not moved_bins_are_in_order(spaces, order, move) }
 
   if creates_hazard(spaces, order, move) { return :drip_hazard }
   if squeezes_a_bin(spaces, move) { return :too_tall }
   if takes_headroom(spaces, move) { return :less_headroom }
   if spoils_a_space(spaces, order, move) { return :spoiled_space }
+  if misplaces_a_bin(spaces, order, move) { return :out_of_order }
   none
 }
 
@@ -213,4 +217,13 @@ fn spoils_a_space(spaces: [Space], order: StackingOrder, move: Move) -> Bool {
   }
 
   false
+}
+
+fn misplaces_a_bin(spaces: [Space], order: StackingOrder, move: Move) -> Bool {
+  require move.is_within(spaces)
+  claim result == not moved_bins_are_in_order(spaces, order, move)
+
+  :swap(from, to) = move else return false
+  after = after_move(spaces, move)
+  is_misplaced(after, order, from) or is_misplaced(after, order, to)
 }

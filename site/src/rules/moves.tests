@@ -41,3 +41,33 @@ test "a bin can go where it only just fits, and not where it doesn't" {
   expect objection_to(rack, usual, :swap(0, 2)) == :too_tall
   expect objection_to(rack, usual, :swap(2, 0)) == :too_tall
 }
+
+test "a bin is in order with its whole column, as far as a tray between them" {
+  (poultry, ready, produce) = (stocked(:poultry), stocked(:ready), stocked(:produce))
+  for (column, to, is_parted) in [
+    ([poultry, ready, vacant()], 3, false),
+    ([poultry, ready, on_tray(vacant())], 3, false),
+    ([poultry, on_tray(ready), vacant()], 3, true),
+    ([on_tray(poultry), ready, vacant()], 3, true),
+    ([vacant(), poultry, ready], 1, false),
+    ([vacant(), poultry, on_tray(ready)], 1, false),
+    ([vacant(), on_tray(poultry), ready], 1, true),
+    ([on_tray(vacant()), poultry, ready], 1, true),
+  ] {
+    rack = rack_of([[produce], column])
+    objection: Objection? = if is_parted { none } else { :out_of_order }
+    expect objection_to(rack, usual, :swap(0, to)) == objection
+    expect objection_to(rack, usual, :swap(to, 0)) == objection
+  }
+}
+
+test "a move into a tenant's own empty space may not spoil another of theirs" {
+  rack = rack_of([[stocked(:poultry)], [empty(0), empty(0)]])
+  expect objection_to(rack, usual, :swap(0, 1)) == :spoiled_space
+  expect objection_to(rack, usual, :swap(0, 2)) is none
+}
+
+test "a bin can't leave if it's sheltering an empty rented space" {
+  rack = rack_of([[stocked(:poultry), stocked(:ready), empty(1)], [vacant()]])
+  expect objection_to(rack, usual, :swap(1, 3)) == :spoiled_space
+}

@@ -1,5 +1,6 @@
 import random
 import ./food { Food }
+import ./moves { objection_to }
 import ./sketch { empty, rack_of, random_cooler, stocked, vacant }
 import ./spaces { Bin, BinSize, Lease }
 
@@ -188,6 +189,23 @@ test "so does following a plan for racks of different shapes" (seed: u64) {
   var rng = random.new(seed)
   cooler = random_cooler(edit rng)
   check_plan(cooler.spaces, cooler.order)
+}
+
+test "a swap is refused for an empty space or a column's order just when the model says so" (
+  seed: u64,
+) {
+  var rng = random.new(seed)
+  cooler = random_cooler(edit rng)
+  (rack, order, from) = (cooler.spaces, cooler.order, rng.below(cooler.spaces.size))
+  for to in 0..rack.size {
+    swap = Move.swap(from, to)
+    match objection_to(rack, order, swap) {
+      none => expect not loses_a_food(rack, order, swap) and not breaks_the_order(rack, order, swap)
+      some(:spoiled_space) => expect loses_a_food(rack, order, swap)
+      some(:out_of_order) => expect breaks_the_order(rack, order, swap)
+      else => continue
+    }
+  }
 }
 
 fn has_safe_swap(spaces: [Space], order: StackingOrder, from: Size) -> Bool {

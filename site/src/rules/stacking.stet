@@ -2,9 +2,10 @@
 // drip would reach.
 import ./drips { is_open_below }
 import ./food { StackingOrder }
-import ./spaces { Space }
+import ./spaces { Space, is_lowest }
 
-// The food in `from` is above one that it belongs below. Other bins may be between them, but no tray.
+// The food in `from` is above one that it belongs below. Other bins may be between them, but no
+// tray.
 spec fn is_out_of_order(spaces: [Space], order: StackingOrder, from: Size, to: Size) -> Bool {
   from < to < spaces.size
     and (every at in from..to { is_open_below(spaces, at) })
@@ -19,4 +20,22 @@ pub spec fn is_in_order(spaces: [Space], order: StackingOrder, at: Size) -> Bool
   every other: Size {
     not is_out_of_order(spaces, order, at, other) and not is_out_of_order(spaces, order, other, at)
   }
+}
+
+pub fn is_misplaced(spaces: [Space], order: StackingOrder, at: Size) -> Bool {
+  require at < spaces.size
+  claim result == not is_in_order(spaces, order, at)
+
+  food = spaces[at].bin()?.food else return false
+  for above in reverse 0..at {
+    if spaces[above].has_tray or is_lowest(spaces, above) { break }
+    if spaces[above].bin() is some(upper) and order.belongs_below(upper.food, food) { return true }
+  }
+
+  for below in at + 1..spaces.size {
+    if spaces[below - 1].has_tray or is_lowest(spaces, below - 1) { break }
+    if spaces[below].bin() is some(lower) and order.belongs_below(food, lower.food) { return true }
+  }
+
+  false
 }

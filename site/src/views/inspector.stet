@@ -45,6 +45,7 @@ table describe_move(objection: Objection?) -> Str {
   some(:less_headroom) => "This move would cost a tenant headroom."
   some(:drip_hazard)   => "This move would create a drip hazard."
   some(:spoiled_space) => "This move would make an empty rented space unsafe for a food that it could hold now."
+  some(:out_of_order)  => "This move would put a bin out of order in its column."
 }
 
 fn describe_drip(cooler: Cooler, at: Size) -> Text {
