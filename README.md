@@ -100,7 +100,7 @@ The proofs stop at those functions, so these are **only tested**:
 - That planning lays a tray, or leaves a bin that's too tall, only where no swap is safe at that point.
   It takes the best move for one problem at a time, so there may be a shorter plan. No claim limits how
   long it takes. Timed by hand, a click on the largest cooler took 0.2 s when it was stocked at random,
-  and 1.7 s in the worst case found, where most bins are too tall.
+  and 0.3 s in the worst case found, where many bins are too tall and have nowhere to go.
 - All that the page draws, says and prints, and Undo, saving and loading. Printing is tested by its
   style sheet (test/printing.sh compares pictures of it), and not on paper.
 

@@ -1,7 +1,7 @@
 // The moves that the page may propose, and the check that each of them has to pass.
 import ./drips { endangered_by, is_hazard }
 import ./food { Food, StackingOrder }
-import ./safe_foods { is_safe_for, safe_foods }
+import ./safe_foods { is_safe_for, safe_foods, trays_keep_food_safe }
 import ./spaces { Space, TenantId, spaces_rented }
 import ./stacking { is_in_order, is_misplaced }
 
@@ -136,6 +136,21 @@ pub spec fn is_safe(spaces: [Space], order: StackingOrder, move: Move) -> Bool {
     and moved_bins_fit(spaces, move)
     and keeps_safe_foods(spaces, order, move)
     and moved_bins_are_in_order(spaces, order, move)
+}
+
+// So a plan can always fall back on a tray.
+pub proof fn tray_is_safe(spaces: [Space], order: StackingOrder, tray: Size) {
+  require tray < spaces.size
+  claim is_safe(spaces, order, :add_tray(tray))
+
+  after = after_move(spaces, :add_tray(tray))
+  prove every at: Size {
+    every food: Food {
+      if is_safe_for(spaces, order, at, food) { is_safe_for(after, order, at, food) }
+    }
+  } by {
+    trays_keep_food_safe(spaces, after, order, at, food)
+  }
 }
 
 // Planning asks this of every swap that it considers, so the quick checks come first.

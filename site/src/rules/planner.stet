@@ -1,7 +1,7 @@
 // Proposes the moves that clear a cooler's hazards, and finds room for bins that are too tall.
 import ./drips { hazards, is_hazard }
 import ./food { StackingOrder }
-import ./moves { Move, after_move, after_moves, is_safe, may_propose }
+import ./moves { Move, after_move, after_moves, is_safe, may_propose, tray_is_safe }
 import ./progress {
   has_problem, problem_count, safe_swap_clears_a_problem, tray_clears_a_problem, clears_a_problem,
 }
@@ -27,8 +27,9 @@ pub fn plan(spaces: [Space], order: StackingOrder) -> List<Move> {
   claim terminates
   claim never panics
 
-  var moves = List<Move>(), current: List<Space> = spaces
-  while next_move(current, order) is some(move) {
+  var moves = List<Move>(), current: List<Space> = spaces, last_tall_move: Move? = none
+  while next_move(current, order, last_tall_move) is some(move) {
+    invariant if last_tall_move is some(last) { last.is_within(current) }
     invariant current == after_moves(spaces, moves)
     invariant every turn, made in moves { is_safe(after_moves(spaces, moves[..turn]), order, made) }
     invariant every turn, made in moves {
@@ -38,6 +39,7 @@ pub fn plan(spaces: [Space], order: StackingOrder) -> List<Move> {
     invariant moves.size + problem_count(current, order) <= problem_count(spaces, order)
     decreases problem_count(current, order)
 
+    if hazards(current, order).is_empty() { last_tall_move = move }
     current = after_move(current, move)
     moves.push(move)
   }
@@ -45,9 +47,10 @@ pub fn plan(spaces: [Space], order: StackingOrder) -> List<Move> {
   moves
 }
 
-// This goes only by the shelves as they are, so making a plan's first move leaves the rest of the
-// plan as it was.
-fn next_move(spaces: [Space], order: StackingOrder) -> Move? {
+// The answer goes only by the shelves as they are, so making a plan's first move leaves the rest of
+// the plan as it was. `last_tall_move` just saves searching again.
+fn next_move(spaces: [Space], order: StackingOrder, last_tall_move: Move?) -> Move? {
+  proved require if last_tall_move is some(last) { last.is_within(spaces) }
   claim if result is some(move) {
     is_safe(spaces, order, move) and clears_a_problem(spaces, order, move)
   }
@@ -60,24 +63,39 @@ fn next_move(spaces: [Space], order: StackingOrder) -> Move? {
 
   // A tray has to be bought and washed, so it's the last resort.
   if hazards(spaces, order).first() is some(hazard) {
+    proof tray_is_safe(spaces, order, hazard.from)
     proof tray_clears_a_problem(spaces, order, hazard.from, hazard.to)
     return checked_swap(spaces, order, [hazard.from, hazard.to]) else Move.add_tray(hazard.from)
   }
 
+  // Tall bins are tried in order, so those before the one that last moved had nowhere to go then.
   for at, space in spaces {
-    if space.is_overfull() and checked_swap(spaces, order, [at]) is some(move) { return move }
+    if not space.is_overfull() { continue }
+    stuck_until = if last_tall_move is some(:swap(from, _)) and at < from {
+      last_tall_move
+    } else {
+      none
+    }
+
+    if checked_swap(spaces, order, [at], stuck_until: stuck_until) is some(move) { return move }
   }
 
   none
 }
 
-fn checked_swap(spaces: [Space], order: StackingOrder, movable: [Size]) -> Move? {
+fn checked_swap(
+  spaces: [Space],
+  order: StackingOrder,
+  movable: [Size],
+  stuck_until: Move? = none,
+) -> Move? {
   proved require every at in movable { has_problem(spaces, order, at) }
+  proved require if stuck_until is some(move) { move.is_within(spaces) }
   claim if result is some(move) {
     is_safe(spaces, order, move) and clears_a_problem(spaces, order, move)
   }
 
-  swap = try best_swap(spaces, order, movable)
+  swap = try best_swap(spaces, order, movable, stuck_until)
   if not may_propose(spaces, order, swap) { return none }
   proof safe_swap_clears_a_problem(spaces, order, swap)
   swap

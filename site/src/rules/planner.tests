@@ -45,6 +45,24 @@ test "two buckets don't take turns at the only space that's tall enough" {
   expect plan(rack, usual).is_empty()
 }
 
+test "a tall bin that had nowhere to go is moved once another has made way" {
+  (poultry, ready) = (stocked(:poultry, size: :bucket), stocked(:ready, size: :bucket))
+  in_the_way = stocked(:ready, tenant: 1, size: :bucket)
+  blocked_there = rack_of([
+    [poultry],
+    [empty(0, headroom: 18), in_the_way],
+    [vacant(headroom: 18), stocked(:ready)],
+  ])
+  expect plan(blocked_there, usual) == [:swap(2, 3), :swap(0, 1)]
+
+  blocked_here = rack_of([
+    [ready, in_the_way],
+    [stocked(:poultry, headroom: 18)],
+    [stocked(:poultry, tenant: 1, headroom: 18)],
+  ])
+  expect plan(blocked_here, usual) == [:swap(1, 3), :swap(0, 2)]
+}
+
 test "poultry isn't moved over a neighbor's empty space" {
   rack = rack_of([[stocked(:poultry), stocked(:ready)], [vacant(), empty(1)]])
   expect plan(rack, usual) == [:swap(1, 2)]

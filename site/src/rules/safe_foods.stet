@@ -89,3 +89,28 @@ proof fn neighbors_decide(spaces: [Space], order: StackingOrder, at: Size, food:
   prove is_endangered == any from: Size { is_hazard(stocked, order, from, at) }
   prove endangers == any to: Size { is_hazard(stocked, order, at, to) }
 }
+
+pub proof fn trays_keep_food_safe(
+  before: [Space],
+  after: [Space],
+  order: StackingOrder,
+  at: Size,
+  food: Food,
+) {
+  require after.size == before.size <= Size.max_items() and is_safe_for(before, order, at, food)
+  require every each, was in before {
+    after[each].place == was.place
+      and after[each].lease == was.lease
+      and (after[each].has_tray or not was.has_tray)
+  }
+
+  claim is_safe_for(after, order, at, food)
+
+  prove every from: Size {
+    every to: Size {
+      if is_exposed(with_bin(after, at, food), from, to) {
+        is_exposed(with_bin(before, at, food), from, to)
+      }
+    }
+  }
+}

@@ -20,9 +20,16 @@ pub spec fn moves_one_of(spaces: [Space], movable: [Size], move: Move) -> Bool {
   move.is_within(spaces) and move is :swap(from, _) and movable.has(from)
 }
 
-// The best safe swap that moves the bin in one of these spaces.
-pub fn best_swap(spaces: [Space], order: StackingOrder, movable: [Size]) -> Move? {
+// The best safe swap that moves the bin in one of these spaces. If they had none just before the
+// move `stuck_until`, only a swap in a column that it changed can be safe now.
+pub fn best_swap(
+  spaces: [Space],
+  order: StackingOrder,
+  movable: [Size],
+  stuck_until: Move?,
+) -> Move? {
   proved require every from in movable { from < spaces.size }
+  proved require if stuck_until is some(move) { move.is_within(spaces) }
   claim if result is some(move) { moves_one_of(spaces, movable, move) }
 
   var best: (Cost, Move)? = none
@@ -32,6 +39,12 @@ pub fn best_swap(spaces: [Space], order: StackingOrder, movable: [Size]) -> Move
     for to in 0..spaces.size {
       invariant if best is some((_, move)) { moves_one_of(spaces, movable, move) }
 
+      if stuck_until is some(last)
+          and not touches_column(spaces, last, from)
+          and not touches_column(spaces, last, to) {
+        continue
+      }
+
       cost = cost_of(spaces, order, from, to) else continue
       if best is some((least, _)) and least <= cost { continue }
       best = (cost, Move.swap(from, to))
@@ -39,6 +52,15 @@ pub fn best_swap(spaces: [Space], order: StackingOrder, movable: [Size]) -> Move
   }
 
   (try best).1
+}
+
+fn touches_column(spaces: [Space], move: Move, at: Size) -> Bool {
+  here = spaces[at].place
+  match move {
+    :swap(from, to) =>
+      here.shares_column_with(spaces[from].place) or here.shares_column_with(spaces[to].place)
+    :add_tray(tray) => here.shares_column_with(spaces[tray].place)
+  }
 }
 
 // This is none for a swap that isn't safe. Drips stay in their column, so only the one or two

@@ -40,6 +40,10 @@ pub data Space { place: Place, headroom: Headroom, has_tray: Bool = false, lease
 // "B2-3" is in rack B, on the second shelf from the top, third from the left.
 pub fn Place.code(self) -> Text { "{@rack.label}{@shelf + 1}-{@column + 1}" }
 
+pub fn Place.shares_column_with(self, other: Place) -> Bool {
+  @rack == other.rack and @column == other.column
+}
+
 // The other rules' claims are written in terms of these two.
 pub fn Space.tenant(self) -> TenantId? {
   claim if @lease is some(lease) { result == lease.tenant } else { result is none }
@@ -71,8 +75,7 @@ pub fn is_lowest(spaces: [Space], at: Size) -> Bool {
   require at < spaces.size
 
   if at + 1 == spaces.size { return true }
-  (here, next) = (spaces[at].place, spaces[at + 1].place)
-  here.rack != next.rack or here.column != next.column
+  not spaces[at].place.shares_column_with(spaces[at + 1].place)
 }
 
 pub fn spaces_rented(spaces: [Space], tenant: TenantId) -> Size {
