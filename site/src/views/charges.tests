@@ -1,5 +1,5 @@
 import clock { FakeClock }
-import test_tabs { css, open_blank_tab, wait }
+import test_tabs { BrowserTab, css, open_blank_tab, wait }
 import time
 import ../steps { column, go_to, open_screen, paint }
 
@@ -44,6 +44,32 @@ test "a new rent is divided, and one that isn't a sum of money is refused" {
     tab.press("tab")
     expect tab.texts(css(".stats dd")) == ["$440.00", "$80.00", "$520.00"]
   }
+}
+
+test "a rent can be typed as the page writes it" {
+  tab = open_screen("Charges")
+  for (typed, rent) in [
+    ("$2,500", "$2,500.00"), (" 1,234.50 ", "$1,234.50"), ("$1,000,000.00", "$1,000,000.00"),
+  ] {
+    expect enter_rent(tab, typed) == rent
+  }
+
+  expect tab.count(css(".toast")) == 0
+}
+
+test "a rent that's refused changes nothing, and gets an example of a sum" {
+  tab = open_screen("Charges")
+  expect enter_rent(tab, each("2,50", "25,00.00", "2.500,00", "$1,000,000.01", "lots"))
+    == "$2,400.00"
+  expect tab.value("Monthly rent ($)") == "2400.00" and tab.is_disabled("Undo")
+  expect tab.is_visible("Enter the rent as a sum from $0 to $1,000,000, such as $2,500.00.")
+}
+
+// Returns the rent that the page then shows.
+fn enter_rent(tab: BrowserTab, typed: Str) -> Text {
+  tab.type("Monthly rent ($)", typed)
+  tab.press("enter")
+  tab.texts(css(".stats dd"))[2]
 }
 
 test "a slip has the month, the charge and the spaces, and is printed without the controls" {
