@@ -1,7 +1,7 @@
 import clock { FakeClock }
 import test_tabs { BrowserTab, css, open_blank_tab, wait }
 import time
-import ../steps { column, go_to, open_screen, paint }
+import ../steps { column, go_to, open_screen, paint, saved_cooler }
 
 with test_tabs
 
@@ -55,6 +55,16 @@ test "a rent can be typed as the page writes it" {
   }
 
   expect tab.count(css(".toast")) == 0
+}
+
+test "whatever the page writes for a rent, of any length, can be typed back in" {
+  tab = open_screen("Charges")
+  for dropped in 0..=8 {
+    rent = Usd.units(90_807_065 / 10.pow(dropped))
+    written = enter_rent(tab, "{rent}")
+    expect enter_rent(tab, "1") == "$1.00"
+    expect enter_rent(tab, written) == written and saved_cooler(tab)?.rent == rent
+  }
 }
 
 test "a rent that's refused changes nothing, and gets an example of a sum" {
