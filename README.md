@@ -118,6 +118,9 @@ The proofs stop at those functions, so these are **only tested**:
 - Every space costs the same, stocked or empty, so moves change nobody's charge.
 - Money is in dollars. The month is only a heading: charges go by the shelves as they're painted now.
   It turns to each new month within a minute, even if another was chosen.
+- A rent is from $0 to $1,000,000. It may have a leading dollar sign, spaces at either end, commas that
+  group the dollars in threes, and up to two decimals. Any other comma is refused, whatever the
+  browser's language. A refusal gives an example, and leaves the rent as it was.
 - A rent, a headroom or a rack's name is saved at Enter, or on leaving its field.
 - A tab that has missed another's save catches up at its next change, and asks for that change again.
   If two tabs save within a few milliseconds, the later one wins, since the browser has no lock.

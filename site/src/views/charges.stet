@@ -4,9 +4,11 @@ import icons { Icon }
 import locale
 import time { YearMonth }
 import extra/data_table
-import ../rules/cooler { Rent, Usd }
+import widgets/toasts
+import ../rules/cooler { Usd }
 import ../rules/rent { Share, divide_rent }
 import ../rules/spaces { TenantId }
+import ../rules/typed_rent { read_rent }
 import ../state/kitchen
 import ./marks { TenantDot }
 import ./slips { Slips }
@@ -33,7 +35,14 @@ task follow_calendar {
 
 fn turn_month(by_months: Int) { @month = @month.plus_months(by_months) else return }
 
-fn set_rent(rent: Rent) { kitchen.change(cooler => cooler.rent = rent) }
+fn set_rent(typed: Str) {
+  rent = read_rent(typed) else {
+    toasts.show("Enter the rent as a sum from $0 to $1,000,000, such as $2,500.00.", kind: :error)
+    return
+  }
+
+  kitchen.change(cooler => cooler.rent = rent)
+}
 
 pub view ChargesScreen() {
   live shares = divide_rent(kitchen.cooler)
@@ -60,7 +69,7 @@ view Controls() {
   <div class="controls screen-only">
     <label>
       "Monthly rent ($)"
-      <input inputmode="decimal" value={kitchen.cooler.rent} on.change={set_rent(value)}/>
+      <input inputmode="decimal" value="{kitchen.cooler.rent}" on.change={set_rent(value)}/>
     </label>
     <MonthStepper/>
     <button class="primary" on.click={Window.print()}><Icon name={icons.printer}/>"Print"</button>
