@@ -1,4 +1,4 @@
-import test_tabs { css, open_tab, role }
+import test_tabs { BrowserTab, css, open_tab, role }
 import ../steps { codes, tile }
 
 with test_tabs
@@ -86,4 +86,20 @@ test "the page says so if what was saved can't be read" {
   tab.store(:unsent, "cooler", "not a cooler")
   tab.reload()
   expect tab.has_text(role(:alert), "can't be read") and tab.count(css(".space")) == 52
+}
+
+test "a first visit on a phone shows the chosen tenant, food and bin" {
+  tab = open_tab("/")
+  tab.resize(390, 800)
+  expect chosen_in_sight(tab) == ["Paint", "Tub 9\u{2033}", "Bao", "Poultry"]
+}
+
+// The pressed buttons that lie wholly within the toolbox, on a page that doesn't scroll sideways.
+fn chosen_in_sight(tab: BrowserTab) -> List<Text> {
+  expect not tab.overflows_horizontally(css("html"))
+  toolbox = tab.bounding_box(css(".toolbox"))
+  tab.texts(css(".toolbox [aria-pressed=true]")).filter(label => {
+    button = tab.bounding_box(css(".toolbox button", text: label))
+    toolbox.x <= button.x and button.x + button.width <= toolbox.x + toolbox.width
+  })
 }
