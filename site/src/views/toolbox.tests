@@ -1,5 +1,7 @@
 import test_tabs { BrowserTab, css, open_tab, role }
-import ../steps { codes, tile }
+import ../rules/example { example_cooler }
+import ../rules/tenants { Tenant }
+import ../steps { codes, open_with, paint, tile }
 
 with test_tabs
 
@@ -92,6 +94,22 @@ test "a first visit on a phone shows the chosen tenant, food and bin" {
   tab = open_tab("/")
   tab.resize(390, 800)
   expect chosen_in_sight(tab) == ["Paint", "Tub 9\u{2033}", "Bao", "Poultry"]
+}
+
+test "no choice can be out of sight on any phone, even with twelve wide tags" {
+  var crowded = example_cooler()
+  for id in 0..12 {
+    crowded.put_tenant(Tenant { id, name: "Tenant {id}", tag: "WWWWWW{id}" })
+  }
+
+  tab = open_with(crowded)
+  paint(tab, ["WWWWWW11", "Bucket 15\u{2033}", "Nothing", "Vacate"], [])
+  for width in [320, 390, 640] {
+    tab.resize(width, 800)
+    expect chosen_in_sight(tab) == ["Vacate", "Bucket 15\u{2033}", "WWWWWW11", "Nothing"]
+    expect tab.bounding_boxes(css(".toolbox button"))
+      .all(button => 0.0 <= button.x <= F64(width) - button.width)
+  }
 }
 
 // The pressed buttons that lie wholly within the toolbox, on a page that doesn't scroll sideways.
