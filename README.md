@@ -29,6 +29,7 @@ It opens on an example with eight tenants and a few things wrong.
 - **Shelves.** Choose a tenant, a food and a bin, and click or drag across spaces. Other tools lay
   solid trays, go back to wire, vacate a space or move a bin. Red drips are hazards, and the moves
   that clear them are listed beside the cooler. The arrow keys and Enter work on the spaces too.
+  On a phone the choices wrap, so the chosen ones can be read without scrolling sideways.
 - **Tenants.** Add up to 12, each with the number of bins that they have at their busiest.
 - **Labels** and **Charges** print the shelf labels, and the month's charges with a slip for each tenant.
   An empty rented space's label says which foods are safe there, and so does pointing at the space. A

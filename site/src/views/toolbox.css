@@ -11,7 +11,6 @@ button { flex: none; gap: 6px; height: 30px; min-height: 0; padding: 0 10px; fon
 .is-idle .paint[aria-pressed=true] { border-color: var(--input); background: var(--secondary); color: inherit; box-shadow: none }
 
 @media (max-width: 640px) {
-  .buttons { flex-wrap: nowrap; overflow-x: auto; scrollbar-width: none }
   .caption { line-height: 36px }
-  button { height: 36px }
+  button { gap: 4px; height: 36px; padding-inline: 7px }
 }
