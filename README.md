@@ -9,19 +9,6 @@ browser. It's written in Stet, whose pages are experimental, and has only been t
     stet test           # runs the tests, some of them in Chromium (add --scripts for test/)
     stet release        # writes the site to site/dist
 
-## Questions for the owner
-
-The proofs allow each of these, and the brief doesn't settle them.
-
-1. **May one tenant's food drip on another's of the same kind?** Today that's harmless, so nothing is
-   said about allergens. Counting it as a hazard would take many more trays.
-2. **Should a plan drop a tray that its later moves make needless?** Today it doesn't, so that making
-   the first move leaves the rest as they were. That's about 1 tray in 25 on random coolers.
-3. **Should a past month's charges be kept?** Today a slip for last month goes by today's shelves and
-   rent, so it can differ from what was billed.
-4. **Should an old copy in which two tenants share a name or a tag open, with one of them renamed?**
-   Today it's refused until the file is edited by hand.
-
 ## Using it
 
 It opens on an example with eight tenants and a few things wrong.
@@ -75,7 +62,8 @@ These are **proved**, in site/src/rules:
 - **Rent** (rent.stet). The tenants' charges and the vacant share add up to the rent exactly. Each is
   less than a cent from its exact part, by the number of spaces. Odd cents go to the shares that lost
   most by rounding down. In a tie they go to the earlier tenant, and to the vacant share last.
-  Dividing always ends, and can't overflow.
+  Dividing always ends, and can't overflow. The rent keeps its own split, since the claims of Stet's
+  `split_by_weights` don't say who gets the odd cents.
 - **Editing** (cooler.stet). Painting changes one space, and there either its tray or its tenant and
   bin. Adding or editing a tenant changes no space, and removing one vacates only theirs and keeps the
   trays. Adding, reshaping or removing a rack keeps the tenant, bin and tray of each place that's
@@ -110,19 +98,25 @@ The proofs stop at those functions, so these are **only tested**:
 - A space holds one bin: a 6-inch pan, a 9-inch tub or a 15-inch bucket.
 - Drips fall straight down. A tray lies under its space's bin, so it doesn't shelter that bin, and it
   takes up no headroom.
+- A drip on the same kind of food is harmless, whoever owns it. **Allergens aren't checked.**
 - Any stacking order is accepted, with a warning if it puts raw food above produce or ready-to-eat food.
 - A move trades two spaces, with their tenants and bins, and trays stay put. Where no trade is safe,
   the page proposes a tray. It never rents anyone more space, so a shortage is left to the manager.
+- A plan may keep a tray that its later moves make needless, so that making the first move leaves the
+  rest as they were.
 - A move by hand may be unsafe, since it may record what someone has done. The page marks the safe ones.
   Of the others it gives the first reason that applies: a new hazard, a bin that wouldn't fit, lost
   headroom, an empty rented space that would lose a food, and then the column's order.
 - Every space costs the same, stocked or empty, so moves change nobody's charge.
-- Money is in dollars. The month is only a heading: charges go by the shelves as they're painted now.
-  It turns to each new month within a minute, even if another was chosen.
+- Money is in dollars. The month is only a heading: charges go by the shelves as they're painted now,
+  and by today's rent, so a slip for a past month can differ from what was billed. The heading turns to
+  each new month within a minute, even if another was chosen.
 - A rent is from $0 to $1,000,000. It may have a leading dollar sign, spaces at either end, commas that
   group the dollars in threes, and up to two decimals. Any other comma is refused, whatever the
   browser's language. A refusal gives an example, and leaves the rent as it was.
 - A rent, a headroom or a rack's name is saved at Enter, or on leaving its field.
+- A copy in which two tenants share a name or a tag is refused, and neither is renamed. A cooler with
+  such twins that's saved in the browser still loads.
 - A tab that has missed another's save catches up at its next change, and asks for that change again.
   If two tabs save within a few milliseconds, the later one wins, since the browser has no lock.
 
