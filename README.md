@@ -90,6 +90,9 @@ The proofs stop at those functions, so these are **only tested**:
   It takes the best move for one problem at a time, so there may be a shorter plan. No claim limits how
   long it takes. Timed by hand, a click on the largest cooler took 0.2 s when it was stocked at random,
   and 0.3 s in the worst case found, where many bins are too tall and have nowhere to go.
+- That the words for an empty space name just its safe foods, and fit the printed label.
+- That no bin is proposed for a neighbor's empty space, which follows from the rules on moves.
+- Reading a typed rent.
 - All that the page draws, says and prints, and Undo, saving and loading. Printing is tested by its
   style sheet (test/printing.sh compares pictures of it), and not on paper.
 

@@ -48,6 +48,8 @@ pub fn after_move(spaces: [Space], move: Move) -> List<Space> {
     }
   }
 
+  claim every at, space in spaces { result[move.counterpart(at)].lease == space.lease }
+
   // No tray is moved or taken away, and the only new one is the one that was asked for.
   claim every at, space in spaces {
     result[at].has_tray == (space.has_tray or move == :add_tray(at))
@@ -114,7 +116,7 @@ spec fn receives_own_bin(spaces: [Space], move: Move, at: Size) -> Bool {
 // its own tenant's bin moves in.
 pub spec fn keeps_safe_foods(spaces: [Space], order: StackingOrder, move: Move) -> Bool {
   move.is_within(spaces) and every at, space in spaces {
-    if space.is_reserved() and not receives_own_bin(spaces, move, at) {
+    if space.lease is not none and space.bin() is none and not receives_own_bin(spaces, move, at) {
       every food: Food {
         if is_safe_for(spaces, order, at, food) {
           is_safe_for(after_move(spaces, move), order, move.counterpart(at), food)
