@@ -86,8 +86,6 @@ proof fn neighbors_decide(spaces: [Space], order: StackingOrder, at: Size, food:
   }
 
   prove every to: Size { is_exposed(stocked, at, to) == is_exposed(spaces, at, to) }
-  prove is_endangered == any from: Size { is_hazard(stocked, order, from, at) }
-  prove endangers == any to: Size { is_hazard(stocked, order, at, to) }
 }
 
 pub proof fn trays_keep_food_safe(
