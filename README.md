@@ -28,6 +28,27 @@ Undo (Ctrl+Z) goes back 200 changes. A reload, or a change in another tab, clear
 If the saved cooler can't be read, the page opens on the example, and offers what was saved as
 a download until it's discarded.
 
+## Billing
+
+- **The record** has how many spaces the cooler had and each tenant rented, as each day ended, by the
+  device's calendar. Today, days to come and days when the page was shut go by the shelves as last
+  painted. It starts when a cooler is first opened. Until that day ends or a correction is made, the
+  shelves count from the 1st of that month. Earlier months have no charges, and no rent to type.
+- **A month's rent** is divided by space-days, and the vacant share has the rest. A typed rent applies
+  to the month shown and every later open month. A month that isn't over is an estimate.
+- **A removed tenant** owes for their days under their last name, and is marked as removed. Nobody
+  inherits those days. An open month's table has every present tenant, even one with no days in it.
+  Only a tenant with days gets a slip, which leaves out the days on which they had no spaces.
+- **A correction** sets one tenant's spaces for a run of days before today, within one open month. It's
+  refused whole if a day would have more spaces rented than the cooler then had.
+- **A month that's over can be closed,** and its bill then stays as it was, names included. Reopening it
+  changes no amount.
+- **Undo** takes a change out of the record as if it had never been made. Redo puts it back on the day
+  when it was first made.
+- **If the clock goes back,** the page's date goes back with it, but never before the last day on which
+  the record was written: by starting it, adding a tenant, changing a number of spaces, correcting or
+  closing. It stays on that day until the clock catches up, and Charges says so.
+
 ## The rules that it keeps
 
 These are **proved**, in site/src/rules:
@@ -111,9 +132,7 @@ The proofs stop at those functions, so these are **only tested**:
   Of the others it gives the first reason that applies: a new hazard, a bin that wouldn't fit, lost
   headroom, an empty rented space that would lose a food, and then the column's order.
 - Every space costs the same, stocked or empty, so moves change nobody's charge.
-- Money is in dollars. The month is only a heading: charges go by the shelves as they're painted now,
-  and by today's rent, so a slip for a past month can differ from what was billed. The heading turns to
-  each new month within a minute, even if another was chosen.
+- Money is in dollars. Charges turns to each new month within a minute, even if another was chosen.
 - A rent is from $0 to $1,000,000. It may have a leading dollar sign, spaces at either end, commas that
   group the dollars in threes, and up to two decimals. Any other comma is refused, whatever the
   browser's language. A refusal gives an example, and leaves the rent as it was.
