@@ -11,9 +11,12 @@
 .contents, .notes { display: flex; align-items: center; gap: 8px; margin: 0; padding-inline: 10px }
 .contents { min-height: 52px; font-size: 1.1rem; font-weight: 700 }
 .contents :global(svg) { width: 28px; height: 28px }
-.reserved { align-content: center; min-height: 52px }
-.reserved .contents { min-height: 0; line-height: 22px }
-.safe-foods { margin: 0; padding-inline: 10px; font-size: 0.7rem; line-height: 14px }
+
+/* "Reserved" shares the first line, which leaves three for the longest list of safe foods. */
+.reserved { align-content: center; min-height: 52px; margin: 0; padding-inline: 10px; font-size: 0.85rem; line-height: 16px }
+.reserved small { margin-right: 2px; color: var(--muted-foreground); font-size: 0.7rem; line-height: 1 }
+.safe-foods { font-weight: 700 }
+
 .notes { justify-content: space-between; padding-bottom: 6px; font-size: 0.7rem }
 
 @media print { .labels { grid-template-columns: repeat(3, 1fr); gap: 2mm } }

@@ -77,10 +77,11 @@ view ShelfLabel(space: Space) {
     } else if space.lease is none {
       <p class="contents muted">"Available to rent"</p>
     } else {
-      <div class="reserved">
-        <p class="contents muted">"Reserved"</p>
-        <p class="safe-foods">{describe_safe_foods(kitchen.cooler, at)}</p>
-      </div>
+      <p class="reserved">
+        <small>"Reserved"</small>
+        " "
+        <span class="safe-foods">{describe_safe_foods(kitchen.cooler, at)}</span>
+      </p>
     }
     <p class="notes">
       <span>"Bins up to {inches(space.headroom)}"</span>

@@ -23,7 +23,8 @@ test "labels can be printed for one tenant or one rack" {
   expect tab.texts(css(".shelf-label b")) == ["A1-3", "A2-2", "A3-3", "A4-2", "A4-3", "A5-3"]
   expect tab.texts(css(".shelf-label:nth-child(2) {lines}"))
     == ["Cluck Truck", "A2-2", "Raw poultry", "Bins up to 12\u{2033}", "Wire shelf"]
-  expect tab.texts(css(".shelf-label .contents"))[3] == "Reserved"
+  expect tab.texts(css(".shelf-label:nth-child(4) .reserved > *"))
+    == ["Reserved", "No food is safe here."]
   tab.type("Rack", "Rack B")
   expect tab.is_visible("There are no such spaces to label.") and tab.is_disabled("Print 0 labels")
 }
@@ -135,9 +136,17 @@ test "the longest words fit a printed label, and make it no larger than the othe
   go_to(tab, "Labels")
   tab.resize(718, 1000)
   tab.set_printing(true)
-  expect tab.is_visible(words) and not tab.overflows_horizontally(css(".safe-foods"))
+  expect tab.is_visible(words) and not tab.overflows_horizontally(css(".reserved"))
   boxes = tab.bounding_boxes(css(".shelf-label"))
   expect boxes.all(
     box => box.height == boxes[0].height and (box.width - boxes[0].width).abs() < 1.0
   )
+}
+
+test "an empty space's safe foods are in larger print than the word Reserved" {
+  tab = open_with(cooler_of([[empty(1)]]))
+  go_to(tab, "Labels")
+  tab.set_printing(true)
+  expect tab.bounding_box(css(".safe-foods")).height
+    > tab.bounding_box(css(".reserved small")).height
 }
