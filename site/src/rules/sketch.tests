@@ -1,5 +1,6 @@
 // Helpers for writing a small cooler out in a test.
 import random { Rng }
+import time { Date }
 import ./cooler { Cooler, Usd }
 import ./food { Food, StackingOrder }
 import ./racks { Rack, bare_spaces, max_shelves }
@@ -84,3 +85,17 @@ pub fn random_rack(edit rng: Rng, letter: RackLetter) -> Rack {
   shelves = List.filled_by(1 + rng.below(max_shelves), _ => Headroom(8 + 4 * rng.below(3)))
   Rack { letter, columns: 1 + rng.below(3), shelves }
 }
+
+// The cooler of the billing cases: ten spaces at $3,100, of which X rents the top shelf's first four,
+// and Y the first three of the shelf below.
+pub fn ten_spaces() -> Cooler {
+  cooler = cooler_of([
+    [empty(0), empty(1)], [empty(0), empty(1)], [empty(0), empty(1)], [empty(0), vacant()],
+    [vacant(), vacant()],
+  ])
+  Cooler { ..cooler, rent: 3100 }
+}
+
+pub fn march(day: Int) -> Date { Date { year: 2027, month: 3, day } }
+
+pub fn april(day: Int) -> Date { Date { year: 2027, month: 4, day } }

@@ -1,0 +1,48 @@
+// The cooler, with the record that its bills are drawn from. This is what Undo brings back.
+import time { Date, YearMonth }
+import ./census { Account, Census, accounts_for, present_tenants, take_census }
+import ./cooler { Cooler }
+import ./past { Past }
+
+pub data Record { started: Date, accounts: List<Account>, past: Past = Past() }
+
+pub type Books { pub readonly cooler: Cooler, pub readonly record: Record }
+  where present_tenants(record.accounts) == cooler.tenants
+
+pub fn Books.start(cooler: Cooler, today: Date) -> Books {
+  accounts = cooler.tenants.map(tenant => Account { tenant })
+  Books { cooler, record: Record { started: today, accounts } }
+}
+
+// The clock's date, unless it has gone back behind the record.
+pub fn Books.today(self, clock: Date) -> Date {
+  written = @record.past.end() else @record.started
+  later_of(clock, later_of(written, @record.started))
+}
+
+fn later_of(one: Date, other: Date) -> Date {
+  if one < other { other } else { one }
+}
+
+pub fn Books.has_charges(self, month: YearMonth) -> Bool { @record.started.year_month() <= month }
+
+// Whether the shelves still count from the 1st of the month. A correction ends that, since it
+// writes the earlier days down.
+pub fn Books.is_first_day(self, clock: Date) -> Bool {
+  clock <= @record.started and @record.past.end() is none
+}
+
+fn Books.census_now(self) -> Census { take_census(@cooler, @record.accounts) }
+
+pub fn Books.census_on(self, day: Date) -> Census { @record.past.on(day) else @census_now() }
+
+// Takes one change to the cooler, such as a painted space or a new tenant.
+pub fn Books.set_cooler(edit self, cooler: Cooler, clock: Date) {
+  accounts = accounts_for(cooler, @record.accounts)
+  var past = @record.past
+  if take_census(cooler, accounts) != @census_now() and not @is_first_day(clock) {
+    past.extend(@today(clock), @census_now())
+  }
+
+  self = Books { cooler, record: Record { ..@record, accounts, past } }
+}

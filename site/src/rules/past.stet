@@ -1,0 +1,30 @@
+// The days that have been written down. Those after them go by the shelves as they are now, so
+// nothing has to be written while the shelves stay the same, or while the page is shut.
+import json { Json }
+import time { Date }
+import ./census { Census }
+
+// A run of like days. It begins where the span before it ends, and stops short of `until`.
+pub data Span { until: Date, census: Census }
+
+pub type Past { pub readonly spans: List<Span> }
+  claim every at in 1..@spans.size { @spans[at - 1].until < @spans[at].until }
+
+pub Past is Json
+
+pub fn Past.new() -> Past { Past { spans: [] } }
+
+// The first day that hasn't been written down, unless none has.
+pub fn Past.end(self) -> Date? { @spans.last()?.until }
+
+pub fn Past.on(self, day: Date) -> Census? { @spans.first_where(span => day < span.until)?.census }
+
+// Gives this census to each day before `until` that has none yet.
+pub fn Past.extend(edit self, until: Date, census: Census) {
+  if @spans.last() is some(last) {
+    if until <= last.until { return }
+    if last.census == census { _ = @spans.pop() }
+  }
+
+  @spans.push(Span { until, census })
+}
