@@ -1,6 +1,8 @@
 // What the page tests share.
 import json
-import test_tabs { BrowserTab, css, open_tab }
+import test_tabs { BrowserTab, css, open_tab, wait }
+import time { Date }
+import ./rules/books { Record, Saved }
 import ./rules/cooler { Cooler }
 
 // The target for a space's tile, by its code, or for something in it.
@@ -48,4 +50,18 @@ pub fn column(tab: BrowserTab, number: Int) -> List<Text> {
 
 pub fn saved_cooler(tab: BrowserTab) -> Cooler? {
   json.try_decode<Cooler>(try tab.stored(:unsent, "cooler"))
+}
+
+pub fn saved_record(tab: BrowserTab) -> Record? {
+  (try json.try_decode<Saved>(try tab.stored(:unsent, "cooler"))).record
+}
+
+// Waits until noon on that day. That takes about a second for each day that a page is open.
+pub fn wait_until(day: Date) { wait(day.start_of_day() + 12h - Clock.now()) }
+
+// Shuts the page, and opens it again at noon on that day.
+pub fn come_back(edit tab: BrowserTab, day: Date) {
+  tab.close()
+  wait_until(day)
+  tab = open_tab("/")
 }

@@ -1,4 +1,6 @@
 // The cooler, with the record that its bills are drawn from. This is what Undo brings back.
+import format { Flat }
+import json { Json }
 import time { Date, YearMonth }
 import ./census { Account, Census, accounts_for, present_tenants, take_census }
 import ./cooler { Cooler }
@@ -8,6 +10,21 @@ pub data Record { started: Date, accounts: List<Account>, past: Past = Past() }
 
 pub type Books { pub readonly cooler: Cooler, pub readonly record: Record }
   where present_tenants(record.accounts) == cooler.tenants
+
+// What's saved, and what a copy holds. The cooler's fields are at the top, as they were before
+// there was a record.
+pub type Saved { pub readonly cooler: Flat<Cooler>, pub readonly record: Record? = none }
+  where record is not some(kept) or present_tenants(kept.accounts) == cooler.value.tenants
+
+pub Saved is Json { is_saved = true }
+
+pub fn Saved.without_record(cooler: Cooler) -> Saved { Saved { cooler: Flat(cooler) } }
+
+pub fn Saved.opened_on(self, clock: Date) -> Books {
+  Books { cooler: @cooler.value, record: @record else return Books.start(@cooler.value, clock) }
+}
+
+pub fn Books.saved(self) -> Saved { Saved { cooler: Flat(@cooler), record: @record } }
 
 pub fn Books.start(cooler: Cooler, today: Date) -> Books {
   accounts = cooler.tenants.map(tenant => Account { tenant })

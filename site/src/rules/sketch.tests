@@ -86,11 +86,14 @@ pub fn random_rack(edit rng: Rng, letter: RackLetter) -> Rack {
   Rack { letter, columns: 1 + rng.below(3), shelves }
 }
 
-// The cooler of the billing cases: ten spaces at $3,100, of which X rents the top shelf's first four,
-// and Y the first three of the shelf below.
+// The cooler of the billing cases: ten spaces at $3,100, of which X rents the top shelf's first
+// four, and Y the first three of the shelf below.
 pub fn ten_spaces() -> Cooler {
   cooler = cooler_of([
-    [empty(0), empty(1)], [empty(0), empty(1)], [empty(0), empty(1)], [empty(0), vacant()],
+    [empty(0), empty(1)],
+    [empty(0), empty(1)],
+    [empty(0), empty(1)],
+    [empty(0), vacant()],
     [vacant(), vacant()],
   ])
   Cooler { ..cooler, rent: 3100 }

@@ -1,27 +1,32 @@
-// The cooler, which is saved in the browser, with its history and what's wrong with it.
+// The cooler and its record, which are saved in the browser, with their history and what's wrong.
 import storage
 import extra/undo { History }
 import widgets/toasts
+import ../rules/books { Books, Saved }
 import ../rules/cooler { Cooler }
 import ../rules/drips
 import ../rules/example { example_cooler }
+import ./calendar
 
 const save_key = "cooler"
 
 // A slot moves text that it can't read to this key, when it first saves over it.
 const set_aside_key = "cooler.unread"
 
-live store =
-  storage.slot(save_key, example_cooler(), area: :unsent, on.outside_change: forget_history())
+fn example() -> Saved { Saved.without_record(example_cooler()) }
 
-live set_aside = storage.slot(set_aside_key, example_cooler(), area: :unsent)
+live store = storage.slot(save_key, example(), area: :unsent, on.outside_change: forget_history())
 
-var history = History<Cooler>.new(max_steps: 200)
+live set_aside = storage.slot(set_aside_key, example(), area: :unsent)
+
+var history = History<Books>.new(max_steps: 200)
 
 // This goes up whenever the cooler changes, so a gesture can tell that it has been overtaken.
 pub var revision = 0
 
-pub live cooler = @store.value
+pub live books = @store.value.opened_on(calendar.date)
+pub live cooler = @books.cooler
+pub live today = @books.today(calendar.date)
 pub live can_undo = @history.can_undo()
 pub live can_redo = @history.can_redo()
 pub live hazards = drips.hazards(@cooler.spaces, @cooler.order)
@@ -37,27 +42,47 @@ live unreadable_key: Text? = if @store.is_unreadable {
 
 pub live has_unreadable_save = @unreadable_key is not none
 
+// A record starts when its cooler is first opened, even if nothing is changed that day. A save that
+// can't be read stays where it is until something is.
+task start_record {
+  run while @store.value.record is none and not @store.is_unreadable
+
+  @store.read_again()
+  calendar.catch_up()
+  if @store.value.record is none and not @store.is_unreadable { @store.set(@books.saved()) }
+}
+
 // Returns whether anything changed. With `extends_step`, Undo takes this back together with the
 // change before it.
 pub fn change(make_change: fn(edit Cooler), extends_step: Bool = false) -> ignorable Bool {
+  change_books((edit books) => {
+    var changed = copy books.cooler
+    make_change(edit changed)
+    books.set_cooler(changed, calendar.date)
+  }, extends_step: extends_step)
+}
+
+// The same for a change that isn't only to the cooler.
+pub fn change_books(make_change: fn(edit Books), extends_step: Bool = false) -> ignorable Bool {
   if not check_up_to_date() { return false }
-  var changed = copy @cooler
+  calendar.catch_up()
+  var changed = copy @books
   make_change(edit changed)
-  if changed == @cooler { return false }
-  if not extends_step { @history.record(@cooler) }
+  if changed == @books { return false }
+  if not extends_step { @history.record(@books) }
   save(changed)
   true
 }
 
 pub fn step_back() {
   if not check_up_to_date() { return }
-  var restored = copy @cooler
+  var restored = copy @books
   if @history.undo(edit restored) { save(restored) }
 }
 
 pub fn step_forward() {
   if not check_up_to_date() { return }
-  var restored = copy @cooler
+  var restored = copy @books
   if @history.redo(edit restored) { save(restored) }
 }
 
@@ -75,8 +100,8 @@ pub fn check_up_to_date() -> Bool {
 }
 
 // This replaces the whole cooler, so call `check_up_to_date` first.
-fn save(changed: Cooler) {
-  @store.set(changed)
+fn save(changed: Books) {
+  @store.set(changed.saved())
   @revision += 1
 }
 

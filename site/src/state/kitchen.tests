@@ -1,6 +1,9 @@
 import json
-import test_tabs { BrowserTab, css, open_tab, role }
-import ../steps { codes, go_to, paint, saved_cooler, tile }
+import test_tabs { BrowserTab, css, open_tab, role, wait }
+import ../rules/sketch { march, ten_spaces }
+import ../steps {
+  codes, come_back, go_to, open_with, paint, saved_cooler, saved_record, tile, wait_until,
+}
 
 with test_tabs
 
@@ -61,4 +64,45 @@ test "changes that couldn't be saved are kept, and saved with the next one that 
   tab.click(tile("A1-4"))
   tab.reload()
   expect codes(tab, ":has(.tray)") == ["A1-1", "A1-2", "A1-3", "A1-4", "B2-1", "C3-3"]
+}
+
+test "a record starts when the example or an old save is first opened, and isn't a step to undo" {
+  old_save = each(none, some(ten_spaces()))
+  var tab = open_tab("/")
+  tab.store(:unsent, "cooler", old_save.map(cooler => json.encode(cooler)), is_heard: false)
+  come_back(edit tab, march(10))
+  expect tab.is_disabled("Undo")
+  come_back(edit tab, march(12))
+  expect saved_record(tab)?.started == march(10)
+  expect saved_cooler(tab) == (old_save else example_cooler())
+}
+
+test "opening the page doesn't save over what can't be read" {
+  tab = open_tab("/")
+  tab.store(:unsent, "cooler", "not a cooler")
+  tab.reload()
+  expect tab.stored(:unsent, "cooler") == "not a cooler"
+}
+
+test "Undo takes a change out of the record on a later day, and Redo puts it back on its own day" {
+  var tab = open_with(ten_spaces())
+  before = saved_record(tab)
+  come_back(edit tab, march(16))
+  paint(tab, ["Y"], ["A1-5"])
+  after = saved_record(tab)
+  expect after?.past.end() == march(16)
+  wait_until(march(17))
+  tab.click("Undo")
+  expect saved_record(tab) == before
+  tab.click("Redo")
+  expect saved_record(tab) == after
+}
+
+test "a change just after midnight belongs to the new day" {
+  open_with(ten_spaces()).close()
+  wait(march(2).start_of_day() - 10s - Clock.now())
+  tab = open_tab("/")
+  wait(20s)
+  paint(tab, ["Y"], ["A1-5"])
+  expect saved_record(tab)?.past.end() == march(2)
 }

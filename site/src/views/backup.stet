@@ -5,9 +5,11 @@ import json
 import uploads
 import widgets/dialog
 import widgets/toasts
+import ../rules/books { Saved }
 import ../rules/cooler { Cooler }
 import ../rules/example { example_cooler }
 import ../rules/namesakes { first_clash }
+import ../state/calendar
 import ../state/kitchen
 
 pub view Backup() {
@@ -25,10 +27,10 @@ pub view Backup() {
       >
         <Icon name={icons.folder_open}/>"Open a copy"
       </uploads.FileButton>
-      <button on.click={await replace_with(Cooler.blank(), "an empty one")}>
+      <button on.click={await replace_with(Saved.without_record(Cooler.blank()), "an empty one")}>
         "Start an empty cooler"
       </button>
-      <button on.click={await replace_with(example_cooler(), "the example")}>
+      <button on.click={await replace_with(Saved.without_record(example_cooler()), "the example")}>
         "Load the example"
       </button>
     </div>
@@ -45,7 +47,7 @@ fn download() {
     )
   }
 
-  Files.download(File([json.encode(kitchen.cooler)], "cooler.json"))
+  Files.download(File([json.encode(kitchen.books.saved())], "cooler.json"))
 }
 
 action open_copy(file: File) {
@@ -54,9 +56,9 @@ action open_copy(file: File) {
   name = Files.name(file)
   text = await Files.read_text(file)
   opened =
-    json.try_decode<Cooler>(text else "") else return refuse(name, "can't be read as a cooler")
+    json.try_decode<Saved>(text else "") else return refuse(name, "can't be read as a cooler")
 
-  if describe_twins(opened) is some(twins) { return refuse(name, "has {twins}") }
+  if describe_twins(opened.cooler.value) is some(twins) { return refuse(name, "has {twins}") }
   await replace_with(opened, name)
 }
 
@@ -73,14 +75,16 @@ fn refuse(name: Str, fault: Str) {
   toasts.show("{name} {fault}, so nothing has changed.", kind: :error)
 }
 
-fn replace_with(other: Cooler, name: Str) {
+fn replace_with(other: Saved, name: Str) {
   is_sure = await dialog.confirm(
     "Replace this cooler with {name}?",
-    detail: "Its racks, tenants, stacking order and rent will go. You can undo that until you leave or reload the page, or make a change in another tab.",
+    detail: "Its racks, tenants, stacking order and rents will go, and so will its record of days. You can undo that until you leave or reload the page, or make a change in another tab.",
     accept: "Replace",
     is_destructive: true,
   )
-  if is_sure { kitchen.change(cooler => cooler = other) }
+  if is_sure {
+    kitchen.change_books(books => books = other.opened_on(calendar.date))
+  }
 }
 
 pub view UnreadableSave() {

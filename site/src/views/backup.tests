@@ -1,6 +1,9 @@
 import json
 import test_tabs { BrowserTab, css }
-import ../steps { codes, column, go_to, open_screen, paint, saved_cooler, tile }
+import ../rules/sketch { march }
+import ../steps {
+  codes, column, come_back, go_to, open_screen, paint, saved_cooler, saved_record, tile, wait_until,
+}
 
 with test_tabs
 
@@ -20,6 +23,26 @@ test "a downloaded copy brings the cooler back" {
   tab.click("Replace")
   go_to(tab, "Shelves")
   expect tab.count(css(".space")) == 40 and tab.is_visible("3 drip hazards")
+}
+
+test "a copy brings its record along, and any other cooler starts one that day" {
+  var tab = open_screen("Shelves")
+  come_back(edit tab, march(5))
+  go_to(tab, "Setup")
+  for button in ["Remove rack C", "Download a copy"] { tab.click(button) }
+  copied = saved_record(tab)
+  wait_until(march(6))
+  match each("Start an empty cooler", "Load the example", "an old copy") {
+    "an old copy" => choose_file(tab, json.encode(example_cooler()))
+    button => tab.click(button)
+  }
+
+  expect tab.has_text(css("dialog"), "and so will its record of days")
+  tab.click("Replace")
+  expect saved_record(tab)?.started == march(6) and saved_record(tab)?.past.spans == []
+  choose_file(tab, tab.downloads()[0].body)
+  tab.click("Replace")
+  expect saved_record(tab) == copied and copied?.past.end() == march(5)
 }
 
 test "a file that isn't a cooler changes nothing, and nor does Cancel" {
@@ -73,7 +96,9 @@ test "a cooler is downloaded exactly when its copy would open" {
   tab.store(:unsent, "cooler", saved)
   tab.click("Download a copy")
   choose_file(tab, saved)
-  expected: List<Text> = if tab.is_visible("Replace") { [saved] } else { [] }
+  with_record = tab.stored(:unsent, "cooler") else panic("it's saved")
+  expect json.try_decode<Cooler>(with_record) == json.decode<Cooler>(saved)
+  expected: List<Text> = if tab.is_visible("Replace") { [with_record] } else { [] }
   expect tab.downloads().map(file => file.text()) == expected
 }
 
