@@ -25,6 +25,7 @@
 [data-tenant="9"] { --tenant: #8f1d3a }
 [data-tenant="10"] { --tenant: #556575 }
 [data-tenant="11"] { --tenant: #a21caf }
+[data-tenant="12"] { --tenant: #737373 }
 
 [data-food=ready] { --food: light-dark(#64748b, #a8b5c6) }
 [data-food=produce] { --food: light-dark(#2f9e44, #5bc970) }

@@ -65,3 +65,32 @@ pub fn come_back(edit tab: BrowserTab, day: Date) {
   wait_until(day)
   tab = open_tab("/")
 }
+
+pub fn add_tenant(tab: BrowserTab, name: Str) {
+  go_to(tab, "Tenants")
+  tab.click("Add a tenant")
+  tab.type("Business name", name)
+  tab.click("Save")
+}
+
+pub fn remove_tenant(tab: BrowserTab, name: Str) {
+  go_to(tab, "Tenants")
+  for button in ["Edit {name}", "Remove"] { tab.click(button) }
+}
+
+pub fn type_rent(tab: BrowserTab, typed: Str) {
+  go_to(tab, "Charges")
+  tab.type("Monthly rent ($)", typed)
+  tab.press("enter")
+}
+
+// The charges for the month that Charges shows, with the vacant share last.
+pub fn charges(tab: BrowserTab) -> List<Text> {
+  go_to(tab, "Charges")
+  column(tab, 4)
+}
+
+// The lines of one of the slips, which count from 1.
+pub fn slip(tab: BrowserTab, number: Int) -> List<Text> {
+  tab.texts(css(".slip:nth-child({number}) :is(h4, p, strong, li)"))
+}

@@ -2,9 +2,11 @@
 import format { Flat }
 import json { Json }
 import time { Date, YearMonth }
+import ./bill { Bill, draw_up }
 import ./census { Account, Census, accounts_for, present_tenants, take_census }
 import ./cooler { Cooler }
 import ./past { Past }
+import ./rent { Days }
 
 pub data Record { started: Date, accounts: List<Account>, past: Past = Past() }
 
@@ -52,6 +54,24 @@ pub fn Books.is_first_day(self, clock: Date) -> Bool {
 fn Books.census_now(self) -> Census { take_census(@cooler, @record.accounts) }
 
 pub fn Books.census_on(self, day: Date) -> Census { @record.past.on(day) else @census_now() }
+
+pub fn Books.is_over(self, month: YearMonth, clock: Date) -> Bool {
+  month < @today(clock).year_month()
+}
+
+fn Books.days_of(self, month: YearMonth) -> Days {
+  now = @census_now()
+  List.filled_by(
+    time.days_in_month(month.year, month.month),
+    at => @record.past.on(Date { year: month.year, month: month.month, day: at + 1 }) else now,
+  )
+}
+
+// There's none for a month before the record.
+pub fn Books.bill(self, month: YearMonth) -> Bill? {
+  if not @has_charges(month) { return none }
+  draw_up(@cooler.rent, @days_of(month), @record.accounts)
+}
 
 // Takes one change to the cooler, such as a painted space or a new tenant.
 pub fn Books.set_cooler(edit self, cooler: Cooler, clock: Date) {

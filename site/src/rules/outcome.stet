@@ -5,7 +5,6 @@ import ./drips { is_hazard }
 import ./food { StackingOrder }
 import ./moves { Move, after_move, after_moves, headroom_rented, is_safe }
 import ./planner { plan }
-import ./rent { divide_rent, trading_spaces_changes_no_charge }
 import ./spaces { Space, TenantId, spaces_rented }
 
 spec fn is_no_worse(before: [Space], after: [Space], order: StackingOrder) -> Bool {
@@ -38,7 +37,6 @@ spec fn is_no_worse(before: [Space], after: [Space], order: StackingOrder) -> Bo
 pub fn after_proposed(cooler: Cooler, count: Size) -> Cooler {
   claim differ_only_in_spaces(cooler, result)
   claim is_no_worse(cooler.spaces, result.spaces, cooler.order)
-  claim divide_rent(result) == divide_rent(cooler)
   claim if count == plan(cooler.spaces, cooler.order).size {
     every from: Size {
       every to: Size { not is_hazard(result.spaces, result.order, from, to) }
@@ -49,7 +47,6 @@ pub fn after_proposed(cooler: Cooler, count: Size) -> Cooler {
   var after = cooler
   after.make_each(moves[..count])
   proof safe_moves_add_up(cooler.spaces, cooler.order, moves, count)
-  proof trading_spaces_changes_no_charge(cooler, after)
   after
 }
 

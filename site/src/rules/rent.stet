@@ -1,68 +1,64 @@
-// Divides the rent by the number of spaces that each tenant has.
-import ./cooler { Cooler, Usd }
+// Divides a month's rent by space-days, each of which is one space for one day.
+import ./census { Census }
+import ./cooler { Rent, Usd }
 import ./racks { max_spaces }
-import ./spaces { Space, TenantId, spaces_rented }
-import ./tenants { Tenant, are_distinct, is_accounted_for }
 
-// A share with no tenant is for the vacant spaces, and the kitchen pays it.
-pub data Share { tenant: Tenant?, spaces: Int, charge: Usd }
+// A month's days, from the 1st.
+pub type Days = List<Census> where 28 <= it.size <= 31
 
-// How far a charge is above its exact part, where a cent counts as the number of spaces in the
-// cooler.
-spec fn overcharge(cooler: Cooler, share: Share) -> Int {
-  share.charge.units * cooler.spaces.size - cooler.rent.units * share.spaces
+pub data Share { space_days: Int, charge: Usd }
+
+// How far a charge is above its exact part, where a cent counts as the month's space-days.
+pub spec fn overcharge(rent: Rent, whole: Int, share: Share) -> Int {
+  share.charge.units * whole - rent.units * share.space_days
 }
 
-// A share for each tenant, in their order, and then the vacant share.
-pub fn divide_rent(cooler: Cooler) -> List<Share> {
-  claim result.sum(share => share.charge.units) == cooler.rent.units
+// A share for each account that the days mention, in their order, and then the vacant share.
+pub fn divide_rent(rent: Rent, days: Days) -> List<Share> {
+  claim result.sum(share => share.charge.units) == rent.units
 
-  claim result.size == cooler.tenants.size + 1
-  claim every at, tenant in cooler.tenants { result[at].tenant == tenant }
-  claim result[cooler.tenants.size].tenant is none
-  claim every share in result {
-    share.spaces == cooler.spaces.count(space => space.lease?.tenant == share.tenant?.id)
+  claim result.size > 0 and every day in days { day.rented.size < result.size }
+  claim every account in 0..result.size - 1 {
+    result[account].space_days == days.sum(day => day.rented_by(account))
   }
 
-  // Nobody is a whole cent away from their exact part, so whoever has no spaces pays nothing.
-  claim every share in result { overcharge(cooler, share).abs() < cooler.spaces.size }
+  claim result[result.size - 1].space_days == days.sum(day => day.spaces - day.rented.sum())
+
+  // Nobody is a whole cent away from their exact part, so whoever has no days pays nothing.
+  spec whole = days.sum(day => day.spaces)
+  claim result.sum(share => share.space_days) == whole
+  claim every share in result { overcharge(rent, whole, share).abs() < whole }
 
   // No cent could be passed to a share that lost more by rounding down, or to an earlier one that
   // lost the same. With the total, that settles who pays each odd cent.
   claim every at, payer in result {
     every other_at, other in result {
-      gap = overcharge(cooler, payer) - overcharge(cooler, other)
-      gap < cooler.spaces.size or (gap == cooler.spaces.size and at < other_at)
+      gap = overcharge(rent, whole, payer) - overcharge(rent, whole, other)
+      gap < whole or (gap == whole and at < other_at)
     }
   }
 
   claim terminates
   claim never panics
 
-  counts = spaces_by_share(cooler)
-  cents = split_cents(cooler.rent.units, counts, cooler.spaces.size)
-  List.filled_by(counts.size, at => Share {
-    tenant: cooler.tenants.get(at),
-    spaces: counts[at],
-    charge: Usd.units(cents[at]),
-  })
+  counts = space_days_by_share(days)
+  cents = split_cents(rent.units, counts, days.sum(day => day.spaces))
+  List.filled_by(counts.size, at => Share { space_days: counts[at], charge: Usd.units(cents[at]) })
 }
 
-fn spaces_by_share(cooler: Cooler) -> List<Int> {
-  claim result.size == cooler.tenants.size + 1 and result.sum() == cooler.spaces.size
-  claim every at, tenant in cooler.tenants { result[at] == spaces_rented(cooler.spaces, tenant.id) }
-  claim result[cooler.tenants.size] == cooler.spaces.count(space => space.lease is none)
-
-  var counts: List<Int> = cooler.tenants.map(tenant => Int(spaces_rented(cooler.spaces, tenant.id)))
-  counts.push(cooler.spaces.count(space => space.lease is none))
-  proof spaces_are_counted_once(cooler.spaces, cooler.tenants)
+fn space_days_by_share(days: Days) -> List<Int> {
+  accounts = days.map(day => day.rented.size).max() else 0
+  var counts = List.filled_by(accounts, account => days.sum(day => Int(day.rented_by(account))))
+  counts.push(days.sum(day => day.vacant()))
   counts
 }
 
 // Rounds each share down, and then gives each cent that's left to the share that has lost most.
 // std's `split_by_weights` does the same, but its claims don't say who gets those cents.
 fn split_cents(total: Int, counts: [Int], whole: Int) -> List<Int> {
-  proved require 0 <= total <= 100_000_000 and 0 < whole <= max_spaces and whole == counts.sum()
+  proved require 0 <= total <= 100_000_000
+    and 0 < whole <= 31 * max_spaces
+    and whole == counts.sum()
   proved require every count in counts { count >= 0 }
   claim result.size == counts.size and result.sum() == total
   claim every at, count in counts { (result[at] * whole - total * count).abs() < whole }
@@ -124,35 +120,4 @@ fn first_largest(numbers: [Int]) -> Size {
   }
 
   best
-}
-
-pub proof fn trading_spaces_changes_no_charge(before: Cooler, after: Cooler) {
-  require after.tenants == before.tenants and after.rent == before.rent
-  require is_permutation(
-    after.spaces.map(space => space.lease),
-    before.spaces.map(space => space.lease),
-  )
-  require every id: TenantId {
-    spaces_rented(after.spaces, id) == spaces_rented(before.spaces, id)
-  }
-
-  claim divide_rent(after) == divide_rent(before)
-
-  prove after.spaces.map(space => space.lease).count(lease => lease is none)
-    == before.spaces.map(space => space.lease).count(lease => lease is none)
-  prove spaces_by_share(after) == spaces_by_share(before)
-}
-
-proof fn spaces_are_counted_once(spaces: [Space], tenants: [Tenant]) {
-  require spaces.size <= Size.max_items() and tenants.size <= Size.max_items()
-  require are_distinct(tenants)
-  claim tenants.sum(tenant => spaces_rented(spaces, tenant.id))
-      + spaces.count(space => space.lease is none)
-    == spaces.count(space => is_accounted_for(space, tenants))
-
-  last = tenants.last() else return
-  others = tenants[..tenants.size - 1]
-  spaces_are_counted_once(spaces, others)
-  prove spaces.count(space => is_accounted_for(space, tenants))
-    == spaces.count(space => is_accounted_for(space, others)) + spaces_rented(spaces, last.id)
 }

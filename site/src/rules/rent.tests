@@ -1,8 +1,16 @@
 import random
-import ./cooler { Rent }
+import ./books { Books }
+import ./cooler { Cooler }
 import ./racks { Columns, Rack }
-import ./sketch { random_cooler }
+import ./sketch { march, random_cooler }
 import ./spaces { Lease, RackLetter, TenantId }
+import ./tenants { Tenant }
+
+// The shares of a month in which nothing changes.
+fn shares_of(cooler: Cooler) -> List<Share> {
+  bill = Books.start(cooler, march(1)).bill(march(1).year_month()) else panic("it has charges")
+  bill.lines.map(line => line.share) + [bill.vacant]
+}
 
 // There are three tenants and one shelf, whose first spaces go to `renters`.
 fn charges_for(rent: Rent, columns: Columns, renters: [TenantId]) -> List<Usd> {
@@ -11,7 +19,7 @@ fn charges_for(rent: Rent, columns: Columns, renters: [TenantId]) -> List<Usd> {
   for id in 0..3 { cooler.put_tenant(Tenant { id, name: "Tenant", tag: "T" }) }
   for at, tenant in renters { cooler.spaces[at].lease = Lease { tenant } }
 
-  divide_rent(cooler).map(share => share.charge)
+  shares_of(cooler).map(share => share.charge)
 }
 
 test "tenants pay by the space, and the rest is the vacant share" {
@@ -55,14 +63,14 @@ test "the odd cents are shared out among twelve tenants in the largest cooler" {
     }
   }
 
-  expect divide_rent(cooler).map(share => share.charge)
+  expect shares_of(cooler).map(share => share.charge)
     == [2.98, 5.95, 8.93, 11.90, 14.88, 17.86, 20.83, 23.81, 26.79, 29.76, 32.74, 35.71, 767.86]
 }
 
 test "the charges are those of std's largest remainder method" (seed: u64) {
   var rng = random.new(seed)
   cooler = random_cooler(edit rng)
-  shares = divide_rent(cooler)
-  expect Usd(cooler.rent).split_by_weights(shares.map(share => share.spaces))
+  shares = shares_of(cooler)
+  expect Usd(cooler.rent).split_by_weights(shares.map(share => share.space_days))
     == shares.map(share => share.charge)
 }

@@ -1,36 +1,22 @@
 // The month's rent, divided among the tenants.
-import fields
 import icons { Icon }
 import locale
-import time { YearMonth }
-import extra/data_table
 import widgets/toasts
-import ../rules/cooler { Usd }
-import ../rules/rent { Share, divide_rent }
-import ../rules/spaces { TenantId }
+import ../rules/cooler { Rent }
 import ../rules/typed_rent { read_rent }
 import ../state/kitchen
-import ./marks { TenantDot }
+import ./bill_table { ChargeTable, ShareBar, Totals }
 import ./slips { Slips }
-import ./wording { dollars }
+import ./wording { month_and_year }
 
-data ChargeRow { id: TenantId?, name: Text, spaces: Int, charge: Usd }
-ChargeRow is fields.Fields
-
-var month = this_month()
-
-fn this_month() -> YearMonth {
-  today = locale.local_date(Clock.now()) else time.date(Clock.now())
-  YearMonth { year: today.year, month: today.month }
-}
+live this_month = kitchen.today.year_month()
+var month = @this_month
 
 // The page may stay open for weeks, so it turns to each new month, as a reload would.
 task follow_calendar {
-  loop {
-    current = this_month()
-    while this_month() == current { await sleep(1m) }
-    @month = this_month()
-  }
+  restart on @this_month
+
+  @month = @this_month
 }
 
 fn turn_month(by_months: Int) { @month = @month.plus_months(by_months) else return }
@@ -45,34 +31,56 @@ fn set_rent(typed: Str) {
 }
 
 pub view ChargesScreen() {
-  live shares = divide_rent(kitchen.cooler)
-  live period = "{locale.month_name(@month.month)} {@month.year}"
+  live bill = kitchen.books.bill(@month)
+  live is_estimate = not kitchen.books.is_over(@month, kitchen.today)
 
   <div class="sheet">
     <header>
       <hgroup>
-        <h2>"Charges for {@period}"</h2>
-        <p>
-          "The rent is divided evenly over {kitchen.cooler.spaces.size.with_noun("space", "spaces")}, as they're painted now. The kitchen pays for the vacant ones."
-        </p>
+        <h2>"Charges for {month_and_year(@month)}"</h2>
+        if @bill is some(bill) {
+          <p>
+            "The rent is divided evenly over {bill.space_days.with_commas()} space-days, each one space for one day. The kitchen pays for the vacant ones."
+          </p>
+        }
       </hgroup>
-      <Controls/>
+      <Controls rent={@bill?.rent}/>
     </header>
-    <Totals shares={@shares}/>
-    <ShareBar shares={@shares}/>
-    <ChargeTable shares={@shares}/>
-    <Slips shares={@shares} period={@period}/>
+    if @bill is some(bill) {
+      if @is_estimate {
+        <p class="standing">
+          <span class="badge warning">"Estimate"</span>
+          " This month isn't over. Today and the days to come go by the shelves as they're painted now."
+        </p>
+      }
+      <Totals bill={bill}/>
+      <ShareBar bill={bill}/>
+      <ChargeTable bill={bill}/>
+      <Slips bill={bill} month={@month} is_estimate={@is_estimate}/>
+    } else {
+      <p class="empty">
+        "There are no charges for this month, since the cooler's record begins in {month_and_year(kitchen.books.record.started.year_month())}."
+      </p>
+    }
   </div>
 }
 
-view Controls() {
+// A month before the record has no rent.
+view Controls(rent: Rent?) {
   <div class="controls screen-only">
     <label>
       "Monthly rent ($)"
-      <input inputmode="decimal" value="{kitchen.cooler.rent}" on.change={set_rent(value)}/>
+      <input
+        inputmode="decimal"
+        value={rent.map(sum => "{sum}") else ""}
+        disabled={rent is none}
+        on.change={set_rent(value)}
+      />
     </label>
     <MonthStepper/>
-    <button class="primary" on.click={Window.print()}><Icon name={icons.printer}/>"Print"</button>
+    <button class="primary" disabled={rent is none} on.click={Window.print()}>
+      <Icon name={icons.printer}/>"Print"
+    </button>
   </div>
 }
 
@@ -91,54 +99,4 @@ view MonthStepper() {
       <Icon name={icons.chevron_right}/>
     </button>
   </div>
-}
-
-view Totals(shares: [Share]) {
-  charged = shares.filter(share => share.tenant is not none).sum(share => share.charge)
-  vacant = shares.filter(share => share.tenant is none).sum(share => share.charge)
-
-  <dl class="stats">
-    <div><dt>"Tenants' charges"</dt><dd>{dollars(charged)}</dd></div>
-    <div><dt>"+ Vacant share"</dt><dd>{dollars(vacant)}</dd></div>
-    <div><dt>"= Rent"</dt><dd>{dollars(kitchen.cooler.rent)}</dd></div>
-  </dl>
-}
-
-view ShareBar(shares: [Share]) {
-  <div class="share-bar" aria-hidden="true">
-    for at, share in shares key at {
-      if share.spaces == 0 { continue }
-      <span data-tenant={share.tenant?.id} style.flex-grow={share.spaces}>
-        {share.tenant?.tag else "Vacant"}
-      </span>
-    }
-  </div>
-}
-
-view ChargeTable(shares: [Share]) {
-  live columns = [
-    data_table.column("name", "Business"),
-    data_table.column("spaces", "Spaces"),
-    data_table.column("part", "Part of the cooler", numeric: true, has_data: false),
-    data_table.column("charge", "Charge"),
-  ]
-  live rows = shares.map(share => ChargeRow {
-    id: share.tenant?.id,
-    name: share.tenant?.name else "Vacant spaces",
-    spaces: share.spaces,
-    charge: share.charge,
-  })
-
-  live table = data_table.table(@rows, row => row.id.map(id => "{id}") else "vacant", @columns)
-
-  <data_table.Table table={@table} label="Charges">
-    view cell(row, field) {
-      match field {
-        "name" => <span class="named"><TenantDot id={row.id}/>{row.name}</span>
-        "spaces" => "{row.spaces}"
-        "part" => "{locale.percent(F64(row.spaces) / F64(kitchen.cooler.spaces.size), decimals: 1)}"
-        else => <strong>{dollars(row.charge)}</strong>
-      }
-    }
-  </data_table.Table>
 }

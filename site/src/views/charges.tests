@@ -1,6 +1,7 @@
 import clock { FakeClock }
 import test_tabs { BrowserTab, css, open_blank_tab, wait }
 import time
+import ../rules/cooler { Usd }
 import ../steps { column, go_to, open_screen, paint, saved_cooler }
 
 with test_tabs
@@ -15,7 +16,7 @@ test "the charges and the vacant share add up to the rent" {
   tab = open_screen("Charges")
   expect column(tab, 1)[5..]
     == ["Sugarloaf Bakery", "Tamales Lupita", "Zest Juice Bar", "Vacant spaces"]
-  expect column(tab, 2) == ["6", "6", "6", "5", "5", "7", "4", "5", "8"]
+  expect column(tab, 2) == ["186", "186", "186", "155", "155", "217", "124", "155", "248"]
   expect column(tab, 3)[5..] == ["13.5%", "7.7%", "9.6%", "15.4%"]
   expect column(tab, 4) == example_charges
   expect tab.texts(css(".stats dd")) == ["$2,030.77", "$369.23", "$2,400.00"]
@@ -85,16 +86,19 @@ fn enter_rent(tab: BrowserTab, typed: Str) -> Text {
 test "a slip has the month, the charge and the spaces, and is printed without the controls" {
   tab = open_screen("Charges")
   expect tab.is_visible("Charges for March 2027")
-  for _ in 0..4 { tab.click("Previous month") }
-  tab.click("Next month")
+  for _ in 0..10 { tab.click("Next month") }
+  tab.click("Previous month")
   tab.click("Print")
   tab.set_printing(true)
   expect tab.count(css(".slip")) == 8 and not tab.is_visible("Print")
   expect tab.texts(css(`.slip[data-tenant="6"] :is(h4, p, strong, li)`)) == [
     "Tamales Lupita",
-    "Cooler rent, December 2026",
+    "Cooler rent, December 2027",
+    "Estimate",
     "$184.62",
-    "4/52 of $2,400.00, for",
+    "124 of 1,612 space-days, on a rent of $2,400.00",
+    "December 1 to 31: 4 spaces",
+    "Rented now",
     "B1-4",
     "B3-4",
     "B5-3",

@@ -1,31 +1,56 @@
-// A slip to hand to each tenant, which says what they owe and for which spaces.
-import ../rules/rent { Share }
+// A slip to hand to each tenant, which says what they owe and for which days.
+import locale
+import time { YearMonth }
+import ../rules/bill { Bill, Line, Run }
 import ../state/kitchen
-import ./wording { dollars }
+import ./marks { color_of }
+import ./wording { dollars, month_and_year }
 
-pub view Slips(shares: [Share], period: Str) {
-  if not shares.any(share => share.tenant is not none and share.spaces > 0) { return }
+pub view Slips(bill: Bill, month: YearMonth, is_estimate: Bool) {
+  if bill.lines.all(line => line.share.space_days == 0) { return }
   <section aria-label="Slips">
     <h3 class="screen-only">"A slip for each tenant"</h3>
     <div class="slips">
-      for at, share in shares key at {
-        if share.spaces > 0 { <Slip share={share} period={period}/> }
+      for line in bill.lines {
+        if line.share.space_days > 0 {
+          <Slip line={line} bill={bill} month={month} is_estimate={is_estimate}/>
+        }
       }
     </div>
   </section>
 }
 
-view Slip(share: Share, period: Str) {
-  tenant = share.tenant else return
-  rented = kitchen.cooler.spaces.filter(space => space.tenant() == tenant.id)
-
-  <article class="slip" data-tenant={tenant.id}>
-    <h4>{tenant.name}</h4>
-    <p>"Cooler rent, {period}"</p>
-    <strong>{dollars(share.charge)}</strong>
-    <p>"{share.spaces}/{kitchen.cooler.spaces.size} of {dollars(kitchen.cooler.rent)}, for"</p>
-    <ul>
-      for code in rented.map(space => space.place.code()).sorted() { <li>{code}</li> }
+view Slip(line: Line, bill: Bill, month: YearMonth, is_estimate: Bool) {
+  <article class="slip" data-tenant={color_of(line.holder)}>
+    <h4>{line.holder.tenant.name}</h4>
+    <p>"Cooler rent, {month_and_year(month)}"</p>
+    if is_estimate { <p class="standing">"Estimate"</p> }
+    <strong>{dollars(line.share.charge)}</strong>
+    <p>
+      "{line.share.space_days.with_commas()} of {bill.space_days.with_commas()} space-days, on a rent of {dollars(bill.rent)}"
+    </p>
+    <ul class="runs">
+      for run in line.runs key run.first { <li>{describe_run(month, run)}</li> }
     </ul>
+    if is_estimate { <RentedNow line={line}/> }
   </article>
+}
+
+fn describe_run(month: YearMonth, run: Run) -> Text {
+  days = if run.first == run.last { "{run.first}" } else { "{run.first} to {run.last}" }
+  "{locale.month_name(month.month)} {days}: {run.spaces.with_noun("space", "spaces")}"
+}
+
+view RentedNow(line: Line) {
+  // A removed tenant's id may be someone else's by now.
+  if line.holder.is_removed { return }
+
+  rented = kitchen.cooler.spaces.filter(space => space.tenant() == line.holder.tenant.id)
+
+  if rented.is_empty() { return }
+
+  <p>"Rented now"</p>
+  <ul class="codes">
+    for code in rented.map(space => space.place.code()).sorted() { <li>{code}</li> }
+  </ul>
 }

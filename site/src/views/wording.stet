@@ -1,11 +1,14 @@
 // The phrases in which the page speaks of spaces, bins and money.
 import locale
+import time { YearMonth }
 import ../rules/cooler { Cooler, Usd }
 import ../rules/food { Food }
 import ../rules/safe_foods { safe_foods }
 import ../rules/spaces { Bin, Space }
 
 pub fn dollars(amount: Usd) -> Text { locale.money(amount, "USD") }
+
+pub fn month_and_year(month: YearMonth) -> Text { "{locale.month_name(month.month)} {month.year}" }
 
 pub fn inches(count: Int) -> Text { "{count}\u{2033}" }
 
