@@ -4,11 +4,18 @@ import json { Json }
 import time { Date, YearMonth }
 import ./bill { Bill, draw_up }
 import ./census { Account, Census, accounts_for, present_tenants, take_census }
-import ./cooler { Cooler }
+import ./cooler { Cooler, Rent }
 import ./past { Past }
 import ./rent { Days }
 
-pub data Record { started: Date, accounts: List<Account>, past: Past = Past() }
+// `rents` has one for each month from the record's first. Those after it have the cooler's own
+// rent.
+pub data Record {
+  started: Date,
+  accounts: List<Account>,
+  past: Past = Past(),
+  rents: List<Rent> = [],
+}
 
 pub type Books { pub readonly cooler: Cooler, pub readonly record: Record }
   where present_tenants(record.accounts) == cooler.tenants
@@ -67,14 +74,23 @@ fn Books.days_of(self, month: YearMonth) -> Days {
   )
 }
 
+// How many of the record's months come before this one.
+fn Books.months_before(self, month: YearMonth) -> Int {
+  @record.started.year_month().months_until(month)
+}
+
+fn Books.rent_at(self, months_in: Int) -> Rent { @record.rents.get(months_in) else @cooler.rent }
+
 // There's none for a month before the record.
 pub fn Books.bill(self, month: YearMonth) -> Bill? {
   if not @has_charges(month) { return none }
-  draw_up(@cooler.rent, @days_of(month), @record.accounts)
+  draw_up(@rent_at(@months_before(month)), @days_of(month), @record.accounts)
 }
 
 // Takes one change to the cooler, such as a painted space or a new tenant.
 pub fn Books.set_cooler(edit self, cooler: Cooler, clock: Date) {
+  require cooler.rent == @cooler.rent
+
   accounts = accounts_for(cooler, @record.accounts)
   var past = @record.past
   if take_census(cooler, accounts) != @census_now() and not @is_first_day(clock) {
@@ -82,4 +98,14 @@ pub fn Books.set_cooler(edit self, cooler: Cooler, clock: Date) {
   }
 
   self = Books { cooler, record: Record { ..@record, accounts, past } }
+}
+
+// Sets the rent for this month and the later ones.
+pub fn Books.set_rent(edit self, month: YearMonth, rent: Rent) {
+  require @has_charges(month)
+
+  // With no needless rents, typing the same one again leaves nothing to undo.
+  var rents = List.filled_by(@months_before(month), at => @rent_at(at))
+  while rents.last() == rent { _ = rents.pop() }
+  self = Books { cooler: Cooler { ..@cooler, rent }, record: Record { ..@record, rents } }
 }

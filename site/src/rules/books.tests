@@ -1,3 +1,4 @@
+import ./cooler { Usd }
 import ./sketch { april, march, ten_spaces }
 import ./spaces { Lease }
 import ./tenants { Tenant }
@@ -57,4 +58,21 @@ test "after the clock goes back, a change counts from the last day that was writ
   rent_to_y(edit books, march(16), 7)
   rent_to_y(edit books, each(march(2), march(10), march(15)), 8)
   expect spaces_of(books, 1, [march(1), march(15), march(16)]) == [3, 3, 5]
+}
+
+fn in_2027(month: Int) -> YearMonth { YearMonth { year: 2027, month } }
+
+fn rents_from_march(books: Books) -> List<Usd> {
+  [3, 4, 5, 6, 7].filter_map(month => books.bill(in_2027(month))).map(bill => Usd(bill.rent))
+}
+
+test "a rent applies from its month on, even over one that was set for a later month" {
+  var books = Books.start(ten_spaces(), march(1))
+  books.set_rent(in_2027(6), 600)
+  expect rents_from_march(books) == [3100, 3100, 3100, 600, 600]
+  books.set_rent(in_2027(7), 700)
+  books.set_rent(in_2027(4), 400)
+  expect rents_from_march(books) == [3100, 400, 400, 400, 400]
+  books.set_rent(in_2027(4), 3100)
+  expect books == Books.start(ten_spaces(), march(1))
 }

@@ -27,7 +27,7 @@ fn set_rent(typed: Str) {
     return
   }
 
-  kitchen.change(cooler => cooler.rent = rent)
+  kitchen.change_books(books => if books.has_charges(@month) { books.set_rent(@month, rent) })
 }
 
 pub view ChargesScreen() {

@@ -2,7 +2,10 @@ import clock { FakeClock }
 import test_tabs { BrowserTab, css, open_blank_tab, wait }
 import time
 import ../rules/cooler { Usd }
-import ../steps { column, go_to, open_screen, paint, saved_cooler }
+import ../rules/sketch { april, ten_spaces }
+import ../steps {
+  charges, column, come_back, go_to, open_screen, open_with, paint, saved_cooler, slip, type_rent,
+}
 
 with test_tabs
 
@@ -134,4 +137,31 @@ test "once a month has begun in the kitchen, an open page bills for it" {
     expect tab.texts(css("h2")) == ["Charges for {period}"]
     expect tab.count(css(".slip"), showing: period) == 8
   }
+}
+
+test "a new rent leaves an earlier month as it was, and that month is no estimate" {
+  var tab = open_with(ten_spaces())
+  come_back(edit tab, april(2))
+  type_rent(tab, "3300")
+  expect charges(tab) == ["$1,320.00", "$990.00", "$990.00"]
+  tab.click("Next month")
+  expect charges(tab) == ["$1,320.00", "$990.00", "$990.00"] and tab.is_visible("Estimate")
+  for _ in 0..2 { tab.click("Previous month") }
+  expect charges(tab) == ["$1,240.00", "$930.00", "$930.00"] and not tab.is_visible("Estimate")
+  expect tab.value("Monthly rent ($)") == "3100.00"
+  expect slip(tab, 1) == [
+    "X",
+    "Cooler rent, March 2027",
+    "$1,240.00",
+    "124 of 310 space-days, on a rent of $3,100.00",
+    "March 1 to 31: 4 spaces",
+  ]
+}
+
+test "a rent that's still being typed goes to its own month when another is chosen" {
+  tab = open_with(ten_spaces())
+  go_to(tab, "Charges")
+  tab.type("Monthly rent ($)", "1000")
+  for button in ["Next month", "Previous month"] { tab.click(button) }
+  expect charges(tab) == ["$400.00", "$300.00", "$300.00"]
 }
