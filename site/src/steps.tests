@@ -94,3 +94,23 @@ pub fn charges(tab: BrowserTab) -> List<Text> {
 pub fn slip(tab: BrowserTab, number: Int) -> List<Text> {
   tab.texts(css(".slip:nth-child({number}) :is(h4, p, strong, li)"))
 }
+
+// Fills in and sends a correction, for the month that Charges shows.
+pub fn correct(tab: BrowserTab, tenant: Str, first: Date, last: Date, spaces: Str) {
+  go_to(tab, "Charges")
+  tab.click("Correct days")
+  tab.type("Tenant", tenant)
+  tab.type("First day", "{first}")
+  tab.type("Last day", "{last}")
+  tab.type("Spaces on each day", spaces)
+  tab.click("Save")
+}
+
+// The page finds this cooler, or nothing, and no record. It takes a first tab to start the
+// browser's clock, which would count a wait before that twice.
+pub fn first_open_on(day: Date, old_save: Cooler?) -> BrowserTab {
+  var tab = open_tab("/")
+  tab.store(:unsent, "cooler", old_save.map(cooler => json.encode(cooler)), is_heard: false)
+  come_back(edit tab, day)
+  tab
+}

@@ -5,6 +5,7 @@ import time { Date, YearMonth }
 import ./bill { Bill, draw_up }
 import ./census { Account, Census, accounts_for, present_tenants, take_census }
 import ./cooler { Cooler, Rent }
+import ./corrections { Correction, refusal_of }
 import ./past { Past }
 import ./rent { Days }
 
@@ -108,4 +109,16 @@ pub fn Books.set_rent(edit self, month: YearMonth, rent: Rent) {
   var rents = List.filled_by(@months_before(month), at => @rent_at(at))
   while rents.last() == rent { _ = rents.pop() }
   self = Books { cooler: Cooler { ..@cooler, rent }, record: Record { ..@record, rents } }
+}
+
+// Fails with a Refusal.
+pub fn Books.correct(edit self, correction: Correction, clock: Date) {
+  if refusal_of(self, correction, clock) is some(refusal) { fail refusal }
+  var past = @record.past
+  past.extend(@today(clock), @census_now())
+  for day in correction.days() {
+    past.rewrite(day, @census_on(day).corrected(correction.account, correction.spaces))
+  }
+
+  @record.past = past
 }

@@ -44,3 +44,11 @@ fn Account.updated_from(self, cooler: Cooler) -> Account {
   if @is_removed { return self }
   Account { tenant: cooler.tenant(@tenant.id) else return Account { ..self, is_removed: true } }
 }
+
+// The vacant spaces take up the difference.
+pub fn Census.corrected(self, account: Size, spaces: SpaceCount) -> Census {
+  var rented = @rented
+  if account >= rented.size { rented.grow_by(account + 1 - rented.size, 0) }
+  rented[account] = spaces
+  Census { spaces: @spaces, rented }
+}

@@ -28,3 +28,23 @@ pub fn Past.extend(edit self, until: Date, census: Census) {
 
   @spans.push(Span { until, census })
 }
+
+// Changes a day that has been written down.
+pub fn Past.rewrite(edit self, day: Date, census: Census) {
+  require @end() is some(end) and day < end
+
+  var rewritten = Past()
+  for span in @spans {
+    rewritten.extend(if span.until < day { span.until } else { day }, span.census)
+  }
+
+  rewritten.extend(day_after(day), census)
+  for span in @spans { rewritten.extend(span.until, span.census) }
+  self = rewritten
+}
+
+fn day_after(day: Date) -> Date {
+  if day.day < time.days_in_month(day.year, day.month) { return Date { ..day, day: day.day + 1 } }
+  if day.month < 12 { return Date { year: day.year, month: day.month + 1, day: 1 } }
+  Date { year: day.year + 1, month: 1, day: 1 }
+}

@@ -62,8 +62,11 @@ pub fn change(make_change: fn(edit Cooler), extends_step: Bool = false) -> ignor
   }, extends_step: extends_step)
 }
 
-// The same for a change that isn't only to the cooler.
-pub fn change_books(make_change: fn(edit Books), extends_step: Bool = false) -> ignorable Bool {
+// The same for a change that isn't only to the cooler. If it fails, nothing changes.
+pub fn change_books<E>(
+  make_change: fn(edit Books) fails E,
+  extends_step: Bool = false,
+) -> ignorable Bool fails E {
   if not check_up_to_date() { return false }
   calendar.catch_up()
   var changed = copy @books

@@ -2,7 +2,8 @@ import json
 import test_tabs { BrowserTab, css, open_tab, role, wait }
 import ../rules/sketch { march, ten_spaces }
 import ../steps {
-  codes, come_back, go_to, open_with, paint, saved_cooler, saved_record, tile, wait_until,
+  codes, come_back, first_open_on, go_to, open_with, paint, saved_cooler, saved_record, tile,
+  wait_until,
 }
 
 with test_tabs
@@ -68,9 +69,7 @@ test "changes that couldn't be saved are kept, and saved with the next one that 
 
 test "a record starts when the example or an old save is first opened, and isn't a step to undo" {
   old_save = each(none, some(ten_spaces()))
-  var tab = open_tab("/")
-  tab.store(:unsent, "cooler", old_save.map(cooler => json.encode(cooler)), is_heard: false)
-  come_back(edit tab, march(10))
+  var tab = first_open_on(march(10), old_save)
   expect tab.is_disabled("Undo")
   come_back(edit tab, march(12))
   expect saved_record(tab)?.started == march(10)

@@ -7,6 +7,7 @@ import ../rules/typed_rent { read_rent }
 import ../state/kitchen
 import ./bill_table { ChargeTable, ShareBar, Totals }
 import ./slips { Slips }
+import ./standing { Standing }
 import ./wording { month_and_year }
 
 live this_month = kitchen.today.year_month()
@@ -47,12 +48,7 @@ pub view ChargesScreen() {
       <Controls rent={@bill?.rent}/>
     </header>
     if @bill is some(bill) {
-      if @is_estimate {
-        <p class="standing">
-          <span class="badge warning">"Estimate"</span>
-          " This month isn't over. Today and the days to come go by the shelves as they're painted now."
-        </p>
-      }
+      <Standing month={@month} is_estimate={@is_estimate}/>
       <Totals bill={bill}/>
       <ShareBar bill={bill}/>
       <ChargeTable bill={bill}/>

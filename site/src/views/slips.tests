@@ -9,15 +9,14 @@ import ../rules/sketch { march, ten_spaces }
 import ../rules/spaces { Lease }
 import ../rules/tenants { Tenant }
 import ../steps {
-  add_tenant, charges, column, come_back, go_to, open_with, paint, remove_tenant, slip, type_rent,
-  wait_until,
+  add_tenant, charges, column, come_back, first_open_on, go_to, open_with, paint, remove_tenant,
+  slip, type_rent, wait_until,
 }
 
 with test_tabs
 
 test "a cooler that's first opened on March 10 is billed from March 1, and not for February" {
-  wait_until(march(10))
-  tab = if each(false, true) { open_with(example_cooler()) } else { open_tab("/") }
+  tab = first_open_on(march(10), each(none, some(example_cooler())))
   expect charges(tab)[0] == "$276.92" and charges(tab)[8] == "$369.23"
   expect slip(tab, 1)[2..5]
     == ["Estimate", "$276.92", "186 of 1,612 space-days, on a rent of $2,400.00"]
@@ -34,8 +33,7 @@ test "a cooler that's first opened on March 10 is billed from March 1, and not f
 }
 
 test "moves on a later day change no amount, and split no run of days" {
-  wait_until(march(10))
-  var tab = open_tab("/")
+  var tab = first_open_on(march(10), none)
   before = charges(tab)
   come_back(edit tab, march(16))
   tab.click("Make all 4")
