@@ -114,3 +114,8 @@ pub fn first_open_on(day: Date, old_save: Cooler?) -> BrowserTab {
   come_back(edit tab, day)
   tab
 }
+
+pub fn choose_file(tab: BrowserTab, contents: [u8]) {
+  tab.add_file("old.json", "application/json", contents)
+  tab.type(css("input[type=file]"), "old.json")
+}

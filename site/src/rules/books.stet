@@ -9,13 +9,16 @@ import ./corrections { Correction, refusal_of }
 import ./past { Past }
 import ./rent { Days }
 
-// `rents` has one for each month from the record's first. Those after it have the cooler's own
-// rent.
+pub data Closing { on: Date, bill: Bill }
+
+// `rents` has one for each month from the record's first, and those after it have the cooler's own.
+// A closed month's rent is the one in its bill.
 pub data Record {
   started: Date,
   accounts: List<Account>,
   past: Past = Past(),
   rents: List<Rent> = [],
+  closed: Map<YearMonth, Closing> = Map(),
 }
 
 pub type Books { pub readonly cooler: Cooler, pub readonly record: Record }
@@ -55,7 +58,7 @@ pub fn Books.has_charges(self, month: YearMonth) -> Bool { @record.started.year_
 
 // Whether the shelves still count from the 1st of the month. A correction ends that, since it
 // writes the earlier days down.
-pub fn Books.is_first_day(self, clock: Date) -> Bool {
+fn Books.is_first_day(self, clock: Date) -> Bool {
   clock <= @record.started and @record.past.end() is none
 }
 
@@ -63,9 +66,7 @@ fn Books.census_now(self) -> Census { take_census(@cooler, @record.accounts) }
 
 pub fn Books.census_on(self, day: Date) -> Census { @record.past.on(day) else @census_now() }
 
-pub fn Books.is_over(self, month: YearMonth, clock: Date) -> Bool {
-  month < @today(clock).year_month()
-}
+fn Books.is_over(self, month: YearMonth, clock: Date) -> Bool { month < @today(clock).year_month() }
 
 fn Books.days_of(self, month: YearMonth) -> Days {
   now = @census_now()
@@ -82,9 +83,30 @@ fn Books.months_before(self, month: YearMonth) -> Int {
 
 fn Books.rent_at(self, months_in: Int) -> Rent { @record.rents.get(months_in) else @cooler.rent }
 
+pub fn Books.is_open(self, month: YearMonth) -> Bool {
+  @has_charges(month) and not @record.closed.has(month)
+}
+
+fn Books.can_close(self, month: YearMonth, clock: Date) -> Bool {
+  @is_open(month) and @is_over(month, clock)
+}
+
+pub type Standing = estimate | finished | closed(on: Date)
+
+pub fn Books.standing(self, month: YearMonth, clock: Date) -> Standing {
+  if @record.closed.get(month) is some(closing) { return :closed(closing.on) }
+  if @is_over(month, clock) { :finished } else { :estimate }
+}
+
+pub fn Books.months_to_close(self, clock: Date) -> List<YearMonth> {
+  months = @record.started.year_month().through(@today(clock).year_month())
+  months.filter(month => @can_close(month, clock))
+}
+
 // There's none for a month before the record.
 pub fn Books.bill(self, month: YearMonth) -> Bill? {
   if not @has_charges(month) { return none }
+  if @record.closed.get(month) is some(closing) { return closing.bill }
   draw_up(@rent_at(@months_before(month)), @days_of(month), @record.accounts)
 }
 
@@ -101,9 +123,9 @@ pub fn Books.set_cooler(edit self, cooler: Cooler, clock: Date) {
   self = Books { cooler, record: Record { ..@record, accounts, past } }
 }
 
-// Sets the rent for this month and the later ones.
+// Sets the rent for this month and the later open ones, unless this one isn't open.
 pub fn Books.set_rent(edit self, month: YearMonth, rent: Rent) {
-  require @has_charges(month)
+  if not @is_open(month) { return }
 
   // With no needless rents, typing the same one again leaves nothing to undo.
   var rents = List.filled_by(@months_before(month), at => @rent_at(at))
@@ -121,4 +143,31 @@ pub fn Books.correct(edit self, correction: Correction, clock: Date) {
   }
 
   @record.past = past
+}
+
+pub fn Books.close(edit self, month: YearMonth, clock: Date) {
+  if not @can_close(month, clock) { return }
+  bill = @bill(month) else panic("an open month has a bill")
+  today = @today(clock)
+
+  // With its days written down, no change to the shelves reaches them, even if the clock goes back.
+  var past = @record.past, closed = @record.closed
+  past.extend(today, @census_now())
+  closed[month] = Closing { on: today, bill }
+  @record = Record { ..@record, past, closed }
+}
+
+pub fn Books.reopen(edit self, month: YearMonth) {
+  var closed = @record.closed
+  closing = closed.swap_remove(month) else return
+
+  // An earlier month's rent may have been typed since, which wasn't for this one.
+  months_in = @months_before(month)
+  rents = List.filled_by(max(@record.rents.size, months_in + 1), at => if at == months_in {
+    closing.bill.rent
+  } else {
+    @rent_at(at)
+  })
+
+  @record = Record { ..@record, rents, closed }
 }

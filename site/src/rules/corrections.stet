@@ -23,7 +23,8 @@ pub fn Correction.days(self) -> List<Date> {
 
 pub fn refusal_of(books: Books, correction: Correction, clock: Date) -> Refusal? {
   Correction { month, account, first, last, spaces } = correction
-  bill = books.bill(month) else return :not_open
+  if not books.is_open(month) { return :not_open }
+  bill = books.bill(month) else panic("an open month has a bill")
   if bill.lines.all(line => line.account != account) { return :not_billed }
   if last < first { return :backwards }
   if first.year_month() != month or last.year_month() != month { return :outside_month }

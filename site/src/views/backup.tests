@@ -2,15 +2,11 @@ import json
 import test_tabs { BrowserTab, css }
 import ../rules/sketch { march }
 import ../steps {
-  codes, column, come_back, go_to, open_screen, paint, saved_cooler, saved_record, tile, wait_until,
+  choose_file, codes, column, come_back, go_to, open_screen, paint, saved_cooler, saved_record,
+  tile, wait_until,
 }
 
 with test_tabs
-
-fn choose_file(tab: BrowserTab, contents: [u8]) {
-  tab.add_file("old.json", "application/json", contents)
-  tab.type(css("input[type=file]"), "old.json")
-}
 
 test "a downloaded copy brings the cooler back" {
   tab = open_screen("Setup")
@@ -37,7 +33,7 @@ test "a copy brings its record along, and any other cooler starts one that day" 
     button => tab.click(button)
   }
 
-  expect tab.has_text(css("dialog"), "and so will its record of days")
+  expect tab.has_text(css("dialog"), "and so will its record of days and its closed months")
   tab.click("Replace")
   expect saved_record(tab)?.started == march(6) and saved_record(tab)?.past.spans == []
   choose_file(tab, tab.downloads()[0].body)

@@ -7,7 +7,7 @@ import ../rules/typed_rent { read_rent }
 import ../state/kitchen
 import ./bill_table { ChargeTable, ShareBar, Totals }
 import ./slips { Slips }
-import ./standing { Standing }
+import ./standing { StandingBar, StillOpen }
 import ./wording { month_and_year }
 
 live this_month = kitchen.today.year_month()
@@ -28,12 +28,12 @@ fn set_rent(typed: Str) {
     return
   }
 
-  kitchen.change_books(books => if books.has_charges(@month) { books.set_rent(@month, rent) })
+  kitchen.change_books(books => books.set_rent(@month, rent))
 }
 
 pub view ChargesScreen() {
   live bill = kitchen.books.bill(@month)
-  live is_estimate = not kitchen.books.is_over(@month, kitchen.today)
+  live standing = kitchen.books.standing(@month, kitchen.today)
 
   <div class="sheet">
     <header>
@@ -47,12 +47,13 @@ pub view ChargesScreen() {
       </hgroup>
       <Controls rent={@bill?.rent}/>
     </header>
+    <StillOpen on.choose={@month = value}/>
     if @bill is some(bill) {
-      <Standing month={@month} is_estimate={@is_estimate}/>
+      <StandingBar month={@month} standing={@standing}/>
       <Totals bill={bill}/>
       <ShareBar bill={bill}/>
       <ChargeTable bill={bill}/>
-      <Slips bill={bill} month={@month} is_estimate={@is_estimate}/>
+      <Slips bill={bill} month={@month} standing={@standing}/>
     } else {
       <p class="empty">
         "There are no charges for this month, since the cooler's record begins in {month_and_year(kitchen.books.record.started.year_month())}."
@@ -69,7 +70,7 @@ view Controls(rent: Rent?) {
       <input
         inputmode="decimal"
         value={rent.map(sum => "{sum}") else ""}
-        disabled={rent is none}
+        disabled={not kitchen.books.is_open(@month)}
         on.change={set_rent(value)}
       />
     </label>

@@ -142,6 +142,8 @@ test "once a month has begun in the kitchen, an open page bills for it" {
 test "a new rent leaves an earlier month as it was, and that month is no estimate" {
   var tab = open_with(ten_spaces())
   come_back(edit tab, april(2))
+  go_to(tab, "Charges")
+  expect tab.texts(css(".months > *")) == ["Finished, but still open:", "March 2027"]
   type_rent(tab, "3300")
   expect charges(tab) == ["$1,320.00", "$990.00", "$990.00"]
   tab.click("Next month")

@@ -2,29 +2,34 @@
 import locale
 import time { YearMonth }
 import ../rules/bill { Bill, Line, Run }
+import ../rules/books { Standing }
 import ../state/kitchen
 import ./marks { color_of }
 import ./wording { dollars, month_and_year }
 
-pub view Slips(bill: Bill, month: YearMonth, is_estimate: Bool) {
+pub view Slips(bill: Bill, month: YearMonth, standing: Standing) {
   if bill.lines.all(line => line.share.space_days == 0) { return }
   <section aria-label="Slips">
     <h3 class="screen-only">"A slip for each tenant"</h3>
     <div class="slips">
       for line in bill.lines {
         if line.share.space_days > 0 {
-          <Slip line={line} bill={bill} month={month} is_estimate={is_estimate}/>
+          <Slip line={line} bill={bill} month={month} standing={standing}/>
         }
       }
     </div>
   </section>
 }
 
-view Slip(line: Line, bill: Bill, month: YearMonth, is_estimate: Bool) {
+view Slip(line: Line, bill: Bill, month: YearMonth, standing: Standing) {
   <article class="slip" data-tenant={color_of(line.holder)}>
     <h4>{line.holder.tenant.name}</h4>
     <p>"Cooler rent, {month_and_year(month)}"</p>
-    if is_estimate { <p class="standing">"Estimate"</p> }
+    match standing {
+      :estimate => <p class="standing">"Estimate"</p>
+      :finished => {}
+      :closed(on) => <p class="standing">"Closed on {locale.date(on, :long)}"</p>
+    }
     <strong>{dollars(line.share.charge)}</strong>
     <p>
       "{line.share.space_days.with_commas()} of {bill.space_days.with_commas()} space-days, on a rent of {dollars(bill.rent)}"
@@ -32,7 +37,7 @@ view Slip(line: Line, bill: Bill, month: YearMonth, is_estimate: Bool) {
     <ul class="runs">
       for run in line.runs key run.first { <li>{describe_run(month, run)}</li> }
     </ul>
-    if is_estimate { <RentedNow line={line}/> }
+    if standing is :estimate { <RentedNow line={line}/> }
   </article>
 }
 
