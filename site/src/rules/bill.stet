@@ -26,6 +26,23 @@ pub fn draw_up(rent: Rent, days: Days, accounts: [Account]) -> Bill {
   Bill { rent, space_days: days.sum(day => day.spaces), lines, vacant: shares[shares.size - 1] }
 }
 
+// Whether the bill has just the amounts and the runs that its rent and these days give.
+pub fn is_bill_for(bill: Bill, days: Days) -> Bool {
+  shares = divide_rent(bill.rent, days)
+  for at, line in bill.lines {
+    if at > 0 and bill.lines[at - 1].account >= line.account { return false }
+    if line.share != share_of(shares, line.account) { return false }
+    if line.runs != runs_of(days, line.account) { return false }
+  }
+
+  for account in 0..shares.size - 1 {
+    is_listed = bill.lines.any(line => line.account == account)
+    if shares[account].space_days > 0 and not is_listed { return false }
+  }
+
+  bill.vacant == shares[shares.size - 1] and bill.space_days == days.sum(day => day.spaces)
+}
+
 // An account that was added after the month has no share of it.
 fn share_of(shares: [Share], account: Size) -> Share {
   if account + 1 < shares.size { shares[account] } else { Share { space_days: 0, charge: 0 } }

@@ -2,6 +2,7 @@
 import format { Flat }
 import json { Json }
 import time { Date, YearMonth }
+import ./audit { adds_up }
 import ./bill { Bill, draw_up }
 import ./census { Account, Census, accounts_for, present_tenants, take_census }
 import ./cooler { Cooler, Rent }
@@ -23,11 +24,13 @@ pub data Record {
 
 pub type Books { pub readonly cooler: Cooler, pub readonly record: Record }
   where present_tenants(record.accounts) == cooler.tenants
+  claim adds_up(@record)
 
 // What's saved, and what a copy holds. The cooler's fields are at the top, as they were before
 // there was a record.
 pub type Saved { pub readonly cooler: Flat<Cooler>, pub readonly record: Record? = none }
   where record is not some(kept) or present_tenants(kept.accounts) == cooler.value.tenants
+  claim @record is not some(kept) or adds_up(kept)
 
 pub Saved is Json { is_saved = true }
 
@@ -47,11 +50,7 @@ pub fn Books.start(cooler: Cooler, today: Date) -> Books {
 // The clock's date, unless it has gone back behind the record.
 pub fn Books.today(self, clock: Date) -> Date {
   written = @record.past.end() else @record.started
-  later_of(clock, later_of(written, @record.started))
-}
-
-fn later_of(one: Date, other: Date) -> Date {
-  if one < other { other } else { one }
+  if clock < written { written } else { clock }
 }
 
 pub fn Books.has_charges(self, month: YearMonth) -> Bool { @record.started.year_month() <= month }
@@ -68,13 +67,7 @@ pub fn Books.census_on(self, day: Date) -> Census { @record.past.on(day) else @c
 
 fn Books.is_over(self, month: YearMonth, clock: Date) -> Bool { month < @today(clock).year_month() }
 
-fn Books.days_of(self, month: YearMonth) -> Days {
-  now = @census_now()
-  List.filled_by(
-    time.days_in_month(month.year, month.month),
-    at => @record.past.on(Date { year: month.year, month: month.month, day: at + 1 }) else now,
-  )
-}
+fn Books.days_of(self, month: YearMonth) -> Days { @record.past.days_of(month, @census_now()) }
 
 // How many of the record's months come before this one.
 fn Books.months_before(self, month: YearMonth) -> Int {

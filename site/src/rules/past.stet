@@ -1,8 +1,9 @@
 // The days that have been written down. Those after them go by the shelves as they are now, so
 // nothing has to be written while the shelves stay the same, or while the page is shut.
 import json { Json }
-import time { Date }
+import time { Date, YearMonth }
 import ./census { Census }
+import ./rent { Days }
 
 // A run of like days. It begins where the span before it ends, and stops short of `until`.
 pub data Span { until: Date, census: Census }
@@ -18,6 +19,14 @@ pub fn Past.new() -> Past { Past { spans: [] } }
 pub fn Past.end(self) -> Date? { @spans.last()?.until }
 
 pub fn Past.on(self, day: Date) -> Census? { @spans.first_where(span => day < span.until)?.census }
+
+// `later` is the census of any day that hasn't been written down.
+pub fn Past.days_of(self, month: YearMonth, later: Census) -> Days {
+  List.filled_by(
+    time.days_in_month(month.year, month.month),
+    at => @on(Date { year: month.year, month: month.month, day: at + 1 }) else later,
+  )
+}
 
 // Gives this census to each day before `until` that has none yet.
 pub fn Past.extend(edit self, until: Date, census: Census) {

@@ -54,12 +54,15 @@ action open_copy(file: File) {
   queue if running
 
   name = Files.name(file)
-  text = await Files.read_text(file)
-  opened =
-    json.try_decode<Saved>(text else "") else return refuse(name, "can't be read as a cooler")
-
+  text = await Files.read_text(file) else ""
+  opened = json.try_decode<Saved>(text) else return refuse(name, describe_fault(text))
   if describe_twins(opened.cooler.value) is some(twins) { return refuse(name, "has {twins}") }
   await replace_with(opened, name)
+}
+
+fn describe_fault(unread: Str) -> Str {
+  if json.try_decode<Cooler>(unread) is none { return "can't be read as a cooler" }
+  "has a record or bills that don't add up"
 }
 
 // A copy can't have twins. This isn't a rule of Cooler itself, since one that's in the browser

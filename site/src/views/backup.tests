@@ -1,6 +1,7 @@
 import json
 import test_tabs { BrowserTab, css }
-import ../rules/sketch { march }
+import ../rules/books { Books }
+import ../rules/sketch { april, march, ten_spaces }
 import ../steps {
   choose_file, codes, column, come_back, go_to, open_screen, paint, saved_cooler, saved_record,
   tile, wait_until,
@@ -47,6 +48,19 @@ test "a file that isn't a cooler changes nothing, and nor does Cancel" {
   expect tab.has_text(css(".toast"), "old.json can't be read as a cooler")
   for button in ["Start an empty cooler", "Cancel"] { tab.click(button) }
   expect tab.is_disabled("Undo")
+}
+
+test "a copy whose bills don't add up is refused, and such a save is set aside" {
+  var books = Books.start(ten_spaces(), march(1))
+  books.close(march(1).year_month(), april(1))
+  altered = json.encode(books.saved()).replace("1240", "1239")
+  tab = open_screen("Setup")
+  choose_file(tab, altered)
+  expect not tab.is_visible("Replace") and tab.is_disabled("Undo")
+  expect tab.has_text(css(".toast"), "old.json has a record or bills that don't add up")
+  tab.store(:unsent, "cooler", altered)
+  tab.click("Download it")
+  expect tab.downloads().map(file => file.text()) == [altered]
 }
 
 // The example's file, after one of its names or tags has been changed by hand.

@@ -1,0 +1,64 @@
+import json
+import ./books { Books, Saved }
+import ./corrections { Correction }
+import ./sketch { april, march, ten_spaces }
+
+// Y has five spaces for March 6 to 10, March is closed, and X leaves on April 5.
+fn saved_text() -> Text {
+  month = march(1).year_month()
+  var books = Books.start(ten_spaces(), march(1)), cooler = ten_spaces()
+  books.correct(
+    Correction { month, account: 1, first: march(6), last: march(10), spaces: 5 },
+    march(20),
+  )
+  books.close(month, april(1))
+  cooler.remove_tenant(0)
+  books.set_cooler(cooler, april(5))
+  json.encode(books.saved())
+}
+
+test "a save reads back the same" {
+  expect json.encode(json.decode<Saved>(saved_text())) == saved_text()
+}
+
+test "a save is refused if its record or its bills have been altered" {
+  (was, now) = each(
+    // The record.
+    (`"rented":[4,3]`, `"rented":[4,7]`),
+    (`"rented":[4,3]`, `"rented":[4,-3]`),
+    (`"rented":[4,3]`, `"rented":[4,3,0]`),
+    (`"rented":[4,5]`, `"rented":[4,4]`),
+    (`"until":"2027-03-06"`, `"until":"2027-03-16"`),
+    (`"until":"2027-04-05"`, `"until":"2027-03-25"`),
+    (`"started":"2027-03-01"`, `"started":"2027-04-01"`),
+    (`"is_removed":true`, `"is_removed":false`),
+    (`"rents":[]`, `"rents":[-1]`),
+    // The closed month.
+    (`"on":"2027-04-01"`, `"on":"2027-03-31"`),
+    (`"2027-03":`, `"2027-01":`),
+    (`"bill":{"rent":3100`, `"bill":{"rent":3000`),
+    (`"charge":1240`, `"charge":1241`),
+    (`"charge":830`, `"charge":829`),
+    (`"space_days":310`, `"space_days":311`),
+    (`"space_days":103`, `"space_days":104`),
+    (`"last":10`, `"last":11`),
+    (`"account":1`, `"account":0`),
+    (`"account":1`, `"account":2`),
+  )
+  altered = saved_text().replace(was, now)
+  expect altered != saved_text() and json.try_decode<Saved>(altered) is none
+}
+
+test "a bill that leaves out a tenant, or passes a dollar between two, doesn't add up" {
+  var record = json.decode<Saved>(saved_text()).record else panic("it has a record")
+  expect adds_up(record)
+  edit closing = record.closed.get(march(1).year_month()) else panic("March is closed")
+  if each(false, true) {
+    _ = closing.bill.lines.pop()
+  } else {
+    closing.bill.lines[0].share.charge += 1
+    closing.bill.lines[1].share.charge -= 1
+  }
+
+  expect not adds_up(record)
+}
