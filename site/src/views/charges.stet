@@ -7,7 +7,7 @@ import ../rules/typed_rent { read_rent }
 import ../state/kitchen
 import ./bill_table { ChargeTable, ShareBar, Totals }
 import ./slips { Slips }
-import ./standing { StandingBar, StillOpen }
+import ./standing { ClockBehind, StandingBar, StillOpen }
 import ./wording { month_and_year }
 
 live this_month = kitchen.today.year_month()
@@ -47,6 +47,7 @@ pub view ChargesScreen() {
       </hgroup>
       <Controls rent={@bill?.rent}/>
     </header>
+    <ClockBehind/>
     <StillOpen on.choose={@month = value}/>
     if @bill is some(bill) {
       <StandingBar month={@month} standing={@standing}/>

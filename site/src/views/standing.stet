@@ -3,6 +3,7 @@ import locale
 import time { YearMonth }
 import widgets/dialog
 import ../rules/books { Standing }
+import ../state/calendar
 import ../state/kitchen
 import ./correction_form { CorrectionForm }
 import ./wording { month_and_year }
@@ -68,4 +69,11 @@ pub view StillOpen(on.choose: YearMonth) {
       }
     </div>
   </div>
+}
+
+pub view ClockBehind() {
+  if calendar.date == kitchen.today { return }
+  <p class="alert warning screen-only">
+    "This device's clock says {locale.date(calendar.date, :long)}, but the record was last written on {locale.date(kitchen.today, :long)}. That counts as today until the clock catches up."
+  </p>
 }

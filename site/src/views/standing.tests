@@ -1,8 +1,10 @@
+import json
 import test_tabs { BrowserTab, css, open_tab }
 import time { Date }
+import ../rules/books { Books }
 import ../rules/sketch { april, march, ten_spaces }
 import ../steps {
-  charges, choose_file, column, come_back, correct, go_to, open_with, remove_tenant, slip,
+  charges, choose_file, column, come_back, correct, go_to, open_with, paint, remove_tenant, slip,
   type_rent,
 }
 
@@ -120,4 +122,25 @@ test "an estimate and a closed month say so on paper, without the controls" {
   for button in ["March 2027", "Close the month"] { tab.click(button) }
   tab.set_printing(true)
   expect tab.texts(css(".badge, .slip .standing")) == List.filled(3, "Closed on April 1, 2027")
+}
+
+test "when the clock is behind the record, Charges says so, and a closed month stays as it is" {
+  var books = Books.start(ten_spaces(), march(1))
+  books.close(march(1).year_month(), april(11))
+  var tab = open_tab("/")
+  tab.store(:unsent, "cooler", json.encode(books.saved()))
+  paint(tab, ["Y"], ["A1-5"])
+  go_to(tab, "Charges")
+  expect tab.has_text(
+    css(".alert"),
+    "says March 1, 2027, but the record was last written on April 11, 2027",
+  )
+  expect slip(tab, 2)[5..7] == ["April 1 to 10: 3 spaces", "April 11 to 30: 4 spaces"]
+  tab.click("Previous month")
+  expect charges(tab) == march_charges and slip(tab, 2)[2] == "Closed on April 11, 2027"
+  for button in ["Reopen the month", "Reopen"] { tab.click(button) }
+  expect charges(tab) == march_charges
+  come_back(edit tab, april(11))
+  go_to(tab, "Charges")
+  expect tab.count(css(".alert.warning")) == 0
 }
