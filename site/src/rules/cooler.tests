@@ -1,5 +1,5 @@
-import random { Rng }
-import ./sketch { random_cooler, random_rack }
+import random
+import ./sketch { change_at_random, random_cooler }
 import ./spaces { Bin, Lease }
 
 // Rack A is two by two. Ann keeps eggs on a tray in A1-2, and Bo rents A2-2.
@@ -67,20 +67,6 @@ test "a lease and a tray are painted separately" {
   cooler.paint(0, :lease(Lease { tenant: 1 }))
   expect codes_where(cooler, space => space.has_tray) == ["A1-2"]
   expect codes_where(cooler, space => space.lease is not none) == ["A1-1", "A2-2"]
-}
-
-fn change_at_random(edit cooler: Cooler, edit rng: Rng) {
-  (at, other) = (rng.below(cooler.spaces.size), rng.below(cooler.spaces.size))
-  (id, letter) = (rng.below(max_tenants), RackLetter.all[rng.below(5)])
-  match rng.below(7) {
-    0 => cooler.paint(at, [Brush.vacate, :tray, :wire][rng.below(3)])
-    1 => if cooler.tenant(id) is not none { cooler.paint(at, :lease(Lease { tenant: id })) }
-    2 => cooler.make(:swap(at, other))
-    3 => cooler.put_tenant(Tenant { id, name: "\"Léa\" {id}", tag: "L{id}", peak_bins: at })
-    4 => cooler.remove_tenant(id)
-    5 => cooler.put_rack(random_rack(edit rng, letter))
-    else => cooler.remove_rack(letter)
-  }
 }
 
 // The claims say nothing of a change that Cooler's `where` refuses, or of saving.

@@ -1,6 +1,7 @@
 // Helpers for writing a small cooler out in a test.
 import random { Rng }
 import time { Date }
+import ./brush { Brush }
 import ./cooler { Cooler, Usd }
 import ./food { Food, StackingOrder }
 import ./racks { Rack, bare_spaces, max_shelves }
@@ -102,3 +103,17 @@ pub fn ten_spaces() -> Cooler {
 pub fn march(day: Int) -> Date { Date { year: 2027, month: 3, day } }
 
 pub fn april(day: Int) -> Date { Date { year: 2027, month: 4, day } }
+
+pub fn change_at_random(edit cooler: Cooler, edit rng: Rng) {
+  (at, other) = (rng.below(cooler.spaces.size), rng.below(cooler.spaces.size))
+  (id, letter) = (rng.below(max_tenants), RackLetter.all[rng.below(5)])
+  match rng.below(7) {
+    0 => cooler.paint(at, [Brush.vacate, :tray, :wire][rng.below(3)])
+    1 => if cooler.tenant(id) is not none { cooler.paint(at, :lease(Lease { tenant: id })) }
+    2 => cooler.make(:swap(at, other))
+    3 => cooler.put_tenant(Tenant { id, name: "\"Léa\" {id}", tag: "L{id}", peak_bins: at })
+    4 => cooler.remove_tenant(id)
+    5 => cooler.put_rack(random_rack(edit rng, letter))
+    else => cooler.remove_rack(letter)
+  }
+}
