@@ -1,11 +1,15 @@
+import json
 import random
 import test_tabs { BrowserTab, css, open_tab }
+import time { Date }
+import ./rules/books { Books }
 import ./rules/cooler { Cooler }
 import ./rules/example { example_cooler }
 import ./rules/food { Food }
 import ./rules/racks { Rack, max_columns }
 import ./rules/spaces { Bin, BinSize, Lease, RackLetter }
-import ./steps { go_to, open_with, paint, saved_cooler, tile }
+import ./rules/tenants { Tenant }
+import ./steps { charges, go_to, open_with, paint, saved_cooler, tile }
 
 with test_tabs
 
@@ -30,6 +34,51 @@ test "the largest cooler, stocked at random, is cleared of hazards" {
   expect tab.count(css(".space")) == 336 and tab.count(css(".endangered")) > 100
   tab.click(css(".proposal .primary"))
   expect tab.is_visible("No drip hazards") and tab.count(css(".endangered")) == 0
+}
+
+// For five years up to the tests' first day, each week repaints 30 spaces, and every fourth one
+// replaces a tenant. All but the last `open_months` are closed.
+fn five_years(open_months: Int) -> Books {
+  first = Date { year: 2022, month: 3, day: 1 }
+  var books = Books.start(largest_jumble(), first), rng = random.new(2)
+  for week in 0..=260 {
+    day = first.plus_days(7 * week) else panic("it's a date")
+    var cooler = copy books.cooler
+    if week % 4 == 0 {
+      cooler.remove_tenant(week / 4 % 12)
+      books.set_cooler(cooler, day)
+      cooler.put_tenant(Tenant { id: week / 4 % 12, name: "Tenant {week}", tag: "T{week}" })
+    }
+
+    for _ in 0..30 {
+      tenant = cooler.tenants[rng.below(cooler.tenants.size)].id
+      bin = Bin { food: Food.all[rng.below(7)], size: BinSize.all[rng.below(3)] }
+      cooler.paint(rng.below(336), :lease(Lease { tenant, bin }))
+    }
+
+    books.set_cooler(cooler, day)
+  }
+
+  today = Date { year: 2027, month: 3, day: 1 }
+  for month in books.months_to_close(today)[..60 - open_months] { books.close(month, today) }
+  books
+}
+
+test "five years of weekly changes are read back, painted on and billed, on a phone" {
+  set_time_limit(5m)
+  open_months = each(0, 60)
+  tab = open_tab("/")
+  tab.resize(360, 740)
+  tab.store(:unsent, "cooler", json.encode(five_years(open_months).saved()))
+  before = charges(tab)
+  expect before.size == 13 and tab.count(css(".months button")) == open_months
+  go_to(tab, "Shelves")
+  paint(tab, ["T260"], ["A1-1"])
+  expect charges(tab) != before
+  tab.click("Previous month")
+  expect tab.texts(css(".stats dd"))[2] == "$2,400.00"
+    and not tab.overflows_horizontally(css("html"))
+  expect tab.bounding_box(css(".stats")).y < 740.0
 }
 
 // The example, cut down to this much of its first rack.
