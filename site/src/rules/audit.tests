@@ -49,10 +49,13 @@ test "a save is refused if its record or its bills have been altered" {
   expect altered != saved_text() and json.try_decode<Saved>(altered) is none
 }
 
+data Unchecked { record: Record, rest: json.Unknown }
+Unchecked is json.Json
+
 test "a bill that leaves out a tenant, or passes a dollar between two, doesn't add up" {
-  var record = json.decode<Saved>(saved_text()).record else panic("it has a record")
-  expect adds_up(record)
-  edit closing = record.closed.get(march(1).year_month()) else panic("March is closed")
+  var file = json.decode<Unchecked>(saved_text())
+  expect json.try_decode<Saved>(json.encode(file)) is not none
+  edit closing = file.record.closed.get(march(1).year_month()) else panic("March is closed")
   if each(false, true) {
     _ = closing.bill.lines.pop()
   } else {
@@ -60,5 +63,5 @@ test "a bill that leaves out a tenant, or passes a dollar between two, doesn't a
     closing.bill.lines[1].share.charge -= 1
   }
 
-  expect not adds_up(record)
+  expect json.try_decode<Saved>(json.encode(file)) is none
 }

@@ -1,7 +1,7 @@
 // All that a month's table and slips show.
 import ./census { Account, Census }
 import ./cooler { Rent }
-import ./rent { Days, Share, divide_rent }
+import ./rent { Days, Share, divide_rent, overcharge }
 
 // Days of the month, counting from 1, on which a tenant had the same number of spaces.
 pub data Run { first: Int, last: Int, spaces: Int }
@@ -12,35 +12,76 @@ pub data Line { key account: Size, holder: Account, share: Share, runs: List<Run
 // The kitchen pays the vacant share.
 pub data Bill { rent: Rent, space_days: Int, lines: List<Line>, vacant: Share }
 
+// What has to hold of every month's bill, open or closed.
+pub spec fn is_exact(bill: Bill, days: [Census]) -> Bool {
+  whole = days.sum(day => day.spaces)
+  bill.lines.sum(line => line.share.charge.units) + bill.vacant.charge.units == bill.rent.units
+    and bill.space_days == whole
+    and bill.vacant.space_days == days.sum(day => day.spaces - day.rented.sum())
+    and overcharge(bill.rent, whole, bill.vacant).abs() < whole
+    and every line in bill.lines {
+      line.share.space_days == days.sum(day => day.rented_by(line.account))
+        and overcharge(bill.rent, whole, line.share).abs() < whole
+    }
+}
+
 // A line for each present tenant, and for each removed one who has days in the month.
 pub fn draw_up(rent: Rent, days: Days, accounts: [Account]) -> Bill {
+  proved require every day in days { day.rented.size <= accounts.size }
+  claim result.rent == rent and is_bill_for(result, days)
+  claim every line in result.lines { accounts.get(line.account) == line.holder }
+
   shares = divide_rent(rent, days)
   var lines = List<Line>()
   for account, holder in accounts {
+    invariant lines.sum(line => line.share.charge.units)
+      == shares[..min(account, shares.size - 1)].sum(share => share.charge.units)
+    invariant are_lines_up_to(account, lines, shares, days)
+    invariant every line in lines {
+      line.account < account and line.holder == accounts[line.account]
+    }
+
     share = share_of(shares, account)
     if share.space_days > 0 or not holder.is_removed {
       lines.push(Line { account, holder, share, runs: runs_of(days, account) })
     }
   }
 
+  prove shares.size - 1 <= accounts.size
+  prove shares.sum(share => share.charge.units)
+    == shares[..shares.size - 1].sum(share => share.charge.units)
+      + shares[shares.size - 1].charge.units
   Bill { rent, space_days: days.sum(day => day.spaces), lines, vacant: shares[shares.size - 1] }
 }
 
-// Whether the bill has just the amounts and the runs that its rent and these days give.
-pub fn is_bill_for(bill: Bill, days: Days) -> Bool {
-  shares = divide_rent(bill.rent, days)
-  for at, line in bill.lines {
-    if at > 0 and bill.lines[at - 1].account >= line.account { return false }
-    if line.share != share_of(shares, line.account) { return false }
-    if line.runs != runs_of(days, line.account) { return false }
-  }
+// Whether the bill has just the amounts and the runs that its rent and these days give, with one
+// line for each account that has days.
+pub spec fn is_bill_for(bill: Bill, days: Days) -> Bool {
+  opaque
 
-  for account in 0..shares.size - 1 {
-    is_listed = bill.lines.any(line => line.account == account)
-    if shares[account].space_days > 0 and not is_listed { return false }
-  }
+  claim if result { is_exact(bill, days) }
 
-  bill.vacant == shares[shares.size - 1] and bill.space_days == days.sum(day => day.spaces)
+  known_shares(bill.rent, days) is some(shares)
+    and are_lines_up_to(shares.size - 1, bill.lines, shares, days)
+    and bill.vacant == shares[shares.size - 1]
+    and bill.space_days == days.sum(day => day.spaces)
+    and bill.lines.sum(line => line.share.charge.units) + bill.vacant.charge.units
+      == bill.rent.units
+}
+
+// To a proof this is none if dividing runs out of memory, so a right bill shows that it didn't.
+pub fn known_shares(rent: Rent, days: Days) -> List<Share>? { divide_rent(rent, days) }
+
+// The lines are right and in order, and every earlier account that has days is among them.
+spec fn are_lines_up_to(end: Int, lines: [Line], shares: [Share], days: Days) -> Bool {
+  (every at, line in lines {
+    (at == 0 or lines[at - 1].account < line.account)
+      and line.share == share_of(shares, line.account)
+      and are_runs_of(line.runs, days, line.account)
+  })
+    and every account in 0..min(end, shares.size - 1) {
+      shares[account].space_days == 0 or any line in lines { line.account == account }
+    }
 }
 
 // An account that was added after the month has no share of it.
@@ -48,9 +89,27 @@ fn share_of(shares: [Share], account: Size) -> Share {
   if account + 1 < shares.size { shares[account] } else { Share { space_days: 0, charge: 0 } }
 }
 
-fn runs_of(days: [Census], account: Size) -> List<Run> {
+// Each day on which the account had spaces is in just one run, which has that number. The runs are
+// in order, and none could be joined to the next.
+spec fn are_runs_of(runs: [Run], days: [Census], account: Size) -> Bool {
+  (every at, run in runs {
+    1 <= run.first <= run.last <= days.size
+      and run.spaces > 0
+      and (every day in run.first - 1..run.last { days[day].rented_by(account) == run.spaces })
+      and (at == 0 or runs[at - 1].last + Int(runs[at - 1].spaces == run.spaces) < run.first)
+  })
+    and every at, day in days {
+      day.rented_by(account) == 0 or any run in runs { run.first <= at + 1 <= run.last }
+    }
+}
+
+fn runs_of(days: Days, account: Size) -> List<Run> {
+  claim are_runs_of(result, days, account)
+
   var runs = List<Run>()
   for at, day in days {
+    invariant are_runs_of(runs, days[..at], account)
+
     spaces = day.rented_by(account)
     if spaces == 0 { continue }
     if runs.last() is some(run) and run.last == at and run.spaces == spaces {

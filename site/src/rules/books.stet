@@ -2,11 +2,11 @@
 import format { Flat }
 import json { Json }
 import time { Date, YearMonth }
-import ./audit { adds_up }
-import ./bill { Bill, draw_up }
+import ./audit { adds_up, closings_stay_fair, is_fair_closing }
+import ./bill { Bill, draw_up, is_bill_for, is_exact }
 import ./census { Account, Census, accounts_for, present_tenants, take_census }
 import ./cooler { Cooler, Rent }
-import ./corrections { Correction, refusal_of }
+import ./corrections { Correction, is_corrected, refusal_of }
 import ./past { Past }
 import ./rent { Days }
 
@@ -25,6 +25,10 @@ pub data Record {
 pub type Books { pub readonly cooler: Cooler, pub readonly record: Record }
   where present_tenants(record.accounts) == cooler.tenants
   claim adds_up(@record)
+  // Nothing but reopening a month changes its closed bill, or the date of its closing.
+  claim every method except [reopen] {
+    every month, closing in (old @record).closed { @record.closed.get(month) == closing }
+  }
 
 // What's saved, and what a copy holds. The cooler's fields are at the top, as they were before
 // there was a record.
@@ -67,7 +71,17 @@ pub fn Books.census_on(self, day: Date) -> Census { @record.past.on(day) else @c
 
 fn Books.is_over(self, month: YearMonth, clock: Date) -> Bool { month < @today(clock).year_month() }
 
-fn Books.days_of(self, month: YearMonth) -> Days { @record.past.days_of(month, @census_now()) }
+fn Books.days_of(self, month: YearMonth) -> Days {
+  claim result.size == time.days_in_month(month.year, month.month)
+  claim every at, census in result {
+    census == @census_on(Date { year: month.year, month: month.month, day: at + 1 })
+  }
+
+  claim terminates
+  claim never panics
+
+  @record.past.days_of(month, @census_now())
+}
 
 // How many of the record's months come before this one.
 fn Books.months_before(self, month: YearMonth) -> Int {
@@ -75,6 +89,14 @@ fn Books.months_before(self, month: YearMonth) -> Int {
 }
 
 fn Books.rent_at(self, months_in: Int) -> Rent { @record.rents.get(months_in) else @cooler.rent }
+
+pub fn Books.rent_of(self, month: YearMonth) -> Rent {
+  if @record.closed.get(month) is some(closing) {
+    closing.bill.rent
+  } else {
+    @rent_at(@months_before(month))
+  }
+}
 
 pub fn Books.is_open(self, month: YearMonth) -> Bool {
   @has_charges(month) and not @record.closed.has(month)
@@ -98,14 +120,43 @@ pub fn Books.months_to_close(self, clock: Date) -> List<YearMonth> {
 
 // There's none for a month before the record.
 pub fn Books.bill(self, month: YearMonth) -> Bill? {
+  claim (result is none) == (month < @record.started.year_month())
+  claim if @record.closed.get(month) is some(closing) { result == closing.bill }
+  claim if result is some(bill) {
+    bill.rent == @rent_of(month) and is_bill_for(bill, @days_of(month))
+  }
+
+  claim if result is some(bill) { is_exact(bill, @days_of(month)) }
+
   if not @has_charges(month) { return none }
-  if @record.closed.get(month) is some(closing) { return closing.bill }
-  draw_up(@rent_at(@months_before(month)), @days_of(month), @record.accounts)
+  if @record.closed.get(month) is some(closing) {
+    prove is_fair_closing(@record, month, closing)
+    prove @record.past.spans.last() is some(last)
+      and @record.past.days_of(month, last.census) == @days_of(month)
+    return closing.bill
+  }
+
+  draw_up(@rent_of(month), @days_of(month), @record.accounts)
 }
 
 // Takes one change to the cooler, such as a painted space or a new tenant.
 pub fn Books.set_cooler(edit self, cooler: Cooler, clock: Date) {
   require cooler.rent == @cooler.rent
+  claim @cooler == cooler and @record.rents == (old @record).rents
+  claim @record.accounts == accounts_for(cooler, (old @record).accounts)
+
+  // Today and the days to come go by the new shelves, and no earlier day changes, save on the
+  // record's first day.
+  spec today = (old self).today(clock)
+  spec is_first_day = today == (old @record).started and (old @record).past.spans.is_empty()
+  claim every day: Date {
+    @census_on(day)
+      == if day < today and not is_first_day {
+        (old self).census_on(day)
+      } else {
+        take_census(cooler, @record.accounts)
+      }
+  }
 
   accounts = accounts_for(cooler, @record.accounts)
   var past = @record.past
@@ -113,44 +164,113 @@ pub fn Books.set_cooler(edit self, cooler: Cooler, clock: Date) {
     past.extend(@today(clock), @census_now())
   }
 
-  self = Books { cooler, record: Record { ..@record, accounts, past } }
+  record = Record { ..@record, accounts, past }
+  proof closings_stay_fair(@record, record)
+  self = Books { cooler, record }
 }
 
 // Sets the rent for this month and the later open ones, unless this one isn't open.
 pub fn Books.set_rent(edit self, month: YearMonth, rent: Rent) {
+  claim identical(@record, Record { ..old @record, rents: @record.rents })
+  claim @cooler == Cooler { ..old @cooler, rent: @cooler.rent }
+  claim every other: YearMonth {
+    if @has_charges(other) {
+      is_typed = (old self).is_open(month) and (old self).is_open(other) and month <= other
+      @rent_of(other) == if is_typed { rent } else { (old self).rent_of(other) }
+    }
+  }
+
   if not @is_open(month) { return }
 
   // With no needless rents, typing the same one again leaves nothing to undo.
   var rents = List.filled_by(@months_before(month), at => @rent_at(at))
-  while rents.last() == rent { _ = rents.pop() }
+  while rents.last() == rent {
+    invariant rents.size <= @months_before(month)
+    invariant every at in 0..@months_before(month) { (rents.get(at) else rent) == @rent_at(at) }
+
+    _ = rents.pop()
+  }
+
+  proof closings_stay_fair(@record, Record { ..@record, rents })
   self = Books { cooler: Cooler { ..@cooler, rent }, record: Record { ..@record, rents } }
 }
 
 // Fails with a Refusal.
 pub fn Books.correct(edit self, correction: Correction, clock: Date) {
+  claim fails == (refusal_of(old self, correction, clock) is not none)
+  claim if fails { identical(self, old self) }
+  claim @cooler == old @cooler and identical(@record, Record { ..old @record, past: @record.past })
+  claim if succeeds {
+    every day: Date {
+      was = (old self).census_on(day)
+      if correction.first <= day <= correction.last {
+        is_corrected(was, @census_on(day), correction)
+      } else {
+        @census_on(day) == was
+      }
+    }
+  }
+
   if refusal_of(self, correction, clock) is some(refusal) { fail refusal }
   var past = @record.past
   past.extend(@today(clock), @census_now())
-  for day in correction.days() {
+  for at, day in correction.days() {
+    invariant past.end() == @today(clock)
+    invariant every span in past.spans { span.census.rented.size <= @record.accounts.size }
+    invariant every other: Date {
+      was = @census_on(other)
+      if other.year_month() == correction.month and 0 <= other.day - correction.first.day < at {
+        past.on(other) is some(census) and is_corrected(was, census, correction)
+      } else {
+        (past.on(other) else @census_now()) == was
+      }
+    }
+
     past.rewrite(day, @census_on(day).corrected(correction.account, correction.spaces))
   }
 
+  proof closings_stay_fair(@record, Record { ..@record, past })
   @record.past = past
 }
 
 pub fn Books.close(edit self, month: YearMonth, clock: Date) {
+  spec today = (old self).today(clock)
+  claim if (old self).is_open(month) and month < today.year_month() {
+    @record.closed.get(month) is some(closing)
+      and closing.on == today
+      and (old self).bill(month) == closing.bill
+  } else {
+    identical(self, old self)
+  }
+
+  claim every other: YearMonth {
+    other == month or @record.closed.get(other) == (old @record).closed.get(other)
+  }
+
+  claim keeps_days_and_rents(old self, self)
+
   if not @can_close(month, clock) { return }
   bill = @bill(month) else panic("an open month has a bill")
-  today = @today(clock)
+  on = @today(clock)
 
   // With its days written down, no change to the shelves reaches them, even if the clock goes back.
   var past = @record.past, closed = @record.closed
-  past.extend(today, @census_now())
-  closed[month] = Closing { on: today, bill }
-  @record = Record { ..@record, past, closed }
+  past.extend(on, @census_now())
+  closed[month] = Closing { on, bill }
+  record = Record { ..@record, past, closed }
+  proof closings_stay_fair(@record, record)
+  prove record.past.spans.last() is some(last)
+    and record.past.days_of(month, last.census) == @days_of(month)
+  prove record.closed.get(month) is some(closing) and is_fair_closing(record, month, closing)
+  @record = record
 }
 
 pub fn Books.reopen(edit self, month: YearMonth) {
+  claim not @record.closed.has(month) and keeps_days_and_rents(old self, self)
+  claim every other: YearMonth {
+    other == month or @record.closed.get(other) == (old @record).closed.get(other)
+  }
+
   var closed = @record.closed
   closing = closed.swap_remove(month) else return
 
@@ -162,5 +282,18 @@ pub fn Books.reopen(edit self, month: YearMonth) {
     @rent_at(at)
   })
 
-  @record = Record { ..@record, rents, closed }
+  record = Record { ..@record, rents, closed }
+  prove every other, kept in record.closed { @record.closed.get(other) == kept }
+  proof closings_stay_fair(@record, record)
+  @record = record
+}
+
+pub spec fn keeps_days_and_rents(before: Books, after: Books) -> Bool {
+  after.cooler == before.cooler
+    and after.record.started == before.record.started
+    and after.record.accounts == before.record.accounts
+    and (every day: Date { after.census_on(day) == before.census_on(day) })
+    and every month: YearMonth {
+      if before.has_charges(month) { after.rent_of(month) == before.rent_of(month) }
+    }
 }

@@ -1,6 +1,7 @@
 // Setting a tenant's spaces for days that have passed, and when that's refused.
 import time { Date, YearMonth }
 import ./books { Books }
+import ./census { Census }
 
 pub type Count = Int where it >= 0, "Enter a whole number, from 0 up."
 
@@ -21,7 +22,32 @@ pub fn Correction.days(self) -> List<Date> {
   List.filled_by(@last.day - @first.day + 1, at => Date { ..@first, day: @first.day + at })
 }
 
+pub spec fn is_corrected(before: Census, after: Census, correction: Correction) -> Bool {
+  after.spaces == before.spaces and every account: Size {
+    after.rented_by(account) == if account == correction.account { correction.spaces } else { before.rented_by(account) }
+  }
+}
+
+// Whether the correction would leave this day with more spaces rented than the cooler then had.
+spec fn overbooks(books: Books, correction: Correction, day: Date) -> Bool {
+  was = books.census_on(day)
+  correction.first <= day <= correction.last
+    and was.rented.sum() - was.rented_by(correction.account) + correction.spaces > was.spaces
+}
+
 pub fn refusal_of(books: Books, correction: Correction, clock: Date) -> Refusal? {
+  spec is_in_order = books.is_open(correction.month)
+    and (books.bill(correction.month) is some(bill) and any line in bill.lines { line.account == correction.account })
+    and correction.first.year_month() == correction.month
+    and correction.last.year_month() == correction.month
+    and correction.first <= correction.last < books.today(clock)
+  claim (result is none) == (is_in_order and every day: Date { not overbooks(books, correction, day) })
+
+  // The day that's named is the first that's overbooked.
+  claim if result is some(:overbooked(first, _)) {
+    overbooks(books, correction, first) and every day: Date { day >= first or not overbooks(books, correction, day) }
+  }
+
   Correction { month, account, first, last, spaces } = correction
   if not books.is_open(month) { return :not_open }
   bill = books.bill(month) else panic("an open month has a bill")
@@ -29,7 +55,9 @@ pub fn refusal_of(books: Books, correction: Correction, clock: Date) -> Refusal?
   if last < first { return :backwards }
   if first.year_month() != month or last.year_month() != month { return :outside_month }
   if last >= books.today(clock) { return :not_past }
-  for day in correction.days() {
+  for at, day in correction.days() {
+    invariant every earlier: Date { earlier.day - first.day >= at or not overbooks(books, correction, earlier) }
+
     census = books.census_on(day)
     room = census.vacant() + census.rented_by(account)
     if spaces > room { return :overbooked(day, room) }

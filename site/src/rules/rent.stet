@@ -18,6 +18,7 @@ pub fn divide_rent(rent: Rent, days: Days) -> List<Share> {
   claim result.sum(share => share.charge.units) == rent.units
 
   claim result.size > 0 and every day in days { day.rented.size < result.size }
+  claim any day in days { day.rented.size == result.size - 1 }
   claim every account in 0..result.size - 1 {
     result[account].space_days == days.sum(day => day.rented_by(account))
   }
@@ -47,10 +48,48 @@ pub fn divide_rent(rent: Rent, days: Days) -> List<Share> {
 }
 
 fn space_days_by_share(days: Days) -> List<Int> {
+  claim result.size > 0 and every day in days { day.rented.size < result.size }
+  claim any day in days { day.rented.size == result.size - 1 }
+  claim every count in result { count >= 0 }
+  claim every account in 0..result.size - 1 {
+    result[account] == days.sum(day => day.rented_by(account))
+  }
+
+  claim result[result.size - 1] == days.sum(day => day.spaces - day.rented.sum())
+  claim result.sum() == days.sum(day => day.spaces)
+
   accounts = days.map(day => day.rented.size).max() else 0
-  var counts = List.filled_by(accounts, account => days.sum(day => Int(day.rented_by(account))))
+  var counts = List<Int>()
+  for account in 0..accounts {
+    invariant counts.sum() == days.sum(day => rented_before(day, account))
+
+    counts.push(days.sum(day => Int(day.rented_by(account))))
+    proof one_more_account(days, account)
+  }
+
+  proof every_space_is_counted(days, accounts)
   counts.push(days.sum(day => day.vacant()))
   counts
+}
+
+spec fn rented_before(day: Census, account: Int) -> Int {
+  day.rented[..account.clamp(0, day.rented.size)].sum()
+}
+
+proof fn one_more_account(days: [Census], account: Size) {
+  claim days.sum(day => rented_before(day, account + 1))
+    == days.sum(day => rented_before(day, account)) + days.sum(day => day.rented_by(account))
+
+  if days.size > 0 { one_more_account(days[..days.size - 1], account) }
+}
+
+proof fn every_space_is_counted(days: [Census], accounts: Size) {
+  require every day in days { day.rented.size <= accounts }
+  claim days.sum(day => rented_before(day, accounts))
+      + days.sum(day => day.spaces - day.rented.sum())
+    == days.sum(day => day.spaces)
+
+  if days.size > 0 { every_space_is_counted(days[..days.size - 1], accounts) }
 }
 
 // Rounds each share down, and then gives each cent that's left to the share that has lost most.
