@@ -121,3 +121,25 @@ fn runs_of(days: Days, account: Size) -> List<Run> {
 
   runs
 }
+
+// The names may differ, and so may the lines of tenants who have no days.
+pub spec fn has_same_amounts(one: Bill, other: Bill) -> Bool {
+  one.rent == other.rent
+    and one.space_days == other.space_days
+    and one.vacant == other.vacant
+    and has_shares_of(one, other)
+    and has_shares_of(other, one)
+}
+
+spec fn has_shares_of(bill: Bill, other: Bill) -> Bool {
+  every wanted in other.lines {
+    wanted.share.space_days == 0 or any line in bill.lines {
+      line.account == wanted.account and line.share == wanted.share
+    }
+  }
+}
+
+pub proof fn right_bills_agree(one: Bill, other: Bill, days: Days) {
+  require is_bill_for(one, days) and is_bill_for(other, days) and one.rent == other.rent
+  claim has_same_amounts(one, other)
+}

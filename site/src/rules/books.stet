@@ -3,9 +3,9 @@ import format { Flat }
 import json { Json }
 import time { Date, YearMonth }
 import ./audit { adds_up, closings_stay_fair, is_fair_closing }
-import ./bill { Bill, draw_up, is_bill_for, is_exact }
+import ./bill { Bill, draw_up, has_same_amounts, is_bill_for, is_exact, right_bills_agree }
 import ./census { Account, Census, accounts_for, present_tenants, take_census }
-import ./cooler { Cooler, Rent }
+import ./cooler { Cooler, Rent, are_rented_alike }
 import ./corrections { Correction, is_corrected, refusal_of }
 import ./past { Past }
 import ./rent { Days }
@@ -53,6 +53,9 @@ pub fn Books.start(cooler: Cooler, today: Date) -> Books {
 
 // The clock's date, unless it has gone back behind the record.
 pub fn Books.today(self, clock: Date) -> Date {
+  claim result >= clock
+  claim result == clock or result == @record.started or @record.past.end() == result
+
   written = @record.past.end() else @record.started
   if clock < written { written } else { clock }
 }
@@ -158,7 +161,14 @@ pub fn Books.set_cooler(edit self, cooler: Cooler, clock: Date) {
       }
   }
 
+  // So a move changes nobody's charge in any month, since it leaves the cooler rented alike.
+  claim if are_rented_alike(old @cooler, cooler) {
+    every month: YearMonth { @bill(month) == (old self).bill(month) }
+  }
+
+  spec before = self
   accounts = accounts_for(cooler, @record.accounts)
+  prove if are_rented_alike(@cooler, cooler) { take_census(cooler, accounts) == @census_now() }
   var past = @record.past
   if take_census(cooler, accounts) != @census_now() and not @is_first_day(clock) {
     past.extend(@today(clock), @census_now())
@@ -167,6 +177,9 @@ pub fn Books.set_cooler(edit self, cooler: Cooler, clock: Date) {
   record = Record { ..@record, accounts, past }
   proof closings_stay_fair(@record, record)
   self = Books { cooler, record }
+  prove if are_rented_alike(before.cooler, @cooler) {
+    identical(@record, before.record) and @census_now() == before.census_now()
+  }
 }
 
 // Sets the rent for this month and the later open ones, unless this one isn't open.
@@ -271,6 +284,9 @@ pub fn Books.reopen(edit self, month: YearMonth) {
     other == month or @record.closed.get(other) == (old @record).closed.get(other)
   }
 
+  claim if (old self).bill(month) is some(was) and @bill(month) is some(now) { has_same_amounts(was, now) }
+
+  spec before = self
   var closed = @record.closed
   closing = closed.swap_remove(month) else return
 
@@ -286,6 +302,8 @@ pub fn Books.reopen(edit self, month: YearMonth) {
   prove every other, kept in record.closed { @record.closed.get(other) == kept }
   proof closings_stay_fair(@record, record)
   @record = record
+  prove @days_of(month) == before.days_of(month) and @rent_of(month) == before.rent_of(month)
+  proof same_days_same_amounts(before, self, month)
 }
 
 pub spec fn keeps_days_and_rents(before: Books, after: Books) -> Bool {
@@ -296,4 +314,12 @@ pub spec fn keeps_days_and_rents(before: Books, after: Books) -> Bool {
     and every month: YearMonth {
       if before.has_charges(month) { after.rent_of(month) == before.rent_of(month) }
     }
+}
+
+proof fn same_days_same_amounts(before: Books, after: Books, month: YearMonth) {
+  require after.days_of(month) == before.days_of(month) and after.rent_of(month) == before.rent_of(month)
+  claim if before.bill(month) is some(was) and after.bill(month) is some(now) { has_same_amounts(was, now) }
+
+  (some(was), some(now)) = (before.bill(month), after.bill(month)) else return
+  right_bills_agree(was, now, before.days_of(month))
 }

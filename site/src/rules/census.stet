@@ -61,6 +61,8 @@ pub fn accounts_for(cooler: Cooler, before: [Account]) -> List<Account> {
     }
   }
 
+  claim if present_tenants(before) == cooler.tenants { result == before }
+
   known = present_tenants(before)
   newcomers = cooler.tenants.filter(tenant => known.all(other => other.id != tenant.id))
   before.map(account => account.updated_from(cooler)) + newcomers.map(tenant => Account { tenant })

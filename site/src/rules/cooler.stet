@@ -5,7 +5,7 @@ import ./food { StackingOrder }
 import ./moves { Move, after_move, after_moves }
 import ./namesakes { are_told_apart, clash_with }
 import ./racks { Rack, bare_spaces, is_laid_out, keeps_contents, refitted }
-import ./spaces { Place, RackLetter, Space, TenantId, max_tenants }
+import ./spaces { Place, RackLetter, Space, TenantId, max_tenants, spaces_rented }
 import ./tenants { Tenant, are_distinct, is_accounted_for }
 
 pub type Usd = Decimal(2)
@@ -47,6 +47,16 @@ pub spec fn differ_only_in_spaces(before: Cooler, after: Cooler) -> Bool {
     and keeps_order_and_rent(before, after)
 }
 
+// All that the charges go by is the same.
+pub spec fn are_rented_alike(before: Cooler, after: Cooler) -> Bool {
+  after.tenants == before.tenants
+    and after.rent == before.rent
+    and after.spaces.size == before.spaces.size
+    and every id: TenantId {
+      spaces_rented(after.spaces, id) == spaces_rented(before.spaces, id)
+    }
+}
+
 pub fn Cooler.paint(edit self, at: Size, brush: Brush) {
   require at < @spaces.size
   claim differ_only_in_spaces(old self, self) and @spaces.size == old @spaces.size
@@ -68,6 +78,7 @@ pub fn Cooler.paint(edit self, at: Size, brush: Brush) {
 pub fn Cooler.make(edit self, move: Move) {
   require move.is_within(@spaces)
   claim @spaces == after_move(old @spaces, move) and differ_only_in_spaces(old self, self)
+  claim are_rented_alike(old self, self)
 
   // allow(slow-guard): A cooler has a few hundred spaces at most.
   @spaces = after_move(@spaces, move)

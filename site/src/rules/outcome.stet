@@ -1,6 +1,6 @@
 // What "Make the first" and "Make all" do to a cooler, from the start of the plan to where they
 // stop.
-import ./cooler { Cooler, differ_only_in_spaces }
+import ./cooler { Cooler, are_rented_alike, differ_only_in_spaces }
 import ./drips { is_hazard }
 import ./food { StackingOrder }
 import ./moves { Move, after_move, after_moves, headroom_rented, is_safe }
@@ -37,6 +37,7 @@ spec fn is_no_worse(before: [Space], after: [Space], order: StackingOrder) -> Bo
 pub fn after_proposed(cooler: Cooler, count: Size) -> Cooler {
   claim differ_only_in_spaces(cooler, result)
   claim is_no_worse(cooler.spaces, result.spaces, cooler.order)
+  claim are_rented_alike(cooler, result)
   claim if count == plan(cooler.spaces, cooler.order).size {
     every from: Size {
       every to: Size { not is_hazard(result.spaces, result.order, from, to) }
