@@ -46,7 +46,4 @@ proof fn closing_stays_fair(before: Record, after: Record, month: YearMonth, clo
   }
 
   claim is_fair_closing(after, month, closing)
-
-  (some(was), some(last)) = (before.past.spans.last(), after.past.spans.last()) else return
-  prove after.past.days_of(month, last.census) == before.past.days_of(month, was.census)
 }

@@ -36,6 +36,8 @@ pub fn draw_up(rent: Rent, days: Days, accounts: [Account]) -> Bill {
   for account, holder in accounts {
     invariant lines.sum(line => line.share.charge.units)
       == shares[..min(account, shares.size - 1)].sum(share => share.charge.units)
+
+    // So far, nobody who has days has been left out.
     invariant are_lines_up_to(account, lines, shares, days)
     invariant every line in lines {
       line.account < account and line.holder == accounts[line.account]
@@ -48,9 +50,6 @@ pub fn draw_up(rent: Rent, days: Days, accounts: [Account]) -> Bill {
   }
 
   prove shares.size - 1 <= accounts.size
-  prove shares.sum(share => share.charge.units)
-    == shares[..shares.size - 1].sum(share => share.charge.units)
-      + shares[shares.size - 1].charge.units
   Bill { rent, space_days: days.sum(day => day.spaces), lines, vacant: shares[shares.size - 1] }
 }
 
@@ -108,8 +107,6 @@ fn runs_of(days: Days, account: Size) -> List<Run> {
 
   var runs = List<Run>()
   for at, day in days {
-    invariant are_runs_of(runs, days[..at], account)
-
     spaces = day.rented_by(account)
     if spaces == 0 { continue }
     if runs.last() is some(run) and run.last == at and run.spaces == spaces {

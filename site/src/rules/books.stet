@@ -134,8 +134,6 @@ pub fn Books.bill(self, month: YearMonth) -> Bill? {
   if not @has_charges(month) { return none }
   if @record.closed.get(month) is some(closing) {
     prove is_fair_closing(@record, month, closing)
-    prove @record.past.spans.last() is some(last)
-      and @record.past.days_of(month, last.census) == @days_of(month)
     return closing.bill
   }
 
@@ -197,14 +195,7 @@ pub fn Books.set_rent(edit self, month: YearMonth, rent: Rent) {
 
   // With no needless rents, typing the same one again leaves nothing to undo.
   var rents = List.filled_by(@months_before(month), at => @rent_at(at))
-  while rents.last() == rent {
-    invariant rents.size <= @months_before(month)
-    invariant every at in 0..@months_before(month) { (rents.get(at) else rent) == @rent_at(at) }
-
-    _ = rents.pop()
-  }
-
-  proof closings_stay_fair(@record, Record { ..@record, rents })
+  while rents.last() == rent { _ = rents.pop() }
   self = Books { cooler: Cooler { ..@cooler, rent }, record: Record { ..@record, rents } }
 }
 
@@ -284,7 +275,9 @@ pub fn Books.reopen(edit self, month: YearMonth) {
     other == month or @record.closed.get(other) == (old @record).closed.get(other)
   }
 
-  claim if (old self).bill(month) is some(was) and @bill(month) is some(now) { has_same_amounts(was, now) }
+  claim if (old self).bill(month) is some(was) and @bill(month) is some(now) {
+    has_same_amounts(was, now)
+  }
 
   spec before = self
   var closed = @record.closed
@@ -299,10 +292,8 @@ pub fn Books.reopen(edit self, month: YearMonth) {
   })
 
   record = Record { ..@record, rents, closed }
-  prove every other, kept in record.closed { @record.closed.get(other) == kept }
   proof closings_stay_fair(@record, record)
   @record = record
-  prove @days_of(month) == before.days_of(month) and @rent_of(month) == before.rent_of(month)
   proof same_days_same_amounts(before, self, month)
 }
 
@@ -317,8 +308,11 @@ pub spec fn keeps_days_and_rents(before: Books, after: Books) -> Bool {
 }
 
 proof fn same_days_same_amounts(before: Books, after: Books, month: YearMonth) {
-  require after.days_of(month) == before.days_of(month) and after.rent_of(month) == before.rent_of(month)
-  claim if before.bill(month) is some(was) and after.bill(month) is some(now) { has_same_amounts(was, now) }
+  require after.days_of(month) == before.days_of(month)
+    and after.rent_of(month) == before.rent_of(month)
+  claim if before.bill(month) is some(was) and after.bill(month) is some(now) {
+    has_same_amounts(was, now)
+  }
 
   (some(was), some(now)) = (before.bill(month), after.bill(month)) else return
   right_bills_agree(was, now, before.days_of(month))

@@ -38,7 +38,6 @@ pub fn take_census(cooler: Cooler, accounts: [Account]) -> Census {
   rented = accounts.map(account => spaces_held(cooler, account))
   proof spaces_are_counted_once(cooler.spaces, cooler.tenants)
   proof removed_hold_nothing(cooler, accounts)
-  prove rented.sum() == accounts.sum(account => spaces_held(cooler, account))
   Census { spaces: cooler.spaces.size, rented }
 }
 

@@ -24,7 +24,8 @@ pub fn Correction.days(self) -> List<Date> {
 
 pub spec fn is_corrected(before: Census, after: Census, correction: Correction) -> Bool {
   after.spaces == before.spaces and every account: Size {
-    after.rented_by(account) == if account == correction.account { correction.spaces } else { before.rented_by(account) }
+    after.rented_by(account)
+      == if account == correction.account { correction.spaces } else { before.rented_by(account) }
   }
 }
 
@@ -37,15 +38,18 @@ spec fn overbooks(books: Books, correction: Correction, day: Date) -> Bool {
 
 pub fn refusal_of(books: Books, correction: Correction, clock: Date) -> Refusal? {
   spec is_in_order = books.is_open(correction.month)
-    and (books.bill(correction.month) is some(bill) and any line in bill.lines { line.account == correction.account })
+    and (books.bill(correction.month) is some(bill)
+      and any line in bill.lines { line.account == correction.account })
     and correction.first.year_month() == correction.month
     and correction.last.year_month() == correction.month
     and correction.first <= correction.last < books.today(clock)
-  claim (result is none) == (is_in_order and every day: Date { not overbooks(books, correction, day) })
+  claim (result is none)
+    == (is_in_order and every day: Date { not overbooks(books, correction, day) })
 
   // The day that's named is the first that's overbooked.
   claim if result is some(:overbooked(first, _)) {
-    overbooks(books, correction, first) and every day: Date { day >= first or not overbooks(books, correction, day) }
+    overbooks(books, correction, first)
+      and every day: Date { day >= first or not overbooks(books, correction, day) }
   }
 
   Correction { month, account, first, last, spaces } = correction
@@ -56,7 +60,9 @@ pub fn refusal_of(books: Books, correction: Correction, clock: Date) -> Refusal?
   if first.year_month() != month or last.year_month() != month { return :outside_month }
   if last >= books.today(clock) { return :not_past }
   for at, day in correction.days() {
-    invariant every earlier: Date { earlier.day - first.day >= at or not overbooks(books, correction, earlier) }
+    invariant every earlier: Date {
+      earlier.day - first.day >= at or not overbooks(books, correction, earlier)
+    }
 
     census = books.census_on(day)
     room = census.vacant() + census.rented_by(account)

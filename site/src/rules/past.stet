@@ -71,7 +71,8 @@ pub fn Past.rewrite(edit self, day: Date, census: Census) {
     invariant has_no_new_census(rewritten.spans, @spans, census)
     invariant rewritten.end() is not some(end) or end <= day
     invariant every other: Date {
-      rewritten.on(other) == if other < day and is_before_span(other, @spans, at) { @on(other) } else { none }
+      rewritten.on(other)
+        == if other < day and is_before_span(other, @spans, at) { @on(other) } else { none }
     }
 
     rewritten.extend(if span.until < day { span.until } else { day }, span.census)
@@ -79,8 +80,8 @@ pub fn Past.rewrite(edit self, day: Date, census: Census) {
 
   rewritten.extend(day_after(day), census)
   for at, span in @spans {
-    invariant has_no_new_census(rewritten.spans, @spans, census)
-    invariant rewritten.end() == if at > 0 and day < @spans[at - 1].until { @spans[at - 1].until } else { day_after(day) }
+    invariant rewritten.end()
+      == if at > 0 and day < @spans[at - 1].until { @spans[at - 1].until } else { day_after(day) }
     invariant every other: Date {
       if other == day {
         rewritten.on(other) == census
@@ -100,7 +101,9 @@ spec fn is_before_span(day: Date, spans: [Span], at: Int) -> Bool {
 }
 
 pub spec fn has_no_new_census(spans: [Span], before: [Span], except: Census) -> Bool {
-  every span in spans { span.census == except or any was in before { was.census == span.census } }
+  every span in spans {
+    span.census == except or any was in before { was.census == span.census }
+  }
 }
 
 fn day_after(day: Date) -> Date {
