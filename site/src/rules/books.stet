@@ -53,7 +53,8 @@ pub fn Books.start(cooler: Cooler, today: Date) -> Books {
 
 // The clock's date, unless it has gone back behind the record.
 pub fn Books.today(self, clock: Date) -> Date {
-  claim result >= clock
+  claim result >= clock and result >= @record.started
+  claim every span in @record.past.spans { result >= span.until }
   claim result == clock or result == @record.started or @record.past.end() == result
 
   written = @record.past.end() else @record.started

@@ -167,3 +167,14 @@ test "a rent that's still being typed goes to its own month when another is chos
   for button in ["Next month", "Previous month"] { tab.click(button) }
   expect charges(tab) == ["$400.00", "$300.00", "$300.00"]
 }
+
+test "a rent that's entered just after midnight is for the month that was shown" {
+  open_with(ten_spaces()).close()
+  wait(april(1).start_of_day() - 10s - Clock.now())
+  tab = open_screen("Charges")
+  wait(20s)
+  expect tab.texts(css("h2")) == ["Charges for March 2027"]
+  type_rent(tab, "1000")
+  tab.click("March 2027")
+  expect charges(tab) == ["$400.00", "$300.00", "$300.00"]
+}

@@ -38,6 +38,7 @@ test "a run of days that can't be corrected is refused, with the reason" {
     (Date { year: 2027, month: 2, day: 28 }, march(2), "1", "have to be in March 2027"),
     (march(2), march(3), "9007199254740991", "On March 2 the cooler had room"),
     (march(2), march(3), "", "a number of spaces"),
+    (march(2), march(3), "-1", "a number of spaces"),
   )
   tab = open_on(march(20))
   correct(tab, "Y", first, last, spaces)
