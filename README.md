@@ -18,17 +18,23 @@ It opens on an example with eight tenants and a few things wrong.
   that clear them are listed beside the cooler. The arrow keys and Enter work on the spaces too.
   On a phone the choices wrap, so the chosen ones can be read without scrolling sideways.
 - **Tenants.** Add up to 12, each with the number of bins that they have at their busiest.
-- **Labels** and **Charges** print the shelf labels, and the month's charges with a slip for each tenant.
+- **Labels** and **Charges** print the shelf labels, and a month's charges with a slip for each tenant.
+  Charges is also where a month is corrected, closed and reopened, and it lists the finished months
+  that are still open.
   An empty rented space's label says which foods are safe there, and so does pointing at the space. A
   run of four to six foods is given by its ends.
 - **Setup.** Shape up to 8 racks, drag the foods into your own stacking order, download or open a
   copy, or start an empty cooler.
 
 Undo (Ctrl+Z) goes back 200 changes. A reload, or a change in another tab, clears that history.
-If the saved cooler can't be read, the page opens on the example, and offers what was saved as
-a download until it's discarded.
+If the saved cooler can't be read, or its record doesn't add up, the page opens on the example,
+and offers what was saved as a download until it's discarded.
 
 ## Billing
+
+**Open question:** if a change is recorded while the clock is wrongly far ahead, the page stays on that
+date, as the last rule below says. Only Undo or an earlier copy brings it back. Should there be a way to
+move the record back, at the cost of the days after that?
 
 - **The record** has how many spaces the cooler had and each tenant rented, as each day ended, by the
   device's calendar. Today, days to come and days when the page was shut go by the shelves as last
@@ -75,16 +81,30 @@ These are **proved**, in site/src/rules:
 - **Planning ends** (planner.stet, progress.stet), and without a panic. Each move leaves fewer problems,
   which are hazards and bins that are too tall, so there are no more moves than problems.
 - **Making the moves** (outcome.stet). Making a plan's moves up to any point leaves a cooler with no
-  new hazard and no tray gone. Nobody has less space or a different charge, and the racks, tenants,
-  order and rent are as they were. Making them all leaves no hazard.
+  new hazard and no tray gone. Nobody has less headroom or a different number of spaces, and the
+  racks, tenants, order and rent are as they were. Making them all leaves no hazard.
 - **Fit** (fit.stet). A tenant passes exactly when none of their bins is taller than its shelf's
   headroom, and they rent a space for each bin that they have at their busiest. The check names just
   their bins that are too tall, and the fewest extra spaces that would be enough.
-- **Rent** (rent.stet). The tenants' charges and the vacant share add up to the rent exactly. Each is
-  less than a cent from its exact part, by the number of spaces. Odd cents go to the shares that lost
-  most by rounding down. In a tie they go to the earlier tenant, and to the vacant share last.
+- **Rent** (rent.stet, bill.stet, books.stet). In every month, open or closed, the tenants' charges and
+  the vacant share add up to that month's rent exactly. Each is less than a cent from its exact part, by
+  the record's space-days, and nobody with days is left out. Odd cents go to the shares that lost most
+  by rounding down. In a tie they go to the earlier tenant in the record, and to the vacant share last.
+  A slip's runs give just the tenant's days, each with its number of spaces, and no two could be joined.
   Dividing always ends, and can't overflow. The rent keeps its own split, since the claims of Stet's
   `split_by_weights` don't say who gets the odd cents.
+- **The record** (books.stet, past.stet, census.stet). After a change to the shelves, today and the days
+  to come go by the new shelves, and no earlier day is altered, save on the record's first day. A move,
+  proposed or by hand, leaves every month's bill as it was. A removed tenant keeps their place in the
+  record and their last name, and has no spaces from then on. A typed rent becomes that of its month and
+  each later open one, and of no other. Typed for a month that isn't open, it changes no month's rent.
+- **Corrections** (corrections.stet, books.stet). One is accepted exactly when its month is open, its
+  tenant is in that month's table, its days are in that month and before today, and none of them would
+  be overbooked. It then sets that tenant's spaces on those days, and changes no other tenant, day, rent
+  or shelf. Otherwise nothing changes, and a day that's named as overbooked is the first.
+- **Closing** (books.stet, audit.stet). A month closes exactly when it's open and over, with the bill
+  that it had and today's date. Whatever the clock says, no change to the shelves or tenants, no rent,
+  no correction and no other closing or reopening alters that bill. Reopening changes no amount.
 - **Editing** (cooler.stet). Painting changes one space, and there either its tray or its tenant and
   bin. Adding or editing a tenant changes no space, and removing one vacates only theirs and keeps the
   trays. Adding, reshaping or removing a rack keeps the tenant, bin and tray of each place that's
@@ -97,6 +117,10 @@ These are **checked as the page runs**:
 
 - At every change and every load, that the spaces match the racks, and that each rented space has a
   known tenant. The proofs about a cooler rest on this.
+- At every change and every load, that the record's present tenants are the cooler's, in their order.
+- At every load and in "Open a copy", that the record's days are in order, that none has more spaces
+  rented than there were, and that each closed bill is the one that its days and rent give. The proofs
+  about a bill that was read back rest on this. An edit that leaves it all adding up isn't noticed.
 - In the tenant form and in "Open a copy", that no two tenants share a name or a tag. A cooler that's
   already saved in the browser loads even if two do, so that it isn't lost. Its copy wouldn't open,
   so "Download a copy" asks for one of them to be renamed first.
@@ -113,7 +137,14 @@ The proofs stop at those functions, so these are **only tested**:
   and 0.3 s in the worst case found, where many bins are too tall and have nowhere to go.
 - That the words for an empty space name just its safe foods, and fit the printed label.
 - That no bin is proposed for a neighbor's empty space, which follows from the rules on moves.
-- Reading a typed rent.
+- Reading a typed rent, and the date from the device's clock.
+- Which months are estimates, and which are listed as still open. That an open month's table has just
+  the present tenants and the removed ones with days. That a correction ends the record's first day.
+- That Undo and Redo put the record back as it was. A slow model, which writes out each day, checks the
+  other changes together. A test browser's clock can't go back, so the page is given a later record.
+- That a long record doesn't slow a click. Timed by hand on the largest cooler, with five years of
+  weekly changes and 60 closed months, a click on a space took as long as it did with no record. That
+  save is 0.4 MB, of the 5 MB or so that a browser allows.
 - All that the page draws, says and prints, and Undo, saving and loading. Printing is tested by its
   style sheet (test/printing.sh compares pictures of it), and not on paper.
 
@@ -131,7 +162,7 @@ The proofs stop at those functions, so these are **only tested**:
 - A move by hand may be unsafe, since it may record what someone has done. The page marks the safe ones.
   Of the others it gives the first reason that applies: a new hazard, a bin that wouldn't fit, lost
   headroom, an empty rented space that would lose a food, and then the column's order.
-- Every space costs the same, stocked or empty, so moves change nobody's charge.
+- Every space costs the same, stocked or empty.
 - Money is in dollars. Charges turns to each new month within a minute, even if another was chosen.
 - A rent is from $0 to $1,000,000. It may have a leading dollar sign, spaces at either end, commas that
   group the dollars in threes, and up to two decimals. Any other comma is refused, whatever the
@@ -151,4 +182,4 @@ its dragging) and undo. These parts were left:
 - data_table and its grid, for the racks, which are a drawing to scale and not rows of records.
 - zoomable, since a drag on the racks paints or moves a bin, and so can't pan.
 - panes, since the checks go under the racks on a phone and on paper, and need no more width.
-- menus and combobox, since no list has more than a dozen choices.
+- menus and combobox, since no list has much more than a dozen choices.
