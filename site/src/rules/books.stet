@@ -231,6 +231,8 @@ pub fn Books.correct(edit self, correction: Correction, clock: Date) {
       }
     }
 
+    // Saying this first keeps the proof of the second invariant short.
+    prove @census_on(day).rented.size <= @record.accounts.size
     past.rewrite(day, @census_on(day).corrected(correction.account, correction.spaces))
   }
 

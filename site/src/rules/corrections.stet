@@ -46,6 +46,8 @@ pub fn refusal_of(books: Books, correction: Correction, clock: Date) -> Refusal?
   claim (result is none)
     == (is_in_order and every day: Date { not overbooks(books, correction, day) })
 
+  claim if result is none { correction.account < books.record.accounts.size }
+
   // The day that's named is the first that's overbooked.
   claim if result is some(:overbooked(first, _)) {
     overbooks(books, correction, first)
