@@ -32,9 +32,11 @@ and offers what was saved as a download until it's discarded.
 
 ## Billing
 
-**Open question:** if a change is recorded while the clock is wrongly far ahead, the page stays on that
-date, as the last rule below says. Only Undo or an earlier copy brings it back. Should there be a way to
-move the record back, at the cost of the days after that?
+**Open question:** what should happen when the vacant share is too small to pay for the minimum charge,
+as in a full cooler? Charging it in full would bill the tenants more than the whole rent, and leave a
+vacant share below $0. For now charges are raised only as far as the vacant share goes, so in a full
+cooler the minimum adds nothing. Should the kitchen collect more than the rent instead, or should the
+other tenants pay less?
 
 - **The record** has how many spaces the cooler had and each tenant rented, as each day ended, by the
   device's calendar. Today, days to come and days when the page was shut go by the shelves as last
@@ -42,6 +44,14 @@ move the record back, at the cost of the days after that?
   shelves count from the 1st of that month. Earlier months have no charges, and no rent to type.
 - **A month's rent** is divided by space-days, and the vacant share has the rest. A typed rent applies
   to the month shown and every later open month. A month that isn't over is an estimate.
+- **The minimum charge** is one sum for all tenants, and starts at $0. It's typed as a rent is, and
+  applies to the same months, but an empty field means $0. A tenant with any days in the month, whose
+  share is less, pays the minimum, and the kitchen pays that much less for the vacant spaces. It isn't
+  scaled down for part of a month, and it applies to removed tenants and to estimates. The table marks
+  a raised charge, and its slip gives the share, what was added and the minimum.
+- **The tenants never pay more than the rent between them.** If the vacant share can't cover the
+  minimum, the lowest charges are raised to the highest sum that it can cover, and Charges says so.
+  They all pay that same sum, so a few cents may be left in the vacant share.
 - **A removed tenant** owes for their days under their last name, and is marked as removed. Nobody
   inherits those days. An open month's table has every present tenant, even one with no days in it.
   Only a tenant with days gets a slip, which leaves out the days on which they had no spaces.
@@ -54,6 +64,8 @@ move the record back, at the cost of the days after that?
 - **If the clock goes back,** the page's date goes back with it, but never before the last day on which
   the record was written: by starting it, adding a tenant, changing a number of spaces, correcting or
   closing. It stays on that day until the clock catches up, and Charges says so.
+- **A limit:** the record can't be moved back. If it's written while the clock is wrongly far ahead, the
+  page stays on that date, and only Undo or an earlier copy puts it right.
 
 ## The rules that it keeps
 
