@@ -74,6 +74,6 @@ pub view StillOpen(on.choose: YearMonth) {
 pub view ClockBehind() {
   if calendar.date == kitchen.today { return }
   <p class="alert warning screen-only">
-    "This device's clock says {locale.date(calendar.date, :long)}, but the record was last written on {locale.date(kitchen.today, :long)}. That counts as today until the clock catches up."
+    "This device's clock says {locale.date(calendar.date, :long)}, but the record was last written on {locale.date(kitchen.today, :long)}. That counts as today until the clock catches up. If the record's date is the wrong one, Undo or an earlier copy puts it right."
   </p>
 }

@@ -135,6 +135,10 @@ test "when the clock is behind the record, Charges says so, and a closed month s
     css(".alert"),
     "says March 1, 2027, but the record was last written on April 11, 2027",
   )
+  expect tab.has_text(
+    css(".alert"),
+    "If the record's date is the wrong one, Undo or an earlier copy puts it right.",
+  )
   expect slip(tab, 2)[5..7] == ["April 1 to 10: 3 spaces", "April 11 to 30: 4 spaces"]
   tab.click("Previous month")
   expect charges(tab) == march_charges and slip(tab, 2)[2] == "Closed on April 11, 2027"
@@ -143,4 +147,21 @@ test "when the clock is behind the record, Charges says so, and a closed month s
   come_back(edit tab, april(11))
   go_to(tab, "Charges")
   expect tab.count(css(".alert.warning")) == 0
+}
+
+test "an earlier copy puts right a record whose date is ahead, and so does Undo" {
+  earlier = Books.start(ten_spaces(), march(1))
+  var ahead = copy earlier
+  ahead.close(march(1).year_month(), april(11))
+  tab = open_tab("/")
+  for (books, notices) in [(ahead, 1), (earlier, 0), (ahead, 1)] {
+    go_to(tab, "Setup")
+    choose_file(tab, json.encode(books.saved()))
+    tab.click("Replace")
+    go_to(tab, "Charges")
+    expect tab.count(css(".alert.warning")) == notices
+  }
+
+  tab.click("Undo")
+  expect tab.count(css(".alert.warning")) == 0 and tab.is_visible("Charges for March 2027")
 }
