@@ -1,9 +1,12 @@
 import json
+import time { Date }
 import ./books { Books, Saved }
+import ./cooler { Usd }
 import ./corrections { Correction }
 import ./sketch { april, march, ten_spaces }
 
-// Y has five spaces for March 6 to 10, March is closed, and X leaves on April 5.
+// Y has five spaces for March 6 to 10 and is raised to the minimum, March is closed, and X leaves
+// on April 5.
 fn saved_text() -> Text {
   month = march(1).year_month()
   var books = Books.start(ten_spaces(), march(1)), cooler = ten_spaces()
@@ -11,6 +14,7 @@ fn saved_text() -> Text {
     Correction { month, account: 1, first: march(6), last: march(10), spaces: 5 },
     march(20),
   )
+  books.set_minimum(month, 1100)
   books.close(month, april(1))
   cooler.remove_tenant(0)
   books.set_cooler(cooler, april(5))
@@ -33,12 +37,15 @@ test "a save is refused if its record or its bills have been altered" {
     (`"started":"2027-03-01"`, `"started":"2027-04-01"`),
     (`"is_removed":true`, `"is_removed":false`),
     (`"rents":[]`, `"rents":[-1]`),
+    (`"minimums":[]`, `"minimums":[-1]`),
     // The closed month.
     (`"on":"2027-04-01"`, `"on":"2027-03-31"`),
     (`"2027-03":`, `"2027-01":`),
     (`"bill":{"rent":3100`, `"bill":{"rent":3000`),
     (`"charge":1240`, `"charge":1241`),
     (`"charge":830`, `"charge":829`),
+    (`"minimum":1100.00,"floor"`, `"minimum":1200.00,"floor"`),
+    (`"floor":1100`, `"floor":1099`),
     (`"space_days":310`, `"space_days":311`),
     (`"space_days":103`, `"space_days":104`),
     (`"last":10`, `"last":11`),
@@ -64,4 +71,16 @@ test "a bill that leaves out a tenant, or passes a dollar between two, doesn't a
   }
 
   expect json.try_decode<Saved>(json.encode(file)) is none
+}
+
+// The page wrote this before it had a minimum. Its story is that of `saved_text`.
+pub const copy_before_minimum: [u8] = embed "copy_before_minimum.json"
+
+test "a save from before there was a minimum has one of $0, and the same bills" {
+  books = json.decode<Saved>(copy_before_minimum).opened_on(april(5))
+  (day, amounts): (Date, List<Usd>) =
+    each((march(1), [1240, 1030, 830]), (april(1), [165.33, 930, 2004.67]))
+  bill = books.bill(day.year_month()) else panic("it has charges")
+  expect bill.minimum == 0
+  expect bill.lines.map(line => bill.charge_of(line)) + [bill.vacant_charge()] == amounts
 }

@@ -1,6 +1,7 @@
 // All that a month's table and slips show.
 import ./census { Account, Census }
-import ./cooler { Rent }
+import ./cooler { Rent, Usd }
+import ./minimum { floor_for, top_up }
 import ./rent { Days, Share, divide_rent, overcharge }
 
 // Days of the month, counting from 1, on which a tenant had the same number of spaces.
@@ -9,8 +10,22 @@ pub data Run { first: Int, last: Int, spaces: Int }
 // `holder` is how the account stood when the bill was drawn up.
 pub data Line { key account: Size, holder: Account, share: Share, runs: List<Run> }
 
-// The kitchen pays the vacant share.
-pub data Bill { rent: Rent, space_days: Int, lines: List<Line>, vacant: Share }
+// The kitchen pays the vacant share. Charges are raised to `floor`, which is the minimum unless the
+// vacant share can't cover that.
+pub data Bill {
+  rent: Rent,
+  space_days: Int,
+  lines: List<Line>,
+  vacant: Share,
+  minimum: Rent = 0,
+  floor: Rent = 0,
+}
+
+pub fn Bill.added_to(self, line: Line) -> Usd { top_up(line.share, @floor) }
+
+pub fn Bill.charge_of(self, line: Line) -> Usd { line.share.charge + @added_to(line) }
+
+pub fn Bill.vacant_charge(self) -> Usd { @vacant.charge - @lines.sum(line => @added_to(line)) }
 
 // What has to hold of every month's bill, open or closed.
 pub spec fn is_exact(bill: Bill, days: [Census]) -> Bool {
@@ -26,9 +41,9 @@ pub spec fn is_exact(bill: Bill, days: [Census]) -> Bool {
 }
 
 // A line for each present tenant, and for each removed one who has days in the month.
-pub fn draw_up(rent: Rent, days: Days, accounts: [Account]) -> Bill {
+pub fn draw_up(rent: Rent, minimum: Rent, days: Days, accounts: [Account]) -> Bill {
   proved require every day in days { day.rented.size <= accounts.size }
-  claim result.rent == rent and is_bill_for(result, days)
+  claim result.rent == rent and result.minimum == minimum and is_bill_for(result, days)
   claim every line in result.lines { accounts.get(line.account) == line.holder }
 
   shares = divide_rent(rent, days)
@@ -50,11 +65,13 @@ pub fn draw_up(rent: Rent, days: Days, accounts: [Account]) -> Bill {
   }
 
   prove shares.size - 1 <= accounts.size
-  Bill { rent, space_days: days.sum(day => day.spaces), lines, vacant: shares[shares.size - 1] }
+  vacant = shares[shares.size - 1]
+  floor = floor_for(minimum, shares[..shares.size - 1], vacant)
+  Bill { rent, space_days: days.sum(day => day.spaces), lines, vacant, minimum, floor }
 }
 
-// Whether the bill has just the amounts and the runs that its rent and these days give, with one
-// line for each account that has days.
+// Whether the bill has just the amounts and the runs that its rent, its minimum and these days
+// give, with one line for each account that has days.
 pub spec fn is_bill_for(bill: Bill, days: Days) -> Bool {
   opaque
 
@@ -66,6 +83,7 @@ pub spec fn is_bill_for(bill: Bill, days: Days) -> Bool {
     and bill.space_days == days.sum(day => day.spaces)
     and bill.lines.sum(line => line.share.charge.units) + bill.vacant.charge.units
       == bill.rent.units
+    and bill.floor == floor_for(bill.minimum, shares[..shares.size - 1], bill.vacant)
 }
 
 // To a proof this is none if dividing runs out of memory, so a right bill shows that it didn't.

@@ -20,6 +20,7 @@ data Model {
   number_of_id: Map<Int, Int> = Map(),
   ended: Map<Date, ModelDay> = Map(),
   rents: Map<YearMonth, Usd>,
+  minimums: Map<YearMonth, Usd> = Map(),
   closed: Map<YearMonth, ModelBill> = Map(),
 }
 
@@ -68,7 +69,26 @@ fn Model.bill(self, month: YearMonth) -> ModelBill {
   charges = rent.split_by_weights(weights + [days.sum(day => day.spaces) - weights.sum()])
     else panic("there are spaces")
   for at in 0..rows.size { rows[at].charge = charges[at] }
-  ModelBill { rows, vacant: charges[rows.size] }
+  var bill = ModelBill { rows, vacant: charges[rows.size] }
+  bill.raise(@minimums.get(month) else 0)
+  bill
+}
+
+// In each round, those who pay least go up together, as far as the next charge or the minimum.
+fn ModelBill.raise(edit self, minimum: Usd) {
+  loop {
+    paid = @rows.filter(row => row.each_day.sum() > 0).map(row => row.charge)
+    least = paid.min() else return
+    next = (paid.filter(charge => charge > least) + [minimum]).min() else panic("it has an item")
+    cents = min((next - least).units, @vacant.units / paid.count(charge => charge == least))
+    if cents <= 0 { return }
+    for edit row in @rows {
+      if row.each_day.sum() > 0 and row.charge == least {
+        row.charge += Usd.units(cents)
+        @vacant -= Usd.units(cents)
+      }
+    }
+  }
 }
 
 // Returns the first day that has too little room, if there is one.
@@ -93,10 +113,10 @@ fn as_model(bill: Bill, month: YearMonth) -> ModelBill {
     each_day: List.filled_by(month.last_day().day, at => {
       line.runs.filter(run => run.first <= at + 1 <= run.last).sum(run => run.spaces)
     }),
-    charge: line.share.charge,
+    charge: bill.charge_of(line),
   })
 
-  ModelBill { rows, vacant: bill.vacant.charge }
+  ModelBill { rows, vacant: bill.vacant_charge() }
 }
 
 fn correct_both(edit books: Books, edit model: Model, month: YearMonth, edit rng: Rng) {
@@ -123,7 +143,7 @@ fn try_pick(lines: [Line], edit rng: Rng) -> Line? {
 
 fn step_both(edit books: Books, edit model: Model, months: [YearMonth], edit rng: Rng) {
   month = months[rng.below(months.size)]
-  match rng.below(10) {
+  match rng.below(11) {
     0 | 1 => {
       model.today = day_from(model.today, [1, 1, 6, 25][rng.below(4)])
       model.write_down(day_from(model.today, -1))
@@ -145,6 +165,16 @@ fn step_both(edit books: Books, edit model: Model, months: [YearMonth], edit rng
       books.close(month, model.today)
       if month.last_day() < model.today { model.closed[month] = model.bill(month) }
     }
+    6 => {
+      // A part of the rent is likely to fall among the shares.
+      minimum = Usd.units(books.rent_of(month).units * rng.below(4) / (3 + rng.below(30)))
+      books.set_minimum(month, minimum)
+      for later in months {
+        if later >= month and not model.closed.has(month) and not model.closed.has(later) {
+          model.minimums[later] = minimum
+        }
+      }
+    }
     else => {
       var cooler = copy books.cooler
       change_at_random(edit cooler, edit rng)
@@ -164,7 +194,7 @@ test "every month's bill is the model's, whatever is done on whichever day" (see
   var books = Books.start(cooler, today)
   var model = Model { cooler, today, first_month: months[0], rents }
   model.set_cooler(cooler)
-  for _ in 0..50 {
+  for _ in 0..55 {
     step_both(edit books, edit model, months, edit rng)
     for month in months {
       expect books.bill(month).map(bill => as_model(bill, month)) == model.bill(month)

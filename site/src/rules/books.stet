@@ -13,12 +13,15 @@ import ./rent { Days }
 pub data Closing { on: Date, bill: Bill }
 
 // `rents` has one for each month from the record's first, and those after it have the cooler's own.
-// A closed month's rent is the one in its bill.
+// In the same way, the months after `minimums` have `minimum`. A closed month's rent and minimum
+// are those in its bill.
 pub data Record {
   started: Date,
   accounts: List<Account>,
   past: Past = Past(),
   rents: List<Rent> = [],
+  minimums: List<Rent> = [],
+  minimum: Rent = 0,
   closed: Map<YearMonth, Closing> = Map(),
 }
 
@@ -102,6 +105,18 @@ pub fn Books.rent_of(self, month: YearMonth) -> Rent {
   }
 }
 
+fn Books.minimum_at(self, months_in: Int) -> Rent {
+  @record.minimums.get(months_in) else @record.minimum
+}
+
+pub fn Books.minimum_of(self, month: YearMonth) -> Rent {
+  if @record.closed.get(month) is some(closing) {
+    closing.bill.minimum
+  } else {
+    @minimum_at(@months_before(month))
+  }
+}
+
 pub fn Books.is_open(self, month: YearMonth) -> Bool {
   @has_charges(month) and not @record.closed.has(month)
 }
@@ -138,7 +153,7 @@ pub fn Books.bill(self, month: YearMonth) -> Bill? {
     return closing.bill
   }
 
-  draw_up(@rent_of(month), @days_of(month), @record.accounts)
+  draw_up(@rent_of(month), @minimum_of(month), @days_of(month), @record.accounts)
 }
 
 // Takes one change to the cooler, such as a painted space or a new tenant.
@@ -198,6 +213,14 @@ pub fn Books.set_rent(edit self, month: YearMonth, rent: Rent) {
   var rents = List.filled_by(@months_before(month), at => @rent_at(at))
   while rents.last() == rent { _ = rents.pop() }
   self = Books { cooler: Cooler { ..@cooler, rent }, record: Record { ..@record, rents } }
+}
+
+// Sets the minimum charge for the months that `set_rent` would reach.
+pub fn Books.set_minimum(edit self, month: YearMonth, minimum: Rent) {
+  if not @is_open(month) { return }
+  var minimums = List.filled_by(@months_before(month), at => @minimum_at(at))
+  while minimums.last() == minimum { _ = minimums.pop() }
+  @record = Record { ..@record, minimums, minimum }
 }
 
 // Fails with a Refusal.
@@ -286,7 +309,7 @@ pub fn Books.reopen(edit self, month: YearMonth) {
   var closed = @record.closed
   closing = closed.swap_remove(month) else return
 
-  // An earlier month's rent may have been typed since, which wasn't for this one.
+  // An earlier month's rent or minimum may have been typed since, which wasn't for this one.
   months_in = @months_before(month)
   rents = List.filled_by(max(@record.rents.size, months_in + 1), at => if at == months_in {
     closing.bill.rent
@@ -294,7 +317,13 @@ pub fn Books.reopen(edit self, month: YearMonth) {
     @rent_at(at)
   })
 
-  record = Record { ..@record, rents, closed }
+  minimums = List.filled_by(max(@record.minimums.size, months_in + 1), at => if at == months_in {
+    closing.bill.minimum
+  } else {
+    @minimum_at(at)
+  })
+
+  record = Record { ..@record, rents, minimums, closed }
   proof closings_stay_fair(@record, record)
   @record = record
   proof same_days_same_amounts(before, self, month)

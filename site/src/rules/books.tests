@@ -76,3 +76,14 @@ test "a rent applies from its month on, even over one that was set for a later m
   books.set_rent(in_2027(4), 3100)
   expect books == Books.start(ten_spaces(), march(1))
 }
+
+test "so does a minimum, and typing the same one again changes nothing" {
+  var books = Books.start(ten_spaces(), march(1))
+  for (month, minimum) in [(7, 70), (5, 50), (6, 60), (2, 20)] {
+    books.set_minimum(in_2027(month), Usd.units(100 * minimum))
+  }
+
+  expect [3, 4, 5, 6, 7].map(month => Usd(books.minimum_of(in_2027(month)))) == [0, 0, 50, 60, 60]
+  books.set_minimum(in_2027(5), 0)
+  expect books == Books.start(ten_spaces(), march(1))
+}

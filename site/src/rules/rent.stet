@@ -6,6 +6,7 @@ import ./racks { max_spaces }
 // A month's days, from the 1st.
 pub type Days = List<Census> where 28 <= it.size <= 31
 
+// `charge` is before any minimum.
 pub data Share { space_days: Int, charge: Usd }
 
 // How far a charge is above its exact part, where a cent counts as the month's space-days.
