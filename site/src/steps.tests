@@ -84,6 +84,12 @@ pub fn type_rent(tab: BrowserTab, typed: Str) {
   tab.press("enter")
 }
 
+pub fn type_minimum(tab: BrowserTab, typed: Str) {
+  go_to(tab, "Charges")
+  tab.type("Minimum charge ($)", typed)
+  tab.press("enter")
+}
+
 // The charges for the month that Charges shows, with the vacant share last.
 pub fn charges(tab: BrowserTab) -> List<Text> {
   go_to(tab, "Charges")

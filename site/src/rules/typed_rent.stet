@@ -17,6 +17,11 @@ pub fn read_rent(typed: Str) -> Rent? {
   Rent.of(try Usd.read(number.replace(",", "")))
 }
 
+// A minimum charge is typed in the same way, but may be left empty.
+pub fn read_minimum(typed: Str) -> Rent? {
+  if unicode.trim(typed).is_empty() { 0 } else { read_rent(typed) }
+}
+
 fn is_grouped_in_threes(dollars: Str) -> Bool {
   dollars.replace(",", "").parse_digits(10)?.with_commas() == dollars
 }

@@ -52,3 +52,11 @@ test "a comma is read in just the places where it belongs" (rent: Rent) {
     expect read_rent("{plain[..at]},{plain[at..]}") == if is_grouped { some(rent) } else { none }
   }
 }
+
+test read_minimum {
+  ""              => 0
+  " \u{a0}"       => 0
+  "$1,000"        => 1000
+  "$"             => none
+  "$1,000,000.01" => none
+}

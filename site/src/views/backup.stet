@@ -81,7 +81,7 @@ fn refuse(name: Str, fault: Str) {
 fn replace_with(other: Saved, name: Str) {
   is_sure = await dialog.confirm(
     "Replace this cooler with {name}?",
-    detail: "Its racks, tenants, stacking order and rents will go, and so will its record of days and its closed months. You can undo that until you leave or reload the page, or make a change in another tab.",
+    detail: "Its racks, tenants, stacking order, rents and minimum charges will go, and so will its record of days and its closed months. You can undo that until you leave or reload the page, or make a change in another tab.",
     accept: "Replace",
     is_destructive: true,
   )

@@ -15,6 +15,7 @@ data ChargeRow {
   is_removed: Bool = false,
   space_days: Int,
   charge: Usd,
+  is_raised: Bool = false,
 }
 
 ChargeRow is fields.Fields
@@ -22,9 +23,9 @@ ChargeRow is fields.Fields
 pub view Totals(bill: Bill) {
   <dl class="stats">
     <div>
-      <dt>"Tenants' charges"</dt><dd>{dollars(bill.lines.sum(line => line.share.charge))}</dd>
+      <dt>"Tenants' charges"</dt><dd>{dollars(bill.lines.sum(line => bill.charge_of(line)))}</dd>
     </div>
-    <div><dt>"+ Vacant share"</dt><dd>{dollars(bill.vacant.charge)}</dd></div>
+    <div><dt>"+ Vacant share"</dt><dd>{dollars(bill.vacant_charge())}</dd></div>
     <div><dt>"= Rent"</dt><dd>{dollars(bill.rent)}</dd></div>
   </dl>
 }
@@ -50,14 +51,15 @@ fn rows_of(bill: Bill) -> List<ChargeRow> {
     name: line.holder.tenant.name,
     is_removed: line.holder.is_removed,
     space_days: line.share.space_days,
-    charge: line.share.charge,
+    charge: bill.charge_of(line),
+    is_raised: bill.added_to(line) > 0,
   })
 
   tenants + [
     ChargeRow {
       name: "Vacant spaces",
       space_days: bill.vacant.space_days,
-      charge: bill.vacant.charge,
+      charge: bill.vacant_charge(),
     },
   ]
 }
@@ -91,7 +93,10 @@ pub view ChargeTable(bill: Bill) {
         </span>
         "space_days" => "{row.space_days.with_commas()}"
         "part" => "{locale.percent(F64(row.space_days) / F64(bill.space_days), decimals: 1)}"
-        else => <strong>{dollars(row.charge)}</strong>
+        else => {
+          if row.is_raised { <span class="badge primary">"Raised"</span> " " }
+          <strong>{dollars(row.charge)}</strong>
+        }
       }
     }
   </data_table.Table>

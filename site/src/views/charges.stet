@@ -2,8 +2,9 @@
 import icons { Icon }
 import locale
 import widgets/toasts
+import ../rules/bill { Bill }
 import ../rules/cooler { Rent }
-import ../rules/typed_rent { read_rent }
+import ../rules/typed_rent { read_minimum, read_rent }
 import ../state/kitchen
 import ./bill_table { ChargeTable, ShareBar, Totals }
 import ./slips { Slips }
@@ -31,6 +32,18 @@ fn set_rent(typed: Str) {
   kitchen.change_books(books => books.set_rent(@month, rent))
 }
 
+fn set_minimum(typed: Str) {
+  minimum = read_minimum(typed) else {
+    toasts.show(
+      "Enter the minimum charge as a sum from $0 to $1,000,000, such as $150.00.",
+      kind: :error,
+    )
+    return
+  }
+
+  kitchen.change_books(books => books.set_minimum(@month, minimum))
+}
+
 pub view ChargesScreen() {
   live bill = kitchen.books.bill(@month)
   live standing = kitchen.books.standing(@month, kitchen.today)
@@ -45,7 +58,7 @@ pub view ChargesScreen() {
           </p>
         }
       </hgroup>
-      <Controls rent={@bill?.rent}/>
+      <Controls bill={@bill}/>
     </header>
     <ClockBehind/>
     <StillOpen on.choose={@month = value}/>
@@ -63,23 +76,28 @@ pub view ChargesScreen() {
   </div>
 }
 
-// A month before the record has no rent.
-view Controls(rent: Rent?) {
+// A month before the record has no bill.
+view Controls(bill: Bill?) {
   <div class="controls screen-only">
-    <label>
-      "Monthly rent ($)"
-      <input
-        inputmode="decimal"
-        value={rent.map(sum => "{sum}") else ""}
-        disabled={not kitchen.books.is_open(@month)}
-        on.change={set_rent(value)}
-      />
-    </label>
+    <SumField label="Monthly rent ($)" sum={bill?.rent} on.enter={set_rent(value)}/>
+    <SumField label="Minimum charge ($)" sum={bill?.minimum} on.enter={set_minimum(value)}/>
     <MonthStepper/>
-    <button class="primary" disabled={rent is none} on.click={Window.print()}>
+    <button class="primary" disabled={bill is none} on.click={Window.print()}>
       <Icon name={icons.printer}/>"Print"
     </button>
   </div>
+}
+
+view SumField(label: Str, sum: Rent?, on.enter: Text) {
+  <label>
+    {label}
+    <input
+      inputmode="decimal"
+      value={sum.map(amount => "{amount}") else ""}
+      disabled={not kitchen.books.is_open(@month)}
+      on.change={on.enter(value)}
+    />
+  </label>
 }
 
 view MonthStepper() {

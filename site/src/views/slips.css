@@ -14,6 +14,7 @@ h4, p { margin: 0 }
 p { color: var(--muted-foreground); font-size: 0.8rem }
 strong { display: block; margin: 6px 0; font-size: 1.5rem }
 .standing { color: var(--foreground); font-weight: 700 }
+.raised { margin-top: 6px; color: var(--foreground) }
 ul { padding: 0; list-style: none }
 li { margin: 0 }
 .runs { margin: 6px 0; font-size: 0.85rem }

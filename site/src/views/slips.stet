@@ -30,10 +30,15 @@ view Slip(line: Line, bill: Bill, month: YearMonth, standing: Standing) {
       :finished => {}
       :closed(on) => <p class="standing">"Closed on {locale.date(on, :long)}"</p>
     }
-    <strong>{dollars(line.share.charge)}</strong>
+    <strong>{dollars(bill.charge_of(line))}</strong>
     <p>
       "{line.share.space_days.with_commas()} of {bill.space_days.with_commas()} space-days, on a rent of {dollars(bill.rent)}"
     </p>
+    if bill.added_to(line) > 0 {
+      <p class="raised">
+        "A share of {dollars(line.share.charge)}, plus {dollars(bill.added_to(line))} toward the minimum charge of {dollars(bill.minimum)}"
+      </p>
+    }
     <ul class="runs">
       for run in line.runs key run.first { <li>{describe_run(month, run)}</li> }
     </ul>

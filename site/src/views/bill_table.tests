@@ -1,0 +1,162 @@
+// The minimum charge, from its field to the table and the slips.
+import test_tabs { BrowserTab, css, open_tab }
+import time { Date }
+import ../rules/audit { copy_before_minimum }
+import ../rules/sketch { march, ten_spaces }
+import ../steps {
+  add_tenant, charges, choose_file, come_back, correct, go_to, open_screen, open_with, paint,
+  remove_tenant, slip, type_minimum,
+}
+
+with test_tabs
+
+const left_alone: List<Text> = ["$1,240.00", "$930.00", "$930.00"]
+const y_at_1000: List<Text> = ["$1,240.00", "Raised $1,000.00", "$860.00"]
+
+fn open_with_minimum(typed: Str) -> BrowserTab {
+  tab = open_with(ten_spaces())
+  type_minimum(tab, typed)
+  tab
+}
+
+fn minimum_shown(tab: BrowserTab) -> Text { tab.value("Minimum charge ($)") }
+
+test "a minimum raises four of the example's tenants, and the moves change no amount" {
+  tab = open_screen("Charges")
+  expect minimum_shown(tab) == "0.00"
+  type_minimum(tab, "250")
+  raised = "Raised $250.00"
+  expected: List<Text> = [
+    "$276.92",
+    "$276.92",
+    "$276.92",
+    raised,
+    raised,
+    "$323.08",
+    raised,
+    raised,
+    "$246.16",
+  ]
+  expect charges(tab) == expected
+  expect tab.texts(css(".stats dd")) == ["$2,153.84", "$246.16", "$2,400.00"]
+  go_to(tab, "Shelves")
+  tab.click("Make all 4")
+  expect charges(tab) == expected
+}
+
+test "only a raised charge is marked, and explained on its slip, and a minimum can be undone" {
+  tab = open_with_minimum("$1,000")
+  expect charges(tab) == y_at_1000
+  expect slip(tab, 2)[3..7] == [
+    "$1,000.00",
+    "93 of 310 space-days, on a rent of $3,100.00",
+    "A share of $930.00, plus $70.00 toward the minimum charge of $1,000.00",
+    "March 1 to 31: 3 spaces",
+  ]
+  expect slip(tab, 1)[3..7] == [
+    "$1,240.00",
+    "124 of 310 space-days, on a rent of $3,100.00",
+    "March 1 to 31: 4 spaces",
+    "Rented now",
+  ]
+  type_minimum(tab, "930")
+  expect charges(tab) == left_alone and tab.count(css(".slip"), showing: "minimum") == 0
+  tab.click("Undo")
+  expect charges(tab) == y_at_1000 and minimum_shown(tab) == "1000.00"
+}
+
+test "a few days cost the whole minimum, and no days cost nothing" {
+  var tab = open_with_minimum("150")
+  come_back(edit tab, march(29))
+  for name in ["Z", "W"] { add_tenant(tab, name) }
+  go_to(tab, "Shelves")
+  paint(tab, ["Z"], ["A1-5"])
+  expect charges(tab) == ["$1,240.00", "$930.00", "Raised $150.00", "$0.00", "$780.00"]
+  expect tab.texts(css(".slip h4")) == ["X", "Y", "Z"]
+  tab.click("Next month")
+  expect charges(tab) == ["$1,240.00", "$930.00", "$310.00", "$0.00", "$620.00"]
+}
+
+test "a removed tenant pays the minimum, until their days are corrected away" {
+  var tab = open_with_minimum("150")
+  come_back(edit tab, march(3))
+  remove_tenant(tab, "X")
+  expect charges(tab) == ["Raised $150.00", "$930.00", "$2,020.00"]
+  expect slip(tab, 1)[5] == "A share of $80.00, plus $70.00 toward the minimum charge of $150.00"
+  correct(tab, "X (removed)", march(1), march(2), "0")
+  expect charges(tab) == ["$930.00", "$2,170.00"]
+}
+
+fn charges_in(tab: BrowserTab, month: Str, turns: [Str] = []) -> List<Text> {
+  go_to(tab, "Charges")
+  for button in turns { tab.click(button) }
+  expect tab.is_visible("Charges for {month} 2027")
+  charges(tab)
+}
+
+test "a minimum applies from the month shown, and a closed month keeps its own" {
+  set_time_limit(120s)
+  (back, on) = ("Previous month", "Next month")
+  var tab = open_with(ten_spaces())
+  come_back(edit tab, Date { year: 2027, month: 6, day: 2 })
+  expect charges_in(tab, "April", turns: [back, back]) == left_alone
+  type_minimum(tab, "1000")
+  expect charges_in(tab, "March", turns: [back]) == left_alone and minimum_shown(tab) == "0.00"
+  for month in ["April", "May", "June"] { expect charges_in(tab, month, turns: [on]) == y_at_1000 }
+
+  for button in [back, "Close the month"] { tab.click(button) }
+  expect tab.is_disabled("Minimum charge ($)")
+  tab.click(back)
+  type_minimum(tab, "")
+  expect charges_in(tab, "April") == left_alone and minimum_shown(tab) == "0.00"
+  expect charges_in(tab, "May", turns: [on]) == y_at_1000
+  expect charges_in(tab, "June", turns: [on]) == left_alone
+  tab.reload()
+  expect charges_in(tab, "May", turns: [back]) == y_at_1000
+
+  go_to(tab, "Setup")
+  tab.click("Download a copy")
+  elsewhere = open_tab("/", browser: "phone")
+  go_to(elsewhere, "Setup")
+  choose_file(elsewhere, tab.downloads()[0].body)
+  elsewhere.click("Replace")
+  expect charges_in(elsewhere, "May", turns: [back]) == y_at_1000
+
+  expect charges_in(tab, "May", turns: ["Reopen the month", "Reopen"]) == y_at_1000
+  expect minimum_shown(tab) == "1000.00" and charges_in(tab, "June", turns: [on]) == left_alone
+}
+
+test "a minimum that isn't a sum is refused, and leaves the one that was there" {
+  tab = open_with_minimum("150")
+  type_minimum(tab, each("-5", "2,50", "lots", "$1,000,000.01"))
+  expect minimum_shown(tab) == "150.00"
+  expect tab.is_visible("Enter the minimum charge as a sum from $0 to $1,000,000, such as $150.00.")
+  tab.click("Undo")
+  expect minimum_shown(tab) == "0.00" and tab.is_disabled("Undo")
+}
+
+test "emptying a minimum of $0 leaves nothing to undo, and a month before the record has none" {
+  tab = open_with_minimum("")
+  expect minimum_shown(tab) == "0.00" and tab.is_disabled("Undo") and tab.count(css(".toast")) == 0
+  tab.click("Previous month")
+  expect minimum_shown(tab) == "" and tab.is_disabled("Minimum charge ($)")
+}
+
+test "a copy from before there was a minimum opens with one of $0, and the same bills" {
+  tab = open_with_minimum("2000")
+  go_to(tab, "Setup")
+  choose_file(tab, copy_before_minimum)
+  tab.click("Replace")
+  expect charges_in(tab, "April") == ["$165.33", "$930.00", "$2,004.67"]
+  expect minimum_shown(tab) == "0.00"
+  expect charges_in(tab, "March", turns: ["Previous month"])
+    == ["$1,240.00", "$1,030.00", "$830.00"]
+  expect minimum_shown(tab) == "0.00" and tab.is_visible("Reopen the month")
+}
+
+test "a minimum that's typed in two tabs ends up the same in both" {
+  tab = open_with_minimum("150")
+  other = open_tab("/")
+  type_minimum(other, "1000")
+  expect charges(tab) == y_at_1000 and minimum_shown(tab) == "1000.00" and tab.is_disabled("Undo")
+}
