@@ -10,4 +10,6 @@
 
 .share-bar [data-tenant] { background: var(--tenant); color: white }
 
+.minimum { margin: 0 }
+
 @media (max-width: 640px) { .share-bar { height: 20px; font-size: 0 } }

@@ -30,6 +30,19 @@ pub view Totals(bill: Bill) {
   </dl>
 }
 
+// The minimum's field isn't printed, so this also says what the table's mark means.
+pub view MinimumNote(bill: Bill) {
+  if bill.floor < bill.minimum {
+    <p class="minimum alert warning">
+      "The vacant share can't cover the minimum charge of {dollars(bill.minimum)}, and the tenants never pay more than the rent between them. So this month no charge is raised above {dollars(bill.floor)}."
+    </p>
+  } else if bill.lines.any(line => bill.added_to(line) > 0) {
+    <p class="minimum muted">
+      "A share under the minimum charge of {dollars(bill.minimum)} is raised to it, and the kitchen pays that much less for the vacant spaces."
+    </p>
+  }
+}
+
 pub view ShareBar(bill: Bill) {
   <div class="share-bar" aria-hidden="true">
     for line in bill.lines {

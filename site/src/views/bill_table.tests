@@ -61,6 +61,7 @@ test "only a raised charge is marked, and explained on its slip, and a minimum c
   ]
   type_minimum(tab, "930")
   expect charges(tab) == left_alone and tab.count(css(".slip"), showing: "minimum") == 0
+  expect tab.count(css(".minimum")) == 0
   tab.click("Undo")
   expect charges(tab) == y_at_1000 and minimum_shown(tab) == "1000.00"
 }
@@ -159,4 +160,43 @@ test "a minimum that's typed in two tabs ends up the same in both" {
   other = open_tab("/")
   type_minimum(other, "1000")
   expect charges(tab) == y_at_1000 and minimum_shown(tab) == "1000.00" and tab.is_disabled("Undo")
+}
+
+test "where the vacant share can't cover the minimum, Charges says how far it goes" {
+  tab = open_with_minimum("1550")
+  expect charges(tab) == ["Raised $1,550.00", "Raised $1,550.00", "$0.00"]
+  expect tab.count(css(".alert")) == 0
+  type_minimum(tab, "2000")
+  expect charges(tab) == ["Raised $1,550.00", "Raised $1,550.00", "$0.00"]
+  expect tab.texts(css(".stats dd")) == ["$3,100.00", "$0.00", "$3,100.00"]
+  expect tab.texts(css(".alert")) == [
+    "The vacant share can't cover the minimum charge of $2,000.00, and the tenants never pay more than the rent between them. So this month no charge is raised above $1,550.00.",
+  ]
+  expect slip(tab, 2)[5]
+    == "A share of $930.00, plus $620.00 toward the minimum charge of $2,000.00"
+}
+
+test "in a full cooler the minimum adds nothing, and Charges says why" {
+  tab = open_with(ten_spaces())
+  paint(tab, ["X"], ["A1-5", "A2-4", "A2-5"])
+  type_minimum(tab, "1000")
+  expect charges(tab) == ["$2,170.00", "$930.00", "$0.00"]
+  expect tab.has_text(css(".alert"), "this month no charge is raised above $930.00.")
+  expect tab.count(css(".slip"), showing: "minimum") == 0
+}
+
+test "a minimum can be typed and read on a phone, and is printed without its field" {
+  tab = open_with(ten_spaces())
+  tab.resize(360, 740)
+  type_minimum(tab, "1000")
+  expect charges(tab) == y_at_1000 and not tab.overflows_horizontally(css("html"))
+  (rent, minimum) = (tab.bounding_box("Monthly rent ($)"), tab.bounding_box("Minimum charge ($)"))
+  expect minimum.y == rent.y and minimum.x > rent.x
+  tab.set_printing(true)
+  expect not tab.is_visible("Minimum charge ($)")
+  expect tab.texts(css("td .badge, .minimum, .slip .raised")) == [
+    "A share under the minimum charge of $1,000.00 is raised to it, and the kitchen pays that much less for the vacant spaces.",
+    "Raised",
+    "A share of $930.00, plus $70.00 toward the minimum charge of $1,000.00",
+  ]
 }

@@ -6,7 +6,7 @@ import ../rules/bill { Bill }
 import ../rules/cooler { Rent }
 import ../rules/typed_rent { read_minimum, read_rent }
 import ../state/kitchen
-import ./bill_table { ChargeTable, ShareBar, Totals }
+import ./bill_table { ChargeTable, MinimumNote, ShareBar, Totals }
 import ./slips { Slips }
 import ./standing { ClockBehind, StandingBar, StillOpen }
 import ./wording { month_and_year }
@@ -65,6 +65,7 @@ pub view ChargesScreen() {
     if @bill is some(bill) {
       <StandingBar month={@month} standing={@standing}/>
       <Totals bill={bill}/>
+      <MinimumNote bill={bill}/>
       <ShareBar bill={bill}/>
       <ChargeTable bill={bill}/>
       <Slips bill={bill} month={@month} standing={@standing}/>
