@@ -1,7 +1,7 @@
 // All that a month's table and slips show.
 import ./census { Account, Census }
 import ./cooler { Rent, Usd }
-import ./minimum { floor_for, top_up }
+import ./minimum { floor_for, shortfall, shortfalls, top_up }
 import ./rent { Days, Share, divide_rent, overcharge }
 
 // Days of the month, counting from 1, on which a tenant had the same number of spaces.
@@ -25,9 +25,14 @@ pub fn Bill.added_to(self, line: Line) -> Usd { top_up(line.share, @floor) }
 
 pub fn Bill.charge_of(self, line: Line) -> Usd { line.share.charge + @added_to(line) }
 
-pub fn Bill.vacant_charge(self) -> Usd { @vacant.charge - @lines.sum(line => @added_to(line)) }
+pub fn Bill.vacant_charge(self) -> Usd {
+  claim result.units
+    == @vacant.charge.units - @lines.sum(line => shortfall(line.share, @floor.units))
 
-// What has to hold of every month's bill, open or closed.
+  @vacant.charge - @lines.sum(line => @added_to(line))
+}
+
+// What has to hold of the shares in every month's bill, open or closed.
 pub spec fn is_exact(bill: Bill, days: [Census]) -> Bool {
   whole = days.sum(day => day.spaces)
   bill.lines.sum(line => line.share.charge.units) + bill.vacant.charge.units == bill.rent.units
@@ -38,6 +43,75 @@ pub spec fn is_exact(bill: Bill, days: [Census]) -> Bool {
       line.share.space_days == days.sum(day => day.rented_by(line.account))
         and overcharge(bill.rent, whole, line.share).abs() < whole
     }
+}
+
+// And what has to hold of the sums that are paid, whatever the minimum.
+pub spec fn harms_nobody(bill: Bill) -> Bool {
+  bill.lines.sum(line => bill.charge_of(line).units) + bill.vacant_charge().units == bill.rent.units
+    and 0 <= bill.vacant_charge() <= bill.vacant.charge
+    and (bill.minimum > 0 or bill.vacant_charge() == bill.vacant.charge)
+    and every line in bill.lines {
+      if bill.minimum == 0 or line.share.space_days == 0 or line.share.charge >= bill.minimum {
+        bill.charge_of(line) == line.share.charge
+      } else {
+        line.share.charge <= bill.charge_of(line) <= bill.minimum
+      }
+    }
+}
+
+// Whoever had days pays their share or the floor, whichever is more. The floor is the minimum,
+// unless the tenants would then pay more than the rent, and in that case a cent more would be too
+// much.
+pub spec fn is_minimum_applied(bill: Bill) -> Bool {
+  (every line in bill.lines {
+    bill.charge_of(line).units == due_with(bill.floor.units, line)
+  })
+    and if total_due_with(bill.minimum.units, bill.lines) <= bill.rent.units {
+      bill.floor == bill.minimum
+    } else {
+      bill.floor < bill.minimum
+        and total_due_with(bill.floor.units + 1, bill.lines) > bill.rent.units
+    }
+}
+
+spec fn due_with(least_cents: Int, line: Line) -> Int {
+  if line.share.space_days == 0 { 0 } else { max(line.share.charge.units, least_cents) }
+}
+
+spec fn total_due_with(least_cents: Int, lines: [Line]) -> Int {
+  lines.sum(line => due_with(least_cents, line))
+}
+
+pub proof fn right_bills_keep_the_minimum(bill: Bill, days: Days) {
+  require is_bill_for(bill, days)
+  claim harms_nobody(bill) and is_minimum_applied(bill)
+
+  shares = known_shares(bill.rent, days) else return
+  end = shares.size - 1
+  prove every share in shares { share.charge >= 0 and share.space_days >= 0 }
+  prove every share in shares { share.space_days > 0 or share.charge == 0 }
+  lines_need_what_shares_do(bill.floor.units, bill.lines, shares, end)
+  lines_need_what_shares_do(bill.floor.units + 1, bill.lines, shares, end)
+  lines_need_what_shares_do(bill.minimum.units, bill.lines, shares, end)
+  prove every line in bill.lines {
+    line.share.charge >= 0
+      and line.share.space_days >= 0
+      and (line.share.space_days > 0 or line.share.charge == 0)
+  }
+
+  due_is_shares_and_shortfalls(bill.floor.units, bill.lines)
+  due_is_shares_and_shortfalls(bill.floor.units + 1, bill.lines)
+  due_is_shares_and_shortfalls(bill.minimum.units, bill.lines)
+  prove bill.lines.sum(line => bill.added_to(line)).units
+    == bill.lines.sum(line => shortfall(line.share, bill.floor.units))
+  prove bill.lines.sum(line => bill.charge_of(line).units)
+    == total_due_with(bill.floor.units, bill.lines)
+  prove bill.lines.sum(line => bill.charge_of(line).units) + bill.vacant_charge().units
+    == bill.rent.units
+  prove 0 <= bill.vacant_charge() <= bill.vacant.charge
+  prove bill.minimum > 0 or bill.vacant_charge() == bill.vacant.charge
+  prove harms_nobody(bill)
+  prove is_minimum_applied(bill)
 }
 
 // A line for each present tenant, and for each removed one who has days in the month.
@@ -83,11 +157,17 @@ pub spec fn is_bill_for(bill: Bill, days: Days) -> Bool {
     and bill.space_days == days.sum(day => day.spaces)
     and bill.lines.sum(line => line.share.charge.units) + bill.vacant.charge.units
       == bill.rent.units
-    and bill.floor == floor_for(bill.minimum, shares[..shares.size - 1], bill.vacant)
+    and known_floor(bill.minimum, shares) == bill.floor
 }
 
 // To a proof this is none if dividing runs out of memory, so a right bill shows that it didn't.
 pub fn known_shares(rent: Rent, days: Days) -> List<Share>? { divide_rent(rent, days) }
+
+fn known_floor(minimum: Rent, shares: [Share]) -> Rent? {
+  require shares.size > 0 and every share in shares { share.charge >= 0 }
+
+  floor_for(minimum, shares[..shares.size - 1], shares[shares.size - 1])
+}
 
 // The lines are right and in order, and every earlier account that has days is among them.
 spec fn are_lines_up_to(end: Int, lines: [Line], shares: [Share], days: Days) -> Bool {
@@ -140,6 +220,9 @@ fn runs_of(days: Days, account: Size) -> List<Run> {
 // The names may differ, and so may the lines of tenants who have no days.
 pub spec fn has_same_amounts(one: Bill, other: Bill) -> Bool {
   one.rent == other.rent
+    and one.minimum == other.minimum
+    and one.floor == other.floor
+    and one.vacant_charge() == other.vacant_charge()
     and one.space_days == other.space_days
     and one.vacant == other.vacant
     and has_shares_of(one, other)
@@ -149,12 +232,56 @@ pub spec fn has_same_amounts(one: Bill, other: Bill) -> Bool {
 spec fn has_shares_of(bill: Bill, other: Bill) -> Bool {
   every wanted in other.lines {
     wanted.share.space_days == 0 or any line in bill.lines {
-      line.account == wanted.account and line.share == wanted.share
+      line.account == wanted.account
+        and line.share == wanted.share
+        and bill.charge_of(line) == other.charge_of(wanted)
     }
   }
 }
 
 pub proof fn right_bills_agree(one: Bill, other: Bill, days: Days) {
   require is_bill_for(one, days) and is_bill_for(other, days) and one.rent == other.rent
+  require one.minimum == other.minimum
   claim has_same_amounts(one, other)
+
+  shares = known_shares(one.rent, days) else return
+  lines_need_what_shares_do(one.floor.units, one.lines, shares, shares.size - 1)
+  lines_need_what_shares_do(other.floor.units, other.lines, shares, shares.size - 1)
+}
+
+// The floor is found from the shares, and the lines leave out only those that have no days.
+proof fn lines_need_what_shares_do(least: Int, lines: [Line], shares: [Share], end: Int) {
+  require 0 <= end < shares.size
+  require every at, line in lines {
+    line.share == share_of(shares, line.account)
+      and (line.account < end or line.share.space_days == 0)
+      and every earlier in 0..at { lines[earlier].account < line.account }
+  }
+
+  require every account in 0..end {
+    shares[account].space_days == 0 or any line in lines { line.account == account }
+  }
+
+  claim lines.sum(line => shortfall(line.share, least)) == shortfalls(shares[..end], least)
+  decreases lines.size + end
+
+  if lines.last() is some(last) and last.account >= end {
+    lines_need_what_shares_do(least, lines[..lines.size - 1], shares, end)
+  } else if lines.last() is some(last) and last.account == end - 1 {
+    lines_need_what_shares_do(least, lines[..lines.size - 1], shares, end - 1)
+  } else if end > 0 {
+    lines_need_what_shares_do(least, lines, shares, end - 1)
+  }
+}
+
+proof fn due_is_shares_and_shortfalls(least: Int, lines: [Line]) {
+  require least >= 0 and every line in lines {
+    line.share.charge >= 0
+      and (line.share.space_days > 0 or line.share == Share { space_days: 0, charge: 0 })
+  }
+
+  claim total_due_with(least, lines)
+    == lines.sum(line => line.share.charge.units) + lines.sum(line => shortfall(line.share, least))
+
+  if lines.size > 0 { due_is_shares_and_shortfalls(least, lines[..lines.size - 1]) }
 }

@@ -3,7 +3,10 @@ import format { Flat }
 import json { Json }
 import time { Date, YearMonth }
 import ./audit { adds_up, closings_stay_fair, is_fair_closing }
-import ./bill { Bill, draw_up, has_same_amounts, is_bill_for, is_exact, right_bills_agree }
+import ./bill {
+  Bill, draw_up, harms_nobody, has_same_amounts, is_bill_for, is_exact, is_minimum_applied,
+  right_bills_agree, right_bills_keep_the_minimum,
+}
 import ./census { Account, Census, accounts_for, present_tenants, take_census }
 import ./cooler { Cooler, Rent, are_rented_alike }
 import ./corrections { Correction, is_corrected, refusal_of }
@@ -142,24 +145,31 @@ pub fn Books.bill(self, month: YearMonth) -> Bill? {
   claim (result is none) == (month < @record.started.year_month())
   claim if @record.closed.get(month) is some(closing) { result == closing.bill }
   claim if result is some(bill) {
-    bill.rent == @rent_of(month) and is_bill_for(bill, @days_of(month))
+    bill.rent == @rent_of(month)
+      and bill.minimum == @minimum_of(month)
+      and is_bill_for(bill, @days_of(month))
   }
 
   claim if result is some(bill) { is_exact(bill, @days_of(month)) }
+  claim if result is some(bill) { harms_nobody(bill) and is_minimum_applied(bill) }
 
   if not @has_charges(month) { return none }
   if @record.closed.get(month) is some(closing) {
     prove is_fair_closing(@record, month, closing)
+    proof right_bills_keep_the_minimum(closing.bill, @days_of(month))
     return closing.bill
   }
 
-  draw_up(@rent_of(month), @minimum_of(month), @days_of(month), @record.accounts)
+  drawn = draw_up(@rent_of(month), @minimum_of(month), @days_of(month), @record.accounts)
+  proof right_bills_keep_the_minimum(drawn, @days_of(month))
+  drawn
 }
 
 // Takes one change to the cooler, such as a painted space or a new tenant.
 pub fn Books.set_cooler(edit self, cooler: Cooler, clock: Date) {
   require cooler.rent == @cooler.rent
   claim @cooler == cooler and @record.rents == (old @record).rents
+  claim @record.minimums == (old @record).minimums and @record.minimum == (old @record).minimum
   claim @record.accounts == accounts_for(cooler, (old @record).accounts)
 
   // Today and the days to come go by the new shelves, and no earlier day changes, save on the
@@ -217,6 +227,20 @@ pub fn Books.set_rent(edit self, month: YearMonth, rent: Rent) {
 
 // Sets the minimum charge for the months that `set_rent` would reach.
 pub fn Books.set_minimum(edit self, month: YearMonth, minimum: Rent) {
+  claim @cooler == old @cooler
+  claim identical(@record, Record {
+    ..old @record,
+    minimums: @record.minimums,
+    minimum: @record.minimum,
+  })
+
+  claim every other: YearMonth {
+    if @has_charges(other) {
+      is_typed = (old self).is_open(month) and (old self).is_open(other) and month <= other
+      @minimum_of(other) == if is_typed { minimum } else { (old self).minimum_of(other) }
+    }
+  }
+
   if not @is_open(month) { return }
   var minimums = List.filled_by(@months_before(month), at => @minimum_at(at))
   while minimums.last() == minimum { _ = minimums.pop() }
@@ -335,13 +359,17 @@ pub spec fn keeps_days_and_rents(before: Books, after: Books) -> Bool {
     and after.record.accounts == before.record.accounts
     and (every day: Date { after.census_on(day) == before.census_on(day) })
     and every month: YearMonth {
-      if before.has_charges(month) { after.rent_of(month) == before.rent_of(month) }
+      if before.has_charges(month) {
+        after.rent_of(month) == before.rent_of(month)
+          and after.minimum_of(month) == before.minimum_of(month)
+      }
     }
 }
 
 proof fn same_days_same_amounts(before: Books, after: Books, month: YearMonth) {
   require after.days_of(month) == before.days_of(month)
     and after.rent_of(month) == before.rent_of(month)
+    and after.minimum_of(month) == before.minimum_of(month)
   claim if before.bill(month) is some(was) and after.bill(month) is some(now) {
     has_same_amounts(was, now)
   }

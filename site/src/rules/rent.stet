@@ -17,6 +17,7 @@ pub spec fn overcharge(rent: Rent, whole: Int, share: Share) -> Int {
 // A share for each account that the days mention, in their order, and then the vacant share.
 pub fn divide_rent(rent: Rent, days: Days) -> List<Share> {
   claim result.sum(share => share.charge.units) == rent.units
+  claim every share in result { share.charge >= 0 }
 
   claim result.size > 0 and every day in days { day.rented.size < result.size }
   claim any day in days { day.rented.size == result.size - 1 }
