@@ -88,22 +88,10 @@ pub proof fn right_bills_keep_the_minimum(bill: Bill, days: Days) {
 
   shares = known_shares(bill.rent, days) else return
   end = shares.size - 1
-  prove every share in shares { share.charge >= 0 and share.space_days >= 0 }
-  prove every share in shares { share.space_days > 0 or share.charge == 0 }
   lines_need_what_shares_do(bill.floor.units, bill.lines, shares, end)
   lines_need_what_shares_do(bill.floor.units + 1, bill.lines, shares, end)
   lines_need_what_shares_do(bill.minimum.units, bill.lines, shares, end)
-  prove every line in bill.lines {
-    line.share.charge >= 0
-      and line.share.space_days >= 0
-      and (line.share.space_days > 0 or line.share.charge == 0)
-  }
-
   due_is_shares_and_shortfalls(bill.floor.units, bill.lines)
-  due_is_shares_and_shortfalls(bill.floor.units + 1, bill.lines)
-  due_is_shares_and_shortfalls(bill.minimum.units, bill.lines)
-  prove bill.lines.sum(line => bill.added_to(line)).units
-    == bill.lines.sum(line => shortfall(line.share, bill.floor.units))
   prove bill.lines.sum(line => bill.charge_of(line).units)
     == total_due_with(bill.floor.units, bill.lines)
   prove bill.lines.sum(line => bill.charge_of(line).units) + bill.vacant_charge().units

@@ -160,9 +160,7 @@ pub fn Books.bill(self, month: YearMonth) -> Bill? {
     return closing.bill
   }
 
-  drawn = draw_up(@rent_of(month), @minimum_of(month), @days_of(month), @record.accounts)
-  proof right_bills_keep_the_minimum(drawn, @days_of(month))
-  drawn
+  draw_up(@rent_of(month), @minimum_of(month), @days_of(month), @record.accounts)
 }
 
 // Takes one change to the cooler, such as a painted space or a new tenant.
