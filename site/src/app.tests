@@ -37,7 +37,8 @@ test "the largest cooler, stocked at random, is cleared of hazards" {
 }
 
 // For five years up to the tests' first day, each week repaints 30 spaces, and every fourth one
-// replaces a tenant. All but the last `open_months` are closed.
+// replaces a tenant. The minimum is the largest, which no month covers. All but the last
+// `open_months` are closed.
 fn five_years(open_months: Int) -> Books {
   first = Date { year: 2022, month: 3, day: 1 }
   var books = Books.start(largest_jumble(), first), rng = random.new(2)
@@ -59,6 +60,7 @@ fn five_years(open_months: Int) -> Books {
     books.set_cooler(cooler, day)
   }
 
+  books.set_minimum(first.year_month(), 1_000_000)
   today = Date { year: 2027, month: 3, day: 1 }
   for month in books.months_to_close(today)[..60 - open_months] { books.close(month, today) }
   books
@@ -79,6 +81,7 @@ test "five years of weekly changes are read back, painted on and billed, on a ph
   expect tab.texts(css(".stats dd"))[2] == "$2,400.00"
     and not tab.overflows_horizontally(css("html"))
   expect tab.bounding_box(css(".stats")).y < 740.0
+  expect tab.has_text(css(".minimum"), "can't cover the minimum charge of $1,000,000.00")
 }
 
 // The example, cut down to this much of its first rack.
