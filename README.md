@@ -19,8 +19,8 @@ It opens on an example with eight tenants and a few things wrong.
   On a phone the choices wrap, so the chosen ones can be read without scrolling sideways.
 - **Tenants.** Add up to 12, each with the number of bins that they have at their busiest.
 - **Labels** and **Charges** print the shelf labels, and a month's charges with a slip for each tenant.
-  Charges is also where a month is corrected, closed and reopened, and it lists the finished months
-  that are still open.
+  Charges is also where the rent and the minimum charge are typed, and where a month is corrected,
+  closed and reopened. It lists the finished months that are still open.
   An empty rented space's label says which foods are safe there, and so does pointing at the space. A
   run of four to six foods is given by its ends.
 - **Setup.** Shape up to 8 racks, drag the foods into your own stacking order, download or open a
@@ -41,7 +41,7 @@ other tenants pay less?
 - **The record** has how many spaces the cooler had and each tenant rented, as each day ended, by the
   device's calendar. Today, days to come and days when the page was shut go by the shelves as last
   painted. It starts when a cooler is first opened. Until that day ends or a correction is made, the
-  shelves count from the 1st of that month. Earlier months have no charges, and no rent to type.
+  shelves count from the 1st of that month. Earlier months have no charges, and no sums to type.
 - **A month's rent** is divided by space-days, and the vacant share has the rest. A typed rent applies
   to the month shown and every later open month. A month that isn't over is an estimate.
 - **The minimum charge** is one sum for all tenants, and starts at $0. It's typed as a rent is, and
@@ -99,24 +99,31 @@ These are **proved**, in site/src/rules:
   headroom, and they rent a space for each bin that they have at their busiest. The check names just
   their bins that are too tall, and the fewest extra spaces that would be enough.
 - **Rent** (rent.stet, bill.stet, books.stet). In every month, open or closed, the tenants' charges and
-  the vacant share add up to that month's rent exactly. Each is less than a cent from its exact part, by
-  the record's space-days, and nobody with days is left out. Odd cents go to the shares that lost most
-  by rounding down. In a tie they go to the earlier tenant in the record, and to the vacant share last.
+  the vacant share add up to that month's rent exactly, whatever the minimum. Before the minimum, each
+  share is less than a cent from its exact part, by the record's space-days, and nobody with days is
+  left out. Odd cents go to the shares that lost most by rounding down. In a tie they go to the earlier
+  tenant in the record, and to the vacant share last.
   A slip's runs give just the tenant's days, each with its number of spaces, and no two could be joined.
   Dividing always ends, and can't overflow. The rent keeps its own split, since the claims of Stet's
   `split_by_weights` don't say who gets the odd cents.
+- **The minimum** (minimum.stet, bill.stet, books.stet). With a minimum of $0, everyone pays just their
+  share. A minimum adds nothing for a tenant who had no days, or whose share reaches it. Every other
+  tenant pays the minimum, unless the tenants would then pay more than the rent. In that case, whoever
+  had days pays at least one same sum, and a cent more would be too much. Nobody is raised past the
+  minimum or pays less than their share, and the vacant share is never below $0.
 - **The record** (books.stet, past.stet, census.stet). After a change to the shelves, today and the days
   to come go by the new shelves, and no earlier day is altered, save on the record's first day. A move,
   proposed or by hand, leaves every month's bill as it was. A removed tenant keeps their place in the
   record and their last name, and has no spaces from then on. A typed rent becomes that of its month and
   each later open one, and of no other. Typed for a month that isn't open, it changes no month's rent.
+  The same goes for a typed minimum.
 - **Corrections** (corrections.stet, books.stet). One is accepted exactly when its month is open, its
   tenant is in that month's table, its days are in that month and before today, and none of them would
-  be overbooked. It then sets that tenant's spaces on those days, and changes no other tenant, day, rent
-  or shelf. Otherwise nothing changes, and a day that's named as overbooked is the first.
+  be overbooked. It then sets that tenant's spaces on those days, and changes no other tenant, day, rent,
+  minimum or shelf. Otherwise nothing changes, and a day that's named as overbooked is the first.
 - **Closing** (books.stet, audit.stet). A month closes exactly when it's open and over, with the bill
-  that it had and today's date. Whatever the clock says, no change to the shelves or tenants, no rent,
-  no correction and no other closing or reopening alters that bill. Reopening changes no amount.
+  that it had and today's date. Whatever the clock says, no change to the shelves or tenants, no rent or
+  minimum, no correction and no other closing or reopening alters that bill. Reopening changes no amount.
 - **Editing** (cooler.stet). Painting changes one space, and there either its tray or its tenant and
   bin. Adding or editing a tenant changes no space, and removing one vacates only theirs and keeps the
   trays. Adding, reshaping or removing a rack keeps the tenant, bin and tray of each place that's
@@ -131,8 +138,9 @@ These are **checked as the page runs**:
   known tenant. The proofs about a cooler rest on this.
 - At every change and every load, that the record's present tenants are the cooler's, in their order.
 - At every load and in "Open a copy", that the record's days are in order, that none has more spaces
-  rented than there were, and that each closed bill is the one that its days and rent give. The proofs
-  about a bill that was read back rest on this. An edit that leaves it all adding up isn't noticed.
+  rented than there were, and that each closed bill is the one that its days, rent and minimum
+  give. The proofs about a bill that was read back rest on this. An edit that leaves it all adding up
+  isn't noticed.
 - In the tenant form and in "Open a copy", that no two tenants share a name or a tag. A cooler that's
   already saved in the browser loads even if two do, so that it isn't lost. Its copy wouldn't open,
   so "Download a copy" asks for one of them to be renamed first.
@@ -149,7 +157,8 @@ The proofs stop at those functions, so these are **only tested**:
   and 0.3 s in the worst case found, where many bins are too tall and have nowhere to go.
 - That the words for an empty space name just its safe foods, and fit the printed label.
 - That no bin is proposed for a neighbor's empty space, which follows from the rules on moves.
-- Reading a typed rent, and the date from the device's clock.
+- Reading a typed rent or minimum, and the date from the device's clock.
+- That a save or a copy from before there was a minimum opens with one of $0, and the same bills.
 - Which months are estimates, and which are listed as still open. That an open month's table has just
   the present tenants and the removed ones with days. That a correction ends the record's first day.
 - That Undo and Redo put the record back as it was. A slow model, which writes out each day, checks the
@@ -179,7 +188,7 @@ The proofs stop at those functions, so these are **only tested**:
 - A rent is from $0 to $1,000,000. It may have a leading dollar sign, spaces at either end, commas that
   group the dollars in threes, and up to two decimals. Any other comma is refused, whatever the
   browser's language. A refusal gives an example, and leaves the rent as it was.
-- A rent, a headroom or a rack's name is saved at Enter, or on leaving its field.
+- A rent, a minimum, a headroom or a rack's name is saved at Enter, or on leaving its field.
 - A copy in which two tenants share a name or a tag is refused, and neither is renamed. A cooler with
   such twins that's saved in the browser still loads.
 - A tab that has missed another's save catches up at its next change, and asks for that change again.
