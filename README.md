@@ -82,12 +82,13 @@ These are **proved**, in site/src/rules:
   any that's left was there before, between the same two bins. Each tenant keeps as many spaces and at
   least as much headroom in all, no bin is lost or changes hands, and a moved bin fits where it goes.
   A trade, even by hand, changes only its two spaces, and leaves every tray where it is. The reason
-  that's found against an unsafe move is a true one, and is the new hazard whenever there is one.
-- **Empty rented spaces** (safe_foods.stet, moves.stet). The foods that are found safe in a space are
-  exactly those of which a bin, put there now, would be at neither end of a hazard, and they're a run
-  of the kitchen's order. After each proposed move, every empty rented space is safe for each food that
-  it was just before. One that was traded is judged in its new place. The one exception is a space
-  that receives its own tenant's bin, whatever is then safe in the space that the bin left.
+  given against an unsafe move is true, and if the move would create a hazard, that's the reason given.
+- **Empty rented spaces** (safe_foods.stet, moves.stet). A food is called safe in a space exactly when
+  a bin of it, put there now, would neither cause a hazard nor be hit by one. Each space is judged as
+  if the other empty ones stay empty. The safe foods are next to each other in the kitchen's order.
+  No proposed move takes a safe food away from an empty rented space, even one that it trades to a new
+  place. The exception is a tenant's bin that moves into their own empty space: the space that it
+  leaves may be safe for fewer foods.
 - **A column's order** (stacking.stet, moves.stet). After a proposed trade, each bin that it moved is in
   the kitchen's order with every bin above and below it, as far as a tray that comes between them.
 - **Planning ends** (planner.stet, progress.stet), and without a panic. Each move leaves fewer problems,
@@ -101,36 +102,41 @@ These are **proved**, in site/src/rules:
 - **Rent** (rent.stet, bill.stet, books.stet). In every month, open or closed, the tenants' charges and
   the vacant share add up to that month's rent exactly, whatever the minimum. Before the minimum, each
   share is less than a cent from its exact part, by the record's space-days, and nobody with days is
-  left out. Odd cents go to the shares that lost most by rounding down. In a tie they go to the earlier
-  tenant in the record, and to the vacant share last.
-  A slip's runs give just the tenant's days, each with its number of spaces, and no two could be joined.
-  Dividing always ends, and can't overflow. The rent keeps its own split, since the claims of Stet's
-  `split_by_weights` don't say who gets the odd cents.
+  left out. Odd cents go to the shares that lost most by rounding down. In a tie they go to the tenant
+  who was added first, and to the vacant share last. Dividing always ends, and can't overflow.
+  A slip lists just the tenant's days, with their spaces on each, in as few runs of days as it can.
 - **The minimum** (minimum.stet, bill.stet, books.stet). With a minimum of $0, everyone pays just their
   share. A minimum adds nothing for a tenant who had no days, or whose share reaches it. Every other
-  tenant pays the minimum, unless the tenants would then pay more than the rent. In that case, whoever
-  had days pays at least one same sum, and a cent more would be too much. Nobody is raised past the
-  minimum or pays less than their share, and the vacant share is never below $0.
-- **The record** (books.stet, past.stet, census.stet). After a change to the shelves, today and the days
-  to come go by the new shelves, and no earlier day is altered, save on the record's first day. A move,
-  proposed or by hand, leaves every month's bill as it was. A removed tenant keeps their place in the
-  record and their last name, and has no spaces from then on. A typed rent becomes that of its month and
-  each later open one, and of no other. Typed for a month that isn't open, it changes no month's rent.
-  The same goes for a typed minimum.
+  tenant pays the minimum, **if the vacant share can cover that**. If it can't, the lowest charges are
+  raised to the highest sum that it can cover, so nothing is added if the cooler was full all month.
+  Nobody is raised past the minimum or pays less than their share. The vacant share is never below $0.
+- **The record** (books.stet, past.stet, census.stet). A change to the shelves counts from today, and
+  alters no earlier day, unless it's made on the record's first day. A move, proposed or by hand,
+  leaves every month's bill as it was. A removed tenant stays in the record, under the name that they
+  last had, and has no spaces from then on. A rent or a minimum that's typed for an open month applies
+  to that month and each later open one, and to no other. No sum is taken for a month that isn't open.
 - **Corrections** (corrections.stet, books.stet). One is accepted exactly when its month is open, its
   tenant is in that month's table, its days are in that month and before today, and none of them would
-  be overbooked. It then sets that tenant's spaces on those days, and changes no other tenant, day, rent,
-  minimum or shelf. Otherwise nothing changes, and a day that's named as overbooked is the first.
-- **Closing** (books.stet, audit.stet). A month closes exactly when it's open and over, with the bill
-  that it had and today's date. Whatever the clock says, no change to the shelves or tenants, no rent or
-  minimum, no correction and no other closing or reopening alters that bill. Reopening changes no amount.
+  be overbooked. It then sets that tenant's spaces on those days. It changes nobody else's spaces, and
+  no other day, rent, minimum or shelf. Other tenants' charges can still change, by an odd cent or
+  because the vacant share covers more or less of the minimum. A refused correction changes nothing,
+  and if it's refused as overbooked, the first such day is named.
+- **Closing** (books.stet, audit.stet). A month can be closed exactly when it's open and over. It keeps
+  the bill that it had, with today's date. Whatever the clock says, that bill isn't altered by a change
+  to the shelves or tenants, a rent, a minimum, a correction, or closing or reopening another month.
+  Reopening changes no amount.
 - **Editing** (cooler.stet). Painting changes one space, and there either its tray or its tenant and
   bin. Adding or editing a tenant changes no space, and removing one vacates only theirs and keeps the
   trays. Adding, reshaping or removing a rack keeps the tenant, bin and tray of each place that's
   still there, and new places are vacant wire. None of these changes another tenant, another rack, the
   order or the rent.
-- **Names** (namesakes.stet). The check on tenants objects exactly when two share a name or a tag.
-  That it sees past case, extra spaces and invisible characters is only tested.
+- **Names** (namesakes.stet). The check on the present tenants objects exactly when two names, or two
+  tags, count as the same. What counts as the same is only tested: case, extra spaces and invisible
+  characters are ignored.
+
+These rules have two limits. A tenant who is removed and then added again counts as two tenants, and
+each can be raised to the minimum. And Undo, Redo and replacing the cooler under Setup put another
+record in place, so they can change past days and closed months.
 
 These are **checked as the page runs**:
 
@@ -159,8 +165,9 @@ The proofs stop at those functions, so these are **only tested**:
 - That no bin is proposed for a neighbor's empty space, which follows from the rules on moves.
 - Reading a typed rent or minimum, and the date from the device's clock.
 - That a save or a copy from before there was a minimum opens with one of $0, and the same bills.
-- Which months are estimates, and which are listed as still open. That an open month's table has just
-  the present tenants and the removed ones with days. That a correction ends the record's first day.
+- Which months count as open, which are estimates, and which are listed as still open. That an open
+  month's table has just the present tenants and the removed ones with days. That a correction ends
+  the record's first day.
 - That Undo and Redo put the record back as it was. A slow model, which writes out each day, checks the
   other changes together. A test browser's clock can't go back, so the page is given a later record.
 - That a long record doesn't slow a click. Timed by hand on the largest cooler, with five years of
@@ -204,3 +211,4 @@ its dragging) and undo. These parts were left:
 - zoomable, since a drag on the racks paints or moves a bin, and so can't pan.
 - panes, since the checks go under the racks on a phone and on paper, and need no more width.
 - menus and combobox, since no list has much more than a dozen choices.
+- `split_by_weights`, for the rent, since its claims don't say who gets the odd cents.
