@@ -65,3 +65,72 @@ Each of these follows README.md, and could still hurt someone.
 - "1e3" is read as $1,000, and "+5" as $5, though README.md lists neither form.
 - A name of 30 or more wide letters with no space, such as all Ws, pushes the Charge column off the
   printed table. The realistic names that were tried, of up to 40 characters, all fit.
+
+## 2027-01-08, at c2cf7b8, a second look
+
+Two bugs were found. The first can give a wrong charge and hide a drip hazard. No panic was found.
+
+### What was tried
+
+All of it was on the built site in Chromium. The review above checked the sums and the plans, so this
+one looked mostly at how a hand reaches them.
+
+- Clicks, double clicks and drags with a mouse, in windows from 700 to 1,920 pixels wide, scrolled and
+  not. Taps, swipes and a long press on an emulated phone. The keyboard on the spaces, the stacking order
+  and a correction's dates, and Ctrl+Z and Redo with a dialog open or with nothing focused.
+- Names with emoji, markup, accents, another script or only an invisible character. Half-typed headrooms
+  on a shelf or a rack that's then removed.
+- A rack that's entered late, a rent typed before a later one, and a second unreadable save.
+- Storage that's blocked, going back to the page after another tab has changed it, printing labels in
+  dark mode, and four locales that have other calendars.
+- The largest cooler with up to 302 proposed moves, and ten years of daily changes with 122 tenants past
+  and present. Each click took under a second. A real phone, a stylus and real paper weren't tried.
+
+### Bugs
+
+1. **One click on a space can also paint the spaces above it, even another tenant's.**
+   - Input: open the example for the first time, in a window of 1366 by 650, as on a small laptop. Click
+     A1-1, which paints Bao House's poultry there. Choose Vacate, and scroll to the bottom of the page.
+     Click once in the middle of A5-2, which is Green Fork Salads', without moving the mouse.
+   - Right answer: only A5-2 is vacated, and Cluck Truck still pays $276.92. README.md says that
+     painting changes one space, and nothing was dragged.
+   - What it did: the page jumped, and **Cluck Truck's A4-2 was vacated too.** Their charge fell to
+     **$230.77**, and the kitchen's vacant share went up by the difference. With Paint, Green and Poultry
+     in place of Vacate, A4-2 went to Green Fork Salads, who then paid $323.08 in place of $276.92.
+   - **It can hide a hazard.** Start afresh, and click B2-4 and then A1-1. Choose Solid tray, scroll to
+     the bottom, and click B3-4 once. Trays appeared in B3-4, B2-4 and B1-4. The poultry in B2-4 still
+     drips on the ground meat in B3-4, since nobody put a tray there, but that hazard was no longer listed.
+   - It was seen when the page was scrolled to its end and the click cleared a hazard, also at 1536 by
+     730, and however short the click. On the untouched example, a click near the top of A5-2 does it.
+     It wasn't seen with the page scrolled to the top, or with a tap. No message says that more than one
+     space changed. One Undo takes it all back, if it's noticed.
+2. **A second unreadable save stops being offered, though it was never discarded.** This takes two
+   damaged saves, so it's rare.
+   - Input: cut short the saved cooler in the browser's storage, reload and paint a space. Leave the
+     notice there. Later, cut short another saved cooler, reload and paint a space again.
+   - Right answer: the second one can still be downloaded. README.md says that what was saved is offered
+     "until it's discarded".
+   - What it did: after the second painting, "Download it" gave the first, older cooler. After "Discard
+     it" and a reload, the notice was gone. The newer cooler was still in the browser's storage, but the
+     page had no way to get it.
+
+### For the owner to decide
+
+Both follow README.md, and could still hurt someone.
+
+1. **Should the cooler's size be correctable for past days?** In the small cooler, a rack of 20 spaces
+   arrives on March 11, and Y takes 5 of them. If that's entered on the day, X pays $526.58 for March. If
+   it's entered on March 21, X pays **$725.28**, and no correction can add the rack to those ten days.
+   Correcting Y to 8 spaces for them is refused too, since the cooler "had room" for only 6. You've said
+   that you often paint a change days late.
+2. **Should typing a rent warn when it replaces a later one?** In the small cooler, set April's rent to
+   $3,300. Turn back to March and type "3100", the rent that it already has. Nothing changes on the
+   screen, and no message is shown, but April is back at $3,100, so X pays $1,240.00 there in place of
+   $1,320.00. That's the rule that you asked for, and it means that mending one month's rent takes away
+   every later rise that isn't closed.
+
+### Too small to count
+
+- In the last case, typing "3100.00", just as the field reads, leaves April at $3,300.
+- On the largest cooler with some 300 proposed moves, a click took 0.4 s, and a one-second drag across
+  six spaces missed two of them. Stocked at random, it missed none.
