@@ -32,12 +32,6 @@ and offers what was saved as a download until it's discarded.
 
 ## Billing
 
-**Open question:** what should happen when the vacant share is too small to pay for the minimum charge,
-as in a full cooler? Charging it in full would bill the tenants more than the whole rent, and leave a
-vacant share below $0. For now charges are raised only as far as the vacant share goes, so in a full
-cooler the minimum adds nothing. Should the kitchen collect more than the rent instead, or should the
-other tenants pay less?
-
 - **The record** has how many spaces the cooler had and each tenant rented, as each day ended, by the
   device's calendar. Today, days to come and days when the page was shut go by the shelves as last
   painted. It starts when a cooler is first opened. Until that day ends or a correction is made, the
@@ -49,9 +43,10 @@ other tenants pay less?
   share is less, pays the minimum, and the kitchen pays that much less for the vacant spaces. It isn't
   scaled down for part of a month, and it applies to removed tenants and to estimates. The table marks
   a raised charge, and its slip gives the share, what was added and the minimum.
-- **The tenants never pay more than the rent between them.** If the vacant share can't cover the
-  minimum, the lowest charges are raised to the highest sum that it can cover, and Charges says so.
-  They all pay that same sum, so a few cents may be left in the vacant share.
+- **The tenants never pay more than the rent between them,** and nobody pays less than their share. If
+  the vacant share can't cover the minimum, the lowest charges are raised to the highest sum that it
+  can cover, and Charges says so. They all pay that same sum, so a few cents may be left in the vacant
+  share. In a full cooler the minimum adds nothing.
 - **A removed tenant** owes for their days under their last name, and is marked as removed. Nobody
   inherits those days. An open month's table has every present tenant, even one with no days in it.
   Only a tenant with days gets a slip, which leaves out the days on which they had no spaces.
@@ -64,8 +59,14 @@ other tenants pay less?
 - **If the clock goes back,** the page's date goes back with it, but never before the last day on which
   the record was written: by starting it, adding a tenant, changing a number of spaces, correcting or
   closing. It stays on that day until the clock catches up, and Charges says so.
-- **A limit:** the record can't be moved back. If it's written while the clock is wrongly far ahead, the
-  page stays on that date, and only Undo or an earlier copy puts it right.
+
+### Limits
+
+- The cooler's size can't be corrected for past days, so enter a rack on the day it comes or goes.
+- A tenant who's removed and added again counts as two, and each can be raised to the minimum.
+- A removed tenant who's corrected to no days in a month leaves its table, and can't be corrected back.
+- The record can't be moved back. If it's written while the clock is wrongly far ahead, the page stays
+  on that date. Undo puts a wrong date right only until a reload. After that, it takes an earlier copy.
 
 ## The rules that it keeps
 
@@ -134,9 +135,8 @@ These are **proved**, in site/src/rules:
   tags, count as the same. What counts as the same is only tested: case, extra spaces and invisible
   characters are ignored.
 
-These rules have two limits. A tenant who is removed and then added again counts as two tenants, and
-each can be raised to the minimum. And Undo, Redo and replacing the cooler under Setup put another
-record in place, so they can change past days and closed months.
+These rules don't cover Undo, Redo and replacing the cooler under Setup, which put another record in
+place, and so can change past days and closed months.
 
 These are **checked as the page runs**:
 
