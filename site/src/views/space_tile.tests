@@ -1,0 +1,69 @@
+import test_tabs { BrowserTab, css, open_tab, wait }
+import ../steps { charges, codes, paint, tile }
+
+with test_tabs
+
+// The example on a laptop, scrolled to its end after these spaces were painted.
+fn open_at_bottom(window: (Int, Int), painted: [Str], tool: Str) -> BrowserTab {
+  tab = open_tab("/")
+  tab.resize(window.0, window.1)
+  paint(tab, [], painted)
+  tab.click(tool)
+  tab.scroll_by(tile("A2-1"), 0.0, 5000.0)
+  wait(100ms)
+  tab
+}
+
+// Moves the mouse to a point in the window, wherever the page is by now.
+fn point(tab: BrowserTab, x: F64, y: F64) {
+  page = tab.bounding_box(css("main"))
+  tab.point_at(css("main"), x - page.x, y - page.y)
+}
+
+fn middle(tab: BrowserTab, code: Str) -> (F64, F64) {
+  box = tab.bounding_box(tile(code))
+  (box.x + box.width / 2.0, box.y + box.height / 2.0)
+}
+
+// The mouse goes `slip` pixels up while its button is down.
+fn click_slowly(tab: BrowserTab, code: Str, slip: F64) {
+  (x, y) = middle(tab, code)
+  point(tab, x, y)
+  tab.pointer_down()
+  wait(200ms)
+  point(tab, x, y - slip)
+  tab.pointer_up()
+}
+
+const vacant_at_first: List<Text> = ["A2-3", "A3-2", "B2-4", "B3-2", "B4-4", "B5-2", "C3-3", "C4-3"]
+
+fn newly_vacant(tab: BrowserTab) -> List<Text> {
+  codes(tab, ".vacant").filter(code => not vacant_at_first.has(code))
+}
+
+test "a click at the end of the page vacates one space, though it shortens the checks" {
+  tab = open_at_bottom(each((1366, 650), (1536, 730)), ["A1-1"], "Vacate")
+  click_slowly(tab, "A5-2", each(0.0, 2.0))
+  expect newly_vacant(tab) == ["A5-2"]
+  paid = charges(tab)
+  expect paid[1..3] == ["$276.92", "$230.77"] and paid[8] == "$415.38"
+}
+
+test "a drag there vacates just the spaces that it crosses, and is one step to undo" {
+  tab = open_at_bottom(each((1366, 650), (1536, 730)), ["A1-1"], "Vacate")
+  ((x, from), (_, to)) = (middle(tab, "A5-2"), middle(tab, "A4-2"))
+  point(tab, x, from)
+  tab.pointer_down()
+  for step in 1..=20 { point(tab, x, from + (to - from) * F64(step) / 20.0) }
+  tab.pointer_up()
+  expect newly_vacant(tab) == ["A4-2", "A5-2"]
+  tab.click("Undo")
+  expect newly_vacant(tab) == []
+}
+
+test "a click there lays one tray, and the hazard above it is still listed" {
+  tab = open_at_bottom((1366, 650), ["B2-4", "A1-1"], "Solid tray")
+  click_slowly(tab, "B3-4", 0.0)
+  expect codes(tab, ":has(.tray)") == ["B2-1", "B3-4", "C3-3"] and tab.is_visible("4 drip hazards")
+  expect tab.has_text(css(".drip-report"), "B2-4 Bao House → B3-4 Tamales Lupita")
+}
