@@ -1,5 +1,10 @@
+import random { Rng }
 import test_tabs { BrowserTab, css, open_tab, wait }
-import ../steps { charges, codes, paint, tile }
+import ../rules/brush { Brush }
+import ../rules/cooler { Cooler }
+import ../rules/food { Food }
+import ../rules/spaces { Lease }
+import ../steps { charges, codes, paint, saved_cooler, tile }
 
 with test_tabs
 
@@ -66,4 +71,81 @@ test "a click there lays one tray, and the hazard above it is still listed" {
   click_slowly(tab, "B3-4", 0.0)
   expect codes(tab, ":has(.tray)") == ["B2-1", "B3-4", "C3-3"] and tab.is_visible("4 drip hazards")
   expect tab.has_text(css(".drip-report"), "B2-4 Bao House → B3-4 Tamales Lupita")
+}
+
+fn cooler_in(tab: BrowserTab) -> Cooler { saved_cooler(tab) else panic("it's saved") }
+
+// A space that's wholly in the window.
+fn pick_in_sight(tab: BrowserTab, window: (Int, Int), edit rng: Rng) -> Place {
+  var places = cooler_in(tab).spaces.map(space => space.place)
+  rng.shuffle(edit places)
+  places.first_where(place => {
+    box = tab.bounding_box(tile(place.code()))
+    0.0 <= box.y <= F64(window.1) - box.height and 0.0 <= box.x <= F64(window.0) - box.width - 40.0
+  }) else panic("some space is in sight")
+}
+
+// Presses a space, perhaps at its very edge, and then slips, scrolls and drags at random.
+// Returns the spaces that the hand went to.
+fn make_gesture(tab: BrowserTab, window: (Int, Int), edit rng: Rng) -> List<Place> {
+  var visited: List<Place> = [pick_in_sight(tab, window, edit rng)]
+  box = tab.bounding_box(tile(visited[0].code()))
+  var (x, y) = (box.x + box.width / 2.0, box.y + [1.0, 20.0, box.height - 1.0][rng.below(3)])
+  var racks = tab.bounding_boxes(css(".rack"))
+  point(tab, x, y)
+  tab.pointer_down()
+  for _ in 0..rng.below(5) {
+    match rng.below(3) {
+      0 => point(tab, x + F64(rng.below(5) - 2), y + F64(rng.below(5) - 2))
+      1 => {
+        tab.press(["pageup", "pagedown"][rng.below(2)])
+        wait(500ms)
+        racks = tab.bounding_boxes(css(".rack"))
+      }
+      else => {
+        next = pick_in_sight(tab, window, edit rng)
+        visited.push(next)
+        (x, y) = middle(tab, next.code())
+        point(tab, x, y)
+      }
+    }
+
+    wait(50ms)
+  }
+
+  tab.pointer_up()
+  wait(50ms)
+
+  // Otherwise a drag, or the second half of a double click, would miss what it was aimed at.
+  expect tab.bounding_boxes(css(".rack")) == racks
+  visited
+}
+
+test "a gesture paints just the spaces that the hand went to, however the page moves" {
+  set_time_limit(5m)
+  window = each((1366, 650), (1536, 730), (1100, 600), (800, 1200))
+  var rng = random.new(u64(window.0))
+  tab = open_at_bottom(window, ["A1-1"], "Vacate")
+  for _ in 0..12 {
+    (tool, brush): (Text, Brush) = match rng.below(3) {
+      0 => ("Vacate", :vacate)
+      1 => ("Solid tray", :tray)
+      else => ("Paint", :lease(Lease { tenant: 0, bin: Bin { food: :poultry, size: :tub } }))
+    }
+
+    tab.click(tool)
+    tab.scroll_by(tile("A2-1"), 0.0, [100.0, 5000.0][rng.below(2)])
+    wait(100ms)
+    before = cooler_in(tab)
+    var expected = copy before
+    for place in make_gesture(tab, window, edit rng) {
+      expected.paint(before.position_of(place) else panic("it's a space"), brush)
+    }
+
+    expect cooler_in(tab) == expected
+    if expected != before {
+      tab.press("ctrl+z")
+      expect cooler_in(tab) == before
+    }
+  }
 }
