@@ -16,6 +16,9 @@ It opens on an example with eight tenants and a few things wrong.
 - **Shelves.** Choose a tenant, a food and a bin, and click or drag across spaces. Other tools lay
   solid trays, go back to wire, vacate a space or move a bin. Red drips are hazards, and the moves
   that clear them are listed beside the cooler. The arrow keys and Enter work on the spaces too.
+  Painting changes only the spaces that you press or drag across, however the page moves, and a slip
+  of up to 4 pixels isn't a drag. The racks stay put when the checks get shorter, which may leave a
+  gap at the end of the page until you scroll up.
   On a phone the choices wrap, so the chosen ones can be read without scrolling sideways.
 - **Tenants.** Add up to 12, each with the number of bins that they have at their busiest.
 - **Labels** and **Charges** print the shelf labels, and a month's charges with a slip for each tenant.
@@ -155,6 +158,8 @@ The proofs stop at those functions, so these are **only tested**:
 
 - That each control calls the right one with the right values, such as "Make the first" with the first
   move of the current plan, and that the result is what's saved.
+- That a click or a drag paints just the spaces that the hand went to, and is one step for Undo. It's
+  tested with random presses, slips, drags and scrolling in Chromium.
 - That the check at every change never refuses a fair edit or move. The claims on editing and on
   making moves cover only those that go through.
 - That planning lays a tray, or leaves a bin that's too tall, only where no swap is safe at that point.

@@ -12,6 +12,9 @@
   print-color-adjust: exact;
 }
 
+/* The racks would shift if a scrollbar came and went with the length of the checks. */
+@media screen { :root { scrollbar-gutter: stable } }
+
 /* Each tenant's color is dark enough for white text. */
 [data-tenant="0"] { --tenant: #7c3aed }
 [data-tenant="1"] { --tenant: #c2570c }

@@ -13,8 +13,12 @@ pub table Tool | label: Str   | hint: Str {
   vacate       | "Vacate"     | "Click or drag to take spaces back from their tenants."
 }
 
-// `revision` is the cooler's, just after this stroke last changed it.
-data Stroke { revision: Int? = none }
+// A hand that moves the pointer no more than this many pixels either way has only slipped.
+const max_slip = 4.0
+
+// `revision` is the cooler's, just after this stroke last changed it. `travel` is how far the hand
+// has moved the pointer on the space that it's over, until that space is painted.
+data Stroke { revision: Int? = none, travel: (F64, F64)? = none }
 
 pub var tool = Tool.paint
 pub var food: Food? = Food.poultry
@@ -68,8 +72,24 @@ pub fn begin_stroke(place: Place) {
   continue_stroke(place)
 }
 
+// This paints nothing yet, since the page may have moved under a pointer that's at rest.
+pub fn enter_space() {
+  if edit @stroke is some(stroke) { stroke.travel = (0.0, 0.0) }
+}
+
+pub fn drag_over(place: Place, dx: F64, dy: F64) {
+  edit current = @stroke else return
+  (across, down) = current.travel else return
+  if max((across + dx).abs(), (down + dy).abs()) <= max_slip {
+    current.travel = (across + dx, down + dy)
+  } else {
+    current.travel = none
+    continue_stroke(place)
+  }
+}
+
 // A whole stroke is one step for Undo, unless something else changes the cooler partway.
-pub fn continue_stroke(place: Place) {
+fn continue_stroke(place: Place) {
   is_unbroken = (@stroke else return).revision == kitchen.revision
   if paint(place, extends_step: is_unbroken) { @stroke = Stroke { revision: kitchen.revision } }
 }

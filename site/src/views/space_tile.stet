@@ -24,8 +24,9 @@ pub view SpaceTile(at: Size, flow: Flow) {
     on.pointerdown={press(space.place, event)}
     on.pointerenter={
       pointing.look_at(space.place)
-      painting.continue_stroke(space.place)
+      painting.enter_space()
     }
+    on.mousemove={painting.drag_over(space.place, event.dx, event.dy)}
     on.focus={pointing.look_at(space.place)}
     on.keydown.up.prevent={move_focus(space.place, :up)}
     on.keydown.down.prevent={move_focus(space.place, :down)}

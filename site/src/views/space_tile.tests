@@ -2,6 +2,7 @@ import random { Rng }
 import test_tabs { BrowserTab, css, open_tab, wait }
 import ../rules/brush { Brush }
 import ../rules/cooler { Cooler }
+import ../rules/example { example_cooler }
 import ../rules/food { Food }
 import ../rules/spaces { Lease }
 import ../steps { charges, codes, paint, saved_cooler, tile }
@@ -40,10 +41,12 @@ fn click_slowly(tab: BrowserTab, code: Str, slip: F64) {
   tab.pointer_up()
 }
 
-const vacant_at_first: List<Text> = ["A2-3", "A3-2", "B2-4", "B3-2", "B4-4", "B5-2", "C3-3", "C4-3"]
+fn cooler_in(tab: BrowserTab) -> Cooler { saved_cooler(tab) else panic("it's saved") }
 
 fn newly_vacant(tab: BrowserTab) -> List<Text> {
-  codes(tab, ".vacant").filter(code => not vacant_at_first.has(code))
+  at_first = example_cooler().spaces
+  vacated = cooler_in(tab).spaces.filter(space => space.lease is none and not at_first.has(space))
+  vacated.map(space => space.place.code())
 }
 
 test "a click at the end of the page vacates one space, though it shortens the checks" {
@@ -72,8 +75,6 @@ test "a click there lays one tray, and the hazard above it is still listed" {
   expect codes(tab, ":has(.tray)") == ["B2-1", "B3-4", "C3-3"] and tab.is_visible("4 drip hazards")
   expect tab.has_text(css(".drip-report"), "B2-4 Bao House → B3-4 Tamales Lupita")
 }
-
-fn cooler_in(tab: BrowserTab) -> Cooler { saved_cooler(tab) else panic("it's saved") }
 
 // A space that's wholly in the window.
 fn pick_in_sight(tab: BrowserTab, window: (Int, Int), edit rng: Rng) -> Place {

@@ -1,4 +1,6 @@
 // The inside of the cooler, with its racks side by side.
+import browser
+import page
 import ../rules/racks { Rack }
 import ../rules/spaces { Place }
 import ../rules/streams { Flow, flows_through }
@@ -14,6 +16,28 @@ pub view WalkIn() {
     for rack in kitchen.cooler.racks { <RackFront rack={rack} flows={@flows}/> }
     <DraggedBin/>
   </div>
+  <PageProp/>
+}
+
+// A browser scrolls back when the page gets too short for where it is, as it may when painting
+// shortens the checks. While the racks are in sight, this holds the page open to the window's
+// bottom, so that they stay put.
+view PageProp() {
+  var scrolled = 0.0
+
+  task follow_scrolling {
+    loop {
+      await Window.wait_for(["scroll"])
+      racks = page.rect(".walk-in") else continue
+      root = document.document_element
+
+      // A phone can be pulled past the page's end, which mustn't lengthen it.
+      most = F64(root.scroll_height - root.client_height)
+      @scrolled = if racks.y + racks.height > 0.0 { min(window.scroll_y, most) } else { 0.0 }
+    }
+  }
+
+  <div class="page-prop screen-only" style.height="{@scrolled}px"></div>
 }
 
 view RackFront(rack: Rack, flows: [Flow]) {
