@@ -100,6 +100,16 @@ pub fn ten_spaces() -> Cooler {
   Cooler { ..cooler, rent: 3100 }
 }
 
+// The same tenants and rent in two columns of five. X rents A1-1 to A4-1, and Y rents A5-1, A1-2 and
+// A2-2.
+pub fn two_columns() -> Cooler {
+  cooler = cooler_of([
+    [empty(0), empty(0), empty(0), empty(0), empty(1)],
+    [empty(1), empty(1), vacant(), vacant(), vacant()],
+  ])
+  Cooler { ..cooler, rent: 3100 }
+}
+
 pub fn march(day: Int) -> Date { Date { year: 2027, month: 3, day } }
 
 pub fn april(day: Int) -> Date { Date { year: 2027, month: 4, day } }

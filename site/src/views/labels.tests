@@ -1,7 +1,7 @@
 import test_tabs { BrowserTab, css }
 import ../rules/cooler { Cooler }
 import ../rules/food { StackingOrder }
-import ../rules/sketch { cooler_of, empty, stocked, vacant }
+import ../rules/sketch { cooler_of, empty, stocked, two_columns, vacant }
 import ../steps { go_to, open_screen, open_with, paint, tile }
 
 with test_tabs
@@ -149,4 +149,40 @@ test "an empty space's safe foods are in larger print than the word Reserved" {
   tab.set_printing(true)
   expect tab.bounding_box(css(".safe-foods")).height
     > tab.bounding_box(css(".reserved small")).height
+}
+
+const warning = "Ask the manager before filling."
+
+// The spaces whose labels have the warning. Pointing at a space gives it for just the same ones.
+fn warned(tab: BrowserTab) -> List<Text> {
+  go_to(tab, "Labels")
+  (reserved, words) = (tab.texts(css(".shelf-label:has(.reserved) b")), tab.texts(css(".reserved")))
+  go_to(tab, "Shelves")
+  var found = List<Text>()
+  for at, code in reserved {
+    tab.hover(tile(code))
+    expect tab.has_text(css(".readout"), warning) == words[at].contains(warning)
+    if words[at].contains(warning) { found.push(code) }
+  }
+
+  found
+}
+
+test "two empty rented spaces are warned of each other, unless a bin or a tray comes between" {
+  tab = open_with(two_columns())
+  go_to(tab, "Labels")
+  expect tab.texts(css(".reserved")) == List.filled(7, "Reserved Safe for any food. {warning}")
+  expect warned(tab).size == 7
+  paint(tab, ["Solid tray"], ["A1-2"])
+  expect warned(tab) == ["A1-1", "A2-1", "A3-1", "A4-1", "A5-1"]
+  paint(tab, ["X", "Produce"], ["A4-1"])
+  paint(tab, ["Vacate"], ["A2-1"])
+  expect warned(tab) == ["A1-1", "A3-1"]
+}
+
+test "there's no warning in the example, or where no food is safe" {
+  expect warned(open_screen("Labels")) == []
+  tab = open_with(cooler_of([[stocked(:poultry), empty(0), empty(1), stocked(:ready)]]))
+  expect warned(tab) == []
+  expect_safe_foods(tab, "A2-1", "No food is safe here.")
 }
