@@ -88,6 +88,31 @@ proof fn neighbors_decide(spaces: [Space], order: StackingOrder, at: Size, food:
   prove every to: Size { is_exposed(stocked, at, to) == is_exposed(spaces, at, to) }
 }
 
+// `now` is the empty rented space at `at`, with a bin in it that its label allows.
+spec fn is_filled_as_labeled(spaces: [Space], order: StackingOrder, at: Size, now: Space) -> Bool {
+  at < spaces.size <= Size.max_items()
+    and spaces[at].is_reserved()
+    and now == Space { ..spaces[at], lease: now.lease }
+    and now.bin() is some(bin)
+    and safe_foods(spaces, order, at).has(bin.food)
+}
+
+// However many tenants follow their labels, any hazard was there before.
+pub proof fn following_labels_makes_no_hazard(
+  before: [Space],
+  after: [Space],
+  order: StackingOrder,
+  from: Size,
+  to: Size,
+) {
+  require after.size == before.size <= Size.max_items()
+  require every at, now in after {
+    now == before[at] or is_filled_as_labeled(before, order, at, now)
+  }
+
+  claim if is_hazard(after, order, from, to) { is_hazard(before, order, from, to) }
+}
+
 pub proof fn trays_keep_food_safe(
   before: [Space],
   after: [Space],

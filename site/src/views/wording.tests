@@ -2,6 +2,7 @@ import random
 import ../rules/drips { hazards }
 import ../rules/food { StackingOrder }
 import ../rules/sketch { random_cooler, stocked }
+import ../rules/spaces { Lease }
 
 // The foods that a reader would take these words to allow.
 fn foods_meant(words: Str, order: StackingOrder) -> List<Food> {
@@ -29,4 +30,26 @@ test "a food is called safe exactly when a bin of it there would be in no hazard
 
     expect foods_meant(describe_safe_foods(cooler, at), cooler.order) == harmless
   }
+}
+
+test "filling any spaces as their labels allow, where they have no warning, makes no hazard" (
+  seed: u64,
+) {
+  var rng = random.new(seed)
+  var cooler = random_cooler(edit rng)
+  for at in 0..cooler.spaces.size {
+    if rng.below(3) == 0 { cooler.paint(at, :lease(Lease { tenant: 0 })) }
+  }
+
+  var filled = copy cooler.spaces
+  for at, space in cooler.spaces {
+    if not space.is_reserved() or rng.below(4) == 0 { continue }
+    words = describe_safe_foods(cooler, at)
+    allowed = foods_meant(words, cooler.order)
+    if words.contains("Ask the manager") or allowed.is_empty() { continue }
+    filled[at].lease = stocked(allowed[rng.below(allowed.size)]).lease
+  }
+
+  before = hazards(cooler.spaces, cooler.order)
+  expect hazards(filled, cooler.order).all(hazard => before.has(hazard))
 }
