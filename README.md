@@ -25,7 +25,8 @@ It opens on an example with eight tenants and a few things wrong.
   Charges is also where the rent and the minimum charge are typed, and where a month is corrected,
   closed and reopened. It lists the finished months that are still open.
   An empty rented space's label says which foods are safe there, and so does pointing at the space. A
-  run of four to six foods is given by its ends.
+  run of four to six foods is given by its ends. Where a drip could pass between two empty rented
+  spaces, both add "Ask the manager before filling.", unless no food is safe there.
 - **Setup.** Shape up to 8 racks, drag the foods into your own stacking order, download or open a
   copy, or start an empty cooler.
 
@@ -90,6 +91,9 @@ These are **proved**, in site/src/rules:
 - **Empty rented spaces** (safe_foods.stet, moves.stet). A food is called safe in a space exactly when
   a bin of it, put there now, would neither cause a hazard nor be hit by one. Each space is judged as
   if the other empty ones stay empty. The safe foods are next to each other in the kitchen's order.
+  A space that's safe for some food gets the warning exactly when a drip could pass between it and
+  another empty rented one. Filling any number of empty rented spaces that have no warning, each with
+  a food that's called safe there, never makes a hazard.
   No proposed move takes a safe food away from an empty rented space, even one that it trades to a new
   place. The exception is a tenant's bin that moves into their own empty space: the space that it
   leaves may be safe for fewer foods.
@@ -166,7 +170,8 @@ The proofs stop at those functions, so these are **only tested**:
   It takes the best move for one problem at a time, so there may be a shorter plan. No claim limits how
   long it takes. Timed by hand, a click on the largest cooler took 0.2 s when it was stocked at random,
   and 0.3 s in the worst case found, where many bins are too tall and have nowhere to go.
-- That the words for an empty space name just its safe foods, and fit the printed label.
+- That the words for an empty space name just its safe foods, have the warning where it's due, and fit
+  the printed label.
 - That no bin is proposed for a neighbor's empty space, which follows from the rules on moves.
 - Reading a typed rent or minimum, and the date from the device's clock.
 - That a save or a copy from before there was a minimum opens with one of $0, and the same bills.

@@ -43,6 +43,24 @@ pub fn safe_foods(spaces: [Space], order: StackingOrder, at: Size) -> List<Food>
   if from < to { order.foods[from..to] } else { [] }
 }
 
+// Whether a drip could pass between this space and an empty rented one. The safe foods of each hold
+// only while the other stays empty. Where no food is safe, there's nothing to warn of.
+pub fn needs_warning(spaces: [Space], order: StackingOrder, at: Size) -> Bool {
+  require at < spaces.size
+  claim result == ((any food: Food { is_safe_for(spaces, order, at, food) })
+    and any other, space in spaces {
+      space.is_reserved() and (is_exposed(spaces, other, at) or is_exposed(spaces, at, other))
+    })
+
+  if safe_foods(spaces, order, at).is_empty() { return false }
+  for from in reverse 0..at {
+    if spaces[from].has_tray or is_lowest(spaces, from) or spaces[from].bin() is not none { break }
+    if spaces[from].is_reserved() { return true }
+  }
+
+  spaces[at + 1..trace_drip(spaces, at).to + 1].any(space => space.is_reserved())
+}
+
 // The food that drips into this space.
 fn food_over(spaces: [Space], at: Size) -> Food? {
   require at < spaces.size
@@ -88,13 +106,14 @@ proof fn neighbors_decide(spaces: [Space], order: StackingOrder, at: Size, food:
   prove every to: Size { is_exposed(stocked, at, to) == is_exposed(spaces, at, to) }
 }
 
-// `now` is the empty rented space at `at`, with a bin in it that its label allows.
+// `now` is the empty rented space at `at`, whose label has no warning, with a bin that it allows.
 spec fn is_filled_as_labeled(spaces: [Space], order: StackingOrder, at: Size, now: Space) -> Bool {
   at < spaces.size <= Size.max_items()
     and spaces[at].is_reserved()
     and now == Space { ..spaces[at], lease: now.lease }
     and now.bin() is some(bin)
     and safe_foods(spaces, order, at).has(bin.food)
+    and not needs_warning(spaces, order, at)
 }
 
 // However many tenants follow their labels, any hazard was there before.
@@ -111,6 +130,20 @@ pub proof fn following_labels_makes_no_hazard(
   }
 
   claim if is_hazard(after, order, from, to) { is_hazard(before, order, from, to) }
+
+  if not is_hazard(after, order, from, to) { return }
+  prove is_exposed(before, from, to)
+  (some(upper), some(lower)) = (after[from].bin(), after[to].bin()) else return
+
+  // If both had been filled, both would have had the warning. So one was judged against the other.
+  if after[from] != before[from] {
+    prove is_safe_for(before, order, from, upper.food)
+    prove after[to] == before[to]
+    prove is_hazard(with_bin(before, from, upper.food), order, from, to)
+  } else if after[to] != before[to] {
+    prove is_safe_for(before, order, to, lower.food)
+    prove is_hazard(with_bin(before, to, lower.food), order, from, to)
+  }
 }
 
 pub proof fn trays_keep_food_safe(

@@ -15,6 +15,9 @@
 /* "Reserved" shares the first line, which leaves three for the longest list of safe foods. */
 .reserved { align-content: center; min-height: 52px; margin: 0; padding-inline: 10px; font-size: 0.85rem; line-height: 16px }
 .reserved small { margin-right: 2px; color: var(--muted-foreground); font-size: 0.7rem; line-height: 1 }
+
+/* With the warning it takes four lines, in the same room. */
+.reserved.warned { font-size: 0.75rem; line-height: 13px }
 .safe-foods { font-weight: 700 }
 
 .notes { justify-content: space-between; padding-bottom: 6px; font-size: 0.7rem }

@@ -1,5 +1,6 @@
 // Labels to print, cut out and clip to the shelves.
 import icons { Icon }
+import ../rules/safe_foods { needs_warning }
 import ../rules/spaces { RackLetter, Space, TenantId }
 import ../state/kitchen
 import ./marks { FoodIcon }
@@ -77,7 +78,10 @@ view ShelfLabel(space: Space) {
     } else if space.lease is none {
       <p class="contents muted">"Available to rent"</p>
     } else {
-      <p class="reserved">
+      <p
+        class="reserved"
+        class.warned={needs_warning(kitchen.cooler.spaces, kitchen.cooler.order, at)}
+      >
         <small>"Reserved"</small>
         " "
         <span class="safe-foods">{describe_safe_foods(kitchen.cooler, at)}</span>

@@ -7,6 +7,7 @@ import ../steps { go_to, open_screen, open_with, paint, tile }
 with test_tabs
 
 const lines = ":is(h3, b, .contents, .notes > *)"
+const warning = "Ask the manager before filling."
 
 test "every rented space and every tray gets a label, and vacant wire only if it's asked for" {
   tab = open_screen("Labels")
@@ -127,16 +128,17 @@ test "the longest words fit a printed label, and make it no larger than the othe
       "Safe for ready-to-eat food, raw whole cuts and raw ground meat only.",
     ),
   )
+  (neighbor, ending) = each((vacant(), ""), (empty(0), " {warning}"))
   cooler = cooler_of([
-    [stocked(:ready), empty(1), stocked(:ground_meat)],
-    [stocked(:ready), stocked(:ready), stocked(:ready)],
-    [stocked(:ready), stocked(:ready), stocked(:ready)],
+    [stocked(:ready), empty(1), neighbor, stocked(:ground_meat)],
+    List.filled(4, stocked(:ready)),
+    List.filled(4, stocked(:ready)),
   ])
   tab = open_with(Cooler { ..cooler, order })
   go_to(tab, "Labels")
   tab.resize(718, 1000)
   tab.set_printing(true)
-  expect tab.is_visible(words) and not tab.overflows_horizontally(css(".reserved"))
+  expect tab.is_visible("{words}{ending}") and not tab.overflows_horizontally(css(".reserved"))
   boxes = tab.bounding_boxes(css(".shelf-label"))
   expect boxes.all(
     box => box.height == boxes[0].height and (box.width - boxes[0].width).abs() < 1.0
@@ -150,8 +152,6 @@ test "an empty space's safe foods are in larger print than the word Reserved" {
   expect tab.bounding_box(css(".safe-foods")).height
     > tab.bounding_box(css(".reserved small")).height
 }
-
-const warning = "Ask the manager before filling."
 
 // The spaces whose labels have the warning. Pointing at a space gives it for just the same ones.
 fn warned(tab: BrowserTab) -> List<Text> {

@@ -3,7 +3,7 @@ import locale
 import time { YearMonth }
 import ../rules/cooler { Cooler, Usd }
 import ../rules/food { Food }
-import ../rules/safe_foods { safe_foods }
+import ../rules/safe_foods { needs_warning, safe_foods }
 import ../rules/spaces { Bin, Space }
 
 pub fn dollars(amount: Usd) -> Text { locale.money(amount, "USD") }
@@ -25,9 +25,15 @@ pub fn describe_space(cooler: Cooler, space: Space) -> Text {
   "{space.place.code()}: {tenant.name}, {contents}, {shelf}"
 }
 
-// A long run is given by its ends, so that it fits on a label.
 pub fn describe_safe_foods(cooler: Cooler, at: Size) -> Text {
-  names = safe_foods(cooler.spaces, cooler.order, at).map(food => food.label.lower_ascii())
+  allowed = name_safe_foods(safe_foods(cooler.spaces, cooler.order, at))
+  if not needs_warning(cooler.spaces, cooler.order, at) { return allowed }
+  "{allowed} Ask the manager before filling."
+}
+
+// A long run is given by its ends, so that it fits on a label.
+fn name_safe_foods(foods: [Food]) -> Text {
+  names = foods.map(food => food.label.lower_ascii())
   if names.size == Food.all.size { return "Safe for any food." }
   match names {
     [] => "No food is safe here."

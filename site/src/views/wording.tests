@@ -6,7 +6,7 @@ import ../rules/spaces { Lease }
 
 // The foods that a reader would take these words to allow.
 fn foods_meant(words: Str, order: StackingOrder) -> List<Food> {
-  if words == "Safe for any food." { return order.foods }
+  if words.starts_with("Safe for any food.") { return order.foods }
   (before, some(after)) = words.cut_text(" through ") else return foods_named(words, order)
   ([first], [last]) =
     (foods_named(before, order), foods_named(after, order)) else panic("a run has two ends")
