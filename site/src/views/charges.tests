@@ -2,9 +2,10 @@ import clock { FakeClock }
 import test_tabs { BrowserTab, css, open_blank_tab, wait }
 import time
 import ../rules/cooler { Usd }
-import ../rules/sketch { april, ten_spaces }
+import ../rules/sketch { april, ten_spaces, two_columns }
 import ../steps {
-  charges, column, come_back, go_to, open_screen, open_with, paint, saved_cooler, slip, type_rent,
+  charges, column, come_back, go_to, open_screen, open_with, paint, saved_cooler, slip,
+  type_minimum, type_rent,
 }
 
 with test_tabs
@@ -177,4 +178,59 @@ test "a rent that's entered just after midnight is for the month that was shown"
   type_rent(tab, "1000")
   tab.click("March 2027")
   expect charges(tab) == ["$400.00", "$300.00", "$300.00"]
+}
+
+// Takes these steps in April, and turns back to March.
+fn in_april(tab: BrowserTab, steps: fn()) {
+  go_to(tab, "Charges")
+  tab.click("Next month")
+  steps()
+  tab.click("Previous month")
+}
+
+fn expect_x_pays(tab: BrowserTab, for_march: Text, for_april: Text) {
+  expect charges(tab)[0] == for_march
+  in_april(tab, () => { expect charges(tab)[0] == for_april })
+}
+
+test "typing the rent that a month has already leaves a later rise, and no step to undo" {
+  tab = open_with(two_columns())
+  in_april(tab, () => type_rent(tab, "3300"))
+  type_rent(tab, each("3100", "$3,100"))
+  expect_x_pays(tab, "$1,240.00", "$1,320.00")
+  expect tab.count(css(".toast")) == 0 and tab.value("Monthly rent ($)") == "3100.00"
+  tab.click("Undo")
+  expect tab.is_disabled("Undo")
+}
+
+test "emptying a minimum of $0 leaves a later one" {
+  tab = open_with(two_columns())
+  in_april(tab, () => type_minimum(tab, "150"))
+  type_minimum(tab, "")
+  in_april(tab, () => { expect tab.value("Minimum charge ($)") == "150.00" })
+}
+
+test "a rent that replaces a later rise says so, and Undo brings the rise back" {
+  tab = open_with(two_columns())
+  in_april(tab, () => type_rent(tab, "3300"))
+  type_rent(tab, "3200")
+  expect tab.is_visible(
+    "That also replaced the rent of $3,300.00 for April 2027. Undo brings it back."
+  )
+  expect_x_pays(tab, "$1,280.00", "$1,280.00")
+  tab.click("Undo")
+  expect_x_pays(tab, "$1,240.00", "$1,320.00")
+}
+
+test "there's a message only if a later month had neither the old sum nor the new" {
+  tab = open_with(two_columns())
+  type_rent(tab, "3200")
+  in_april(tab, () => type_minimum(tab, "150"))
+  type_minimum(tab, "150")
+  expect tab.count(css(".toast")) == 0
+  tab.click("Undo")
+  type_minimum(tab, "100")
+  expect tab.is_visible(
+    "That also replaced the minimum charge of $150.00 for April 2027. Undo brings it back."
+  )
 }
