@@ -91,6 +91,18 @@ fn ModelBill.raise(edit self, minimum: Usd) {
   }
 }
 
+// The months that take a sum which is typed for `month`, where `sums` has what each had.
+fn Model.months_reached(
+  self,
+  sums: Map<YearMonth, Usd>,
+  months: [YearMonth],
+  month: YearMonth,
+  typed: Usd,
+) -> List<YearMonth> {
+  if @closed.has(month) or (sums.get(month) else 0) == typed { return [] }
+  months.filter(later => later >= month and not @closed.has(later))
+}
+
 // Returns the first day that has too little room, if there is one.
 fn Model.correct(edit self, correction: Correction) -> Date? {
   var changed = copy self
@@ -149,12 +161,11 @@ fn step_both(edit books: Books, edit model: Model, months: [YearMonth], edit rng
       model.write_down(day_from(model.today, -1))
     }
     2 => {
-      rent = Usd.units(rng.below(1000) * [1, 99_991][rng.below(2)])
+      fresh = Usd.units(rng.below(1000) * [1, 99_991][rng.below(2)])
+      rent = if rng.below(3) == 0 { books.rent_of(months[rng.below(months.size)]) } else { fresh }
       books.set_rent(month, rent)
-      for later in months {
-        if later >= month and not model.closed.has(month) and not model.closed.has(later) {
-          model.rents[later] = rent
-        }
+      for later in model.months_reached(model.rents, months, month, rent) {
+        model.rents[later] = rent
       }
     }
     3 | 4 => correct_both(edit books, edit model, month, edit rng)
@@ -169,10 +180,8 @@ fn step_both(edit books: Books, edit model: Model, months: [YearMonth], edit rng
       // A part of the rent is likely to fall among the shares.
       minimum = Usd.units(books.rent_of(month).units * rng.below(4) / (3 + rng.below(30)))
       books.set_minimum(month, minimum)
-      for later in months {
-        if later >= month and not model.closed.has(month) and not model.closed.has(later) {
-          model.minimums[later] = minimum
-        }
+      for later in model.months_reached(model.minimums, months, month, minimum) {
+        model.minimums[later] = minimum
       }
     }
     else => {

@@ -208,9 +208,12 @@ pub fn Books.set_cooler(edit self, cooler: Cooler, clock: Date) {
 pub fn Books.set_rent(edit self, month: YearMonth, rent: Rent) {
   claim identical(@record, Record { ..old @record, rents: @record.rents })
   claim @cooler == Cooler { ..old @cooler, rent: @cooler.rent }
+
+  spec is_new = (old self).is_open(month) and rent != (old self).rent_of(month)
+  claim is_new or identical(self, old self)
   claim every other: YearMonth {
     if @has_charges(other) {
-      is_typed = (old self).is_open(month) and (old self).is_open(other) and month <= other
+      is_typed = is_new and (old self).is_open(other) and month <= other
       @rent_of(other) == if is_typed { rent } else { (old self).rent_of(other) }
     }
   }
@@ -232,9 +235,11 @@ pub fn Books.set_minimum(edit self, month: YearMonth, minimum: Rent) {
     minimum: @record.minimum,
   })
 
+  spec is_new = (old self).is_open(month) and minimum != (old self).minimum_of(month)
+  claim is_new or identical(self, old self)
   claim every other: YearMonth {
     if @has_charges(other) {
-      is_typed = (old self).is_open(month) and (old self).is_open(other) and month <= other
+      is_typed = is_new and (old self).is_open(other) and month <= other
       @minimum_of(other) == if is_typed { minimum } else { (old self).minimum_of(other) }
     }
   }
