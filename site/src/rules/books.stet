@@ -204,7 +204,8 @@ pub fn Books.set_cooler(edit self, cooler: Cooler, clock: Date) {
   }
 }
 
-// Sets the rent for this month and the later open ones, unless this one isn't open.
+// Sets the rent for this month and the later open ones, unless this one isn't open or has it
+// already.
 pub fn Books.set_rent(edit self, month: YearMonth, rent: Rent) {
   claim identical(@record, Record { ..old @record, rents: @record.rents })
   claim @cooler == Cooler { ..old @cooler, rent: @cooler.rent }
@@ -218,9 +219,7 @@ pub fn Books.set_rent(edit self, month: YearMonth, rent: Rent) {
     }
   }
 
-  if not @is_open(month) { return }
-
-  // With no needless rents, typing the same one again leaves nothing to undo.
+  if not @is_open(month) or rent == @rent_of(month) { return }
   var rents = List.filled_by(@months_before(month), at => @rent_at(at))
   while rents.last() == rent { _ = rents.pop() }
   self = Books { cooler: Cooler { ..@cooler, rent }, record: Record { ..@record, rents } }
@@ -244,7 +243,7 @@ pub fn Books.set_minimum(edit self, month: YearMonth, minimum: Rent) {
     }
   }
 
-  if not @is_open(month) { return }
+  if not @is_open(month) or minimum == @minimum_of(month) { return }
   var minimums = List.filled_by(@months_before(month), at => @minimum_at(at))
   while minimums.last() == minimum { _ = minimums.pop() }
   @record = Record { ..@record, minimums, minimum }
