@@ -42,7 +42,8 @@ and offers what was saved as a download until it's discarded.
   shelves count from the 1st of that month. Earlier months have no charges, and no sums to type.
 - **A month's rent** is divided by space-days, and the vacant share has the rest. A month that isn't
   over is an estimate. Typing the rent that the month has already, however it's written, changes
-  nothing. A different rent applies to the month shown and every later open month.
+  nothing. A different rent applies to the month shown and every later open month. If one of those had
+  neither the old rent nor the new, a message names the first such month and the rent that it had.
 - **The minimum charge** is one sum for all tenants, and starts at $0. It's typed as a rent is, and
   applies to the same months, but an empty field means $0. A tenant with any days in the month, whose
   share is less, pays the minimum, and the kitchen pays that much less for the vacant spaces. It isn't
@@ -124,7 +125,9 @@ These are **proved**, in site/src/rules:
   leaves every month's bill as it was. A removed tenant stays in the record, under the name that they
   last had, and has no spaces from then on. A different rent or minimum that's typed for an open month
   applies to that month and each later open one, and to no other. Nothing changes if the month isn't
-  open, or has that sum already.
+  open, or has that sum already. The month that's found for the message is the first later open one
+  that had neither the old sum nor the new, and one is found whenever there is one. Showing the message
+  is only tested.
 - **Corrections** (corrections.stet, books.stet). One is accepted exactly when its month is open, its
   tenant is in that month's table, its days are in that month and before today, and none of them would
   be overbooked. It then sets that tenant's spaces on those days. It changes nobody else's spaces, and

@@ -249,6 +249,56 @@ pub fn Books.set_minimum(edit self, month: YearMonth, minimum: Rent) {
   @record = Record { ..@record, minimums, minimum }
 }
 
+pub type SumKind = rent | minimum
+
+pub fn Books.sum_of(self, kind: SumKind, month: YearMonth) -> Rent {
+  match kind {
+    :rent => @rent_of(month)
+    :minimum => @minimum_of(month)
+  }
+}
+
+// The first later month that would lose a sum of its own, if this one were typed for `month`.
+pub fn Books.first_overridden(self, kind: SumKind, month: YearMonth, typed: Rent) -> YearMonth? {
+  claim if result is some(first) { is_overridden(self, kind, month, typed, first) }
+  claim every later: YearMonth {
+    if is_overridden(self, kind, month, typed, later) { result is some(first) and first <= later }
+  }
+
+  was = @sum_of(kind, month)
+  if not @is_open(month) or typed == was { return none }
+  listed = max(@record.rents.size, @record.minimums.size)
+  var later = month
+  loop {
+    invariant month <= later and every other: YearMonth {
+      if other <= later { not is_overridden(self, kind, month, typed, other) }
+    }
+
+    later = try later.plus_months(1)
+    if not @is_open(later) { continue }
+    if @sum_of(kind, later) != was and @sum_of(kind, later) != typed { return later }
+
+    // From here on, every open month has the same sum.
+    if @months_before(later) >= listed { return none }
+  }
+}
+
+// The typed sum reaches `later`, which had neither that one nor the one that `month` had.
+spec fn is_overridden(
+  books: Books,
+  kind: SumKind,
+  month: YearMonth,
+  typed: Rent,
+  later: YearMonth,
+) -> Bool {
+  books.is_open(month)
+    and books.is_open(later)
+    and month < later
+    and typed != books.sum_of(kind, month)
+    and books.sum_of(kind, later) != books.sum_of(kind, month)
+    and books.sum_of(kind, later) != typed
+}
+
 // Fails with a Refusal.
 pub fn Books.correct(edit self, correction: Correction, clock: Date) {
   claim fails == (refusal_of(old self, correction, clock) is not none)

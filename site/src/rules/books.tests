@@ -87,3 +87,22 @@ test "so does a minimum, and typing the same one again changes nothing" {
   books.set_minimum(in_2027(5), 0)
   expect books == Books.start(ten_spaces(), march(1))
 }
+
+test "the first month to lose its own sum is found past closed months, and years ahead" {
+  var books = Books.start(ten_spaces(), march(1))
+  for (month, rent) in [(4, 3300), (7, 3200), (9, 3500)] {
+    books.set_rent(in_2027(month), Usd.units(100 * rent))
+  }
+
+  for month in [4, 5] { books.close(in_2027(month), in_2027(6).first_day()) }
+  expect books.first_overridden(:rent, in_2027(3), 3200) == in_2027(6)
+  expect books.first_overridden(:rent, in_2027(6), 3200) == in_2027(9)
+  expect books.first_overridden(:rent, in_2027(7), 3500) is none
+  expect books.first_overridden(:rent, in_2027(4), 1) is none
+  expect books.first_overridden(:minimum, in_2027(3), 1) is none
+
+  far_off = YearMonth { year: 9999, month: 12 }
+  books.set_minimum(far_off, 50)
+  expect books.first_overridden(:minimum, in_2027(3), 1) == far_off
+  expect books.first_overridden(:minimum, in_2027(3), 50) is none
+}

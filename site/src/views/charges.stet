@@ -3,13 +3,14 @@ import icons { Icon }
 import locale
 import widgets/toasts
 import ../rules/bill { Bill }
+import ../rules/books { SumKind }
 import ../rules/cooler { Rent }
 import ../rules/typed_rent { read_minimum, read_rent }
 import ../state/kitchen
 import ./bill_table { ChargeTable, MinimumNote, ShareBar, Totals }
 import ./slips { Slips }
 import ./standing { ClockBehind, StandingBar, StillOpen }
-import ./wording { month_and_year }
+import ./wording { dollars, month_and_year }
 
 live this_month = kitchen.today.year_month()
 var month = @this_month
@@ -29,7 +30,7 @@ fn set_rent(typed: Str) {
     return
   }
 
-  kitchen.change_books(books => books.set_rent(@month, rent))
+  set_sum(:rent, rent)
 }
 
 fn set_minimum(typed: Str) {
@@ -41,7 +42,26 @@ fn set_minimum(typed: Str) {
     return
   }
 
-  kitchen.change_books(books => books.set_minimum(@month, minimum))
+  set_sum(:minimum, minimum)
+}
+
+// The later months aren't in sight, so the manager is told if one loses a sum of its own.
+fn set_sum(kind: SumKind, sum: Rent) {
+  overridden = kitchen.books.first_overridden(kind, @month, sum)
+    .map(later => (later, kitchen.books.sum_of(kind, later)))
+  has_changed = kitchen.change_books(books => match kind {
+    :rent => books.set_rent(@month, sum)
+    :minimum => books.set_minimum(@month, sum)
+  })
+
+  if has_changed and overridden is some((later, lost)) {
+    name = if kind == :rent { "rent" } else { "minimum charge" }
+    toasts.show(
+      "That also replaced the {name} of {dollars(lost)} for {month_and_year(later)}. Undo brings it back.",
+      kind: :warning,
+      duration: 15s,
+    )
+  }
 }
 
 pub view ChargesScreen() {
