@@ -4,8 +4,8 @@ import time
 import ../rules/cooler { Usd }
 import ../rules/sketch { april, ten_spaces, two_columns }
 import ../steps {
-  charges, column, come_back, go_to, open_screen, open_with, paint, saved_cooler, slip,
-  type_minimum, type_rent,
+  charges, column, come_back, go_to, open_screen, open_with, paint, saved_cooler, saved_record,
+  slip, type_minimum, type_rent,
 }
 
 with test_tabs
@@ -233,4 +233,25 @@ test "there's a message only if a later month had neither the old sum nor the ne
   expect tab.is_visible(
     "That also replaced the minimum charge of $150.00 for April 2027. Undo brings it back."
   )
+}
+
+test "the keys for Undo and Redo work in a sum that has just been entered" {
+  tab = open_with(two_columns())
+  for typed in ["150", ""] { type_minimum(tab, typed) }
+  tab.press("ctrl+z")
+  expect saved_record(tab)?.minimum == 150 and tab.value("Minimum charge ($)") == "150.00"
+  tab.press("ctrl+shift+z")
+  expect saved_record(tab)?.minimum == 0 and tab.value("Minimum charge ($)") == "0.00"
+}
+
+test "Ctrl+Z takes back a half-typed rent, and not the change before it" {
+  tab = open_with(two_columns())
+  paint(tab, ["Y"], ["A3-2"])
+  painted = saved_cooler(tab)
+  go_to(tab, "Charges")
+  tab.type("Monthly rent ($)", "32")
+  tab.press("ctrl+z")
+  expect saved_cooler(tab) == painted and tab.value("Monthly rent ($)") == "3100.00"
+  tab.press("tab")
+  expect saved_cooler(tab) == painted and painted != two_columns()
 }

@@ -57,3 +57,12 @@ test "headroom decides which bins fit, and one that's out of range is refused" {
   go_to(tab, "Shelves")
   expect codes(tab, ":has(.too-tall)") == ["B5-1"]
 }
+
+test "Ctrl+Z after Enter puts back both a headroom's field and its shelf" {
+  tab = open_screen("Setup")
+  tab.type("Headroom of A1", "15")
+  tab.press("enter")
+  expect saved_cooler(tab) != example_cooler()
+  tab.press("ctrl+z")
+  expect saved_cooler(tab) == example_cooler() and tab.value("Headroom of A1") == "12"
+}
