@@ -255,3 +255,13 @@ test "Ctrl+Z takes back a half-typed rent, and not the change before it" {
   tab.press("tab")
   expect saved_cooler(tab) == painted and painted != two_columns()
 }
+
+test "Ctrl+Z in a dialog leaves the rent's field behind it alone" {
+  var tab = open_with(two_columns())
+  come_back(edit tab, april(2))
+  type_rent(tab, "3200")
+  tab.click("Correct days")
+  tab.press_in("Spaces on each day", "ctrl+z")
+  tab.click("Cancel")
+  expect tab.value("Monthly rent ($)") == "3200.00" and saved_cooler(tab)?.rent == 3200
+}

@@ -3,7 +3,6 @@ import test_tabs { BrowserTab, css, open_tab, wait }
 import ../rules/brush { Brush }
 import ../rules/cooler { Cooler }
 import ../rules/example { example_cooler }
-import ../rules/food { Food }
 import ../rules/spaces { Lease }
 import ../steps { charges, codes, paint, saved_cooler, tile }
 
