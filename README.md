@@ -185,6 +185,8 @@ The proofs stop at those functions, so these are **only tested**:
   the record's first day.
 - That Undo and Redo put the record back as it was. A slow model, which writes out each day, checks the
   other changes together. A test browser's clock can't go back, so the page is given a later record.
+- That the keys for Undo and Redo work in each kind of field, and touch only its unsaved typing if it
+  has any.
 - That a long record doesn't slow a click. Timed by hand on the largest cooler, with five years of
   weekly changes and 60 closed months, a click on a space took as long as it did with no record. That
   save is 0.4 MB, of the 5 MB or so that a browser allows.
@@ -210,7 +212,9 @@ The proofs stop at those functions, so these are **only tested**:
 - A rent is from $0 to $1,000,000. It may have a leading dollar sign, spaces at either end, commas that
   group the dollars in threes, and up to two decimals. Any other comma is refused, whatever the
   browser's language. A refusal gives an example, and leaves the rent as it was.
-- A rent, a minimum, a headroom or a rack's name is saved at Enter, or on leaving its field.
+- A rent, a minimum, a headroom or a rack's name is saved at Enter, or on leaving its field. If that
+  field has unsaved typing, Ctrl+Z takes all of that back, and the keys for Redo do nothing. Otherwise
+  they do what the buttons do.
 - A copy in which two tenants share a name or a tag is refused, and neither is renamed. A cooler with
   such twins that's saved in the browser still loads.
 - A tab that has missed another's save catches up at its next change, and asks for that change again.

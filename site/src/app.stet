@@ -7,6 +7,7 @@ import widgets/toasts
 import widgets/tooltips
 import ./state/kitchen
 import ./state/moving
+import ./state/typing
 import ./views/backup { UnreadableSave }
 import ./views/charges { ChargesScreen }
 import ./views/labels { LabelsScreen }
@@ -44,9 +45,14 @@ view Page() {
   var listener = shortcuts.Listener()
 
   fn press(key: KeyEvent) {
-    match @listener.press(key, commands) else return {
-      :undo => kitchen.step_back()
-      :redo => kitchen.step_forward()
+    // The listener would leave a field's keys to the browser, whose history isn't the cooler's.
+    match @listener.press(KeyEvent { ..key, in_text_field: false }, commands) else return {
+      :undo => if typing.saved_under_typing(key) is some(saved) {
+        typing.overwrite(key.handle, saved)
+      } else {
+        kitchen.step_back()
+      }
+      :redo => if typing.saved_under_typing(key) is none { kitchen.step_forward() }
       :let_go => moving.let_go()
     }
   }

@@ -110,11 +110,14 @@ view Controls(bill: Bill?) {
 }
 
 view SumField(label: Str, sum: Rent?, on.enter: Text) {
+  saved = sum.map(amount => "{amount}") else ""
+
   <label>
     {label}
     <input
       inputmode="decimal"
-      value={sum.map(amount => "{amount}") else ""}
+      value={saved}
+      data-saved={saved}
       disabled={not kitchen.books.is_open(@month)}
       on.change={on.enter(value)}
     />

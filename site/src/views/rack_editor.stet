@@ -5,6 +5,7 @@ import ../rules/cooler { Cooler }
 import ../rules/racks { Rack, max_columns, max_shelves }
 import ../rules/spaces { RackLetter }
 import ../state/kitchen
+import ../state/typing
 
 const new_shelf_headroom = 12
 
@@ -35,6 +36,7 @@ view RackCard(rack: Rack) {
         placeholder="Where it stands"
         maxlength="30"
         value={rack.name}
+        data-saved={rack.name}
         on.change={reshape(letter, it => it.name = value.trim())}
       />
       <button
@@ -75,7 +77,12 @@ view RackCard(rack: Rack) {
             inputmode="numeric"
             aria-label="Headroom of {letter.label}{shelf + 1}"
             value={headroom}
-            on.change={reshape(letter, it => it.shelves[shelf] = value)}
+            data-saved={headroom}
+            on.change={
+              // A number's field would keep "015", which would then pass for unsaved typing.
+              typing.overwrite(event.handle, "{value}")
+              reshape(letter, it => it.shelves[shelf] = value)
+            }
           />
         </label>
       }

@@ -60,9 +60,20 @@ test "headroom decides which bins fit, and one that's out of range is refused" {
 
 test "Ctrl+Z after Enter puts back both a headroom's field and its shelf" {
   tab = open_screen("Setup")
-  tab.type("Headroom of A1", "15")
+  tab.type("Headroom of A1", each("15", "015", "15 "))
   tab.press("enter")
   expect saved_cooler(tab) != example_cooler()
   tab.press("ctrl+z")
   expect saved_cooler(tab) == example_cooler() and tab.value("Headroom of A1") == "12"
+}
+
+test "Ctrl+Z takes back a headroom that was refused, and leaves its field valid" {
+  tab = open_screen("Setup")
+  tab.click("Add a rack")
+  tab.type("Headroom of A1", "2")
+  tab.press("enter")
+  expect tab.count(css("input:invalid")) == 1
+  tab.press("ctrl+z")
+  expect tab.value("Headroom of A1") == "12" and tab.count(css("input:invalid")) == 0
+  expect saved_cooler(tab)?.racks.size == 4
 }
