@@ -180,3 +180,33 @@ test "discarding spares a good cooler that another tab has saved meanwhile" {
   tab.click("Discard")
   expect saved_cooler(tab) == good
 }
+
+// Downloads the save that's on offer, and returns its text.
+fn download_offered(tab: BrowserTab) -> Text {
+  tab.click("Download it")
+  (tab.downloads().last() else panic("it was downloaded")).text()
+}
+
+fn discard_offered(tab: BrowserTab) {
+  for button in ["Discard it", "Discard"] { tab.click(button) }
+}
+
+test "each of three unreadable saves is offered once, and the notice goes with the last" {
+  tab = open_screen("Shelves")
+  damaged = [100, 300, 200].map(size => Text(json.encode(example_cooler()).first_bytes(size)))
+  for text in damaged {
+    tab.store(:unsent, "cooler", text)
+    tab.reload()
+    tab.click(tile("A2-3"))
+  }
+
+  if each(false, true) { tab.reload() }
+  var offered = List<Text>()
+  for count in ["3 coolers", "2 coolers", "A cooler"] {
+    expect tab.has_text(css(".alert"), "{count} saved in this browser can't be read")
+    offered.push(download_offered(tab))
+    discard_offered(tab)
+  }
+
+  expect offered.sorted() == damaged.sorted() and not tab.is_visible(css(".alert"))
+}
