@@ -1,4 +1,5 @@
 import json
+import random
 import test_tabs { BrowserTab, css }
 import ../rules/books { Books }
 import ../rules/sketch { april, march, ten_spaces }
@@ -209,4 +210,57 @@ test "each of three unreadable saves is offered once, and the notice goes with t
   }
 
   expect offered.sorted() == damaged.sorted() and not tab.is_visible(css(".alert"))
+}
+
+test "an unreadable save stays on offer until it's the one that's discarded, in either tab" {
+  set_time_limit(5m)
+  var rng = random.new(u64(each(0..4))), kept = List<Text>()
+  tabs = [open_screen("Shelves"), open_screen("Shelves")]
+  for _ in 0..25 {
+    tab = tabs[rng.below(2)]
+    match rng.below(5) {
+      0 | 1 => {
+        // The same damage may come twice. It's set aside first, as only the page writes over it.
+        text = "\{".repeat(rng.below(12))
+        tab.click(tile("A2-3"))
+        tab.store(:unsent, "cooler", text)
+        if not kept.has(text) { kept.push(text) }
+      }
+      2 => tab.click(tile("B{1 + rng.below(5)}-4"))
+      3 => tab.reload()
+      else => if not kept.is_empty() {
+        // Whatever comes between, what's discarded is what was downloaded.
+        offered = download_offered(tab)
+        if rng.below(2) == 0 { tabs[rng.below(2)].click(tile("A2-3")) }
+        if rng.below(2) == 0 { tab.reload() }
+        discard_offered(tab)
+        kept.remove(kept.find(offered) else panic("only a save that's kept is offered"))
+      }
+    }
+
+    count = if kept.size == 1 { "A cooler" } else { "{kept.size} coolers" }
+    for shown in tabs {
+      expect shown.texts(css(".alert p")).map(notice => Text(notice.cut_text(" saved").0))
+        == if kept.is_empty() { [] } else { [count] }
+    }
+  }
+
+  while not kept.is_empty() {
+    kept.remove(kept.find(download_offered(tabs[0])) else panic("it's kept"))
+    discard_offered(tabs[0])
+  }
+
+  expect not tabs[1].is_visible("Download it")
+}
+
+test "confirming a discard spares the other saves, if another tab has discarded that one" {
+  tab = open_with_unreadable("first")
+  tab.click(tile("A2-3"))
+  tab.store(:unsent, "cooler", "second")
+  tab.click(tile("A2-3"))
+  other = open_screen("Shelves")
+  tab.click("Discard it")
+  discard_offered(other)
+  tab.click("Discard")
+  expect download_offered(tab) == "second"
 }
