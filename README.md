@@ -32,7 +32,8 @@ It opens on an example with eight tenants and a few things wrong.
 
 Undo (Ctrl+Z) goes back 200 changes. A reload, or a change in another tab, clears that history.
 If the saved cooler can't be read, or its record doesn't add up, the page opens on the example,
-and offers what was saved as a download until it's discarded.
+and offers what was saved as a download until it's discarded. If there are several, the notice says
+how many, and offers them one at a time. Two that have the same text count as one.
 
 ## Billing
 
@@ -187,6 +188,7 @@ The proofs stop at those functions, so these are **only tested**:
   other changes together. A test browser's clock can't go back, so the page is given a later record.
 - That the keys for Undo and Redo work in each kind of field, and touch only its unsaved typing if it
   has any.
+- That an unreadable save stays on offer until that one is discarded, however many there are.
 - That a long record doesn't slow a click. Timed by hand on the largest cooler, with five years of
   weekly changes and 60 closed months, a click on a space took as long as it did with no record. That
   save is 0.4 MB, of the 5 MB or so that a browser allows.

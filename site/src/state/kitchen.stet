@@ -10,14 +10,12 @@ import ./calendar
 
 const save_key = "cooler"
 
-// A slot moves text that it can't read to this key, when it first saves over it.
-const set_aside_key = "cooler.unread"
+// A slot moves text that it can't read to a key that starts with this, when it first saves over it.
+const set_aside_prefix = "cooler.unread"
 
 fn example() -> Saved { Saved.without_record(example_cooler()) }
 
 live store = storage.slot(save_key, example(), area: :unsent, on.outside_change: forget_history())
-
-live set_aside = storage.slot(set_aside_key, example(), area: :unsent)
 
 var history = History<Books>.new(max_steps: 200)
 
@@ -32,15 +30,16 @@ pub live can_redo = @history.can_redo()
 pub live hazards = drips.hazards(@cooler.spaces, @cooler.order)
 
 // A save that can't be read may be the manager's only copy, so it's on offer until they discard it.
-live unreadable_key: Text? = if @store.is_unreadable {
-  save_key
-} else if @set_aside.is_unreadable or @set_aside.found is not none {
-  set_aside_key
-} else {
-  none
-}
+// They're in the order of their texts, so the first stays first when a save moves to another key.
+pub var unreadable_saves: List<Text> = []
 
-pub live has_unreadable_save = @unreadable_key is not none
+live other_tabs = storage.watch(save_key, on.outside_change: list_unreadable_saves())
+
+task follow_unreadable_saves {
+  restart on @store.is_unreadable, @revision
+
+  list_unreadable_saves()
+}
 
 // A record starts when its cooler is first opened, even if nothing is changed that day. A save that
 // can't be read stays where it is until something is.
@@ -114,8 +113,25 @@ fn forget_history() {
   @revision += 1
 }
 
-pub fn unreadable_save() -> Text? { Storage.get(:unsent, try @unreadable_key) }
+fn unreadable_keys() -> List<Text> {
+  @store.read_again()
+  is_unreadable = copy @store.is_unreadable
+  Storage.keys(:unsent)
+    .filter(key => key.starts_with(set_aside_prefix) or (key == save_key and is_unreadable))
+}
 
-pub fn discard_unreadable_save() {
-  if check_up_to_date() { _ = Storage.set(:unsent, @unreadable_key else return, none) }
+fn list_unreadable_saves() {
+  var texts = Set<Text>()
+  for key in unreadable_keys() { texts.add(Storage.get(:unsent, key) else continue) }
+  @unreadable_saves = texts.keys().sorted()
+}
+
+// This goes by the text, since another tab may have moved that save or discarded it meanwhile.
+pub fn discard_unreadable_save(text: Str) {
+  if not check_up_to_date() { return }
+  for key in unreadable_keys() {
+    if Storage.get(:unsent, key) == text { _ = Storage.set(:unsent, key, none) }
+  }
+
+  list_unreadable_saves()
 }

@@ -212,6 +212,12 @@ test "each of three unreadable saves is offered once, and the notice goes with t
   expect offered.sorted() == damaged.sorted() and not tab.is_visible(css(".alert"))
 }
 
+// A page that hears of damage goes on showing its last cooler, so A2-3 may be painted already.
+fn make_a_change(tab: BrowserTab) {
+  tool = if tab.name_of(tile("A2-3")).contains("vacant") { "Paint" } else { "Vacate" }
+  paint(tab, [tool], ["A2-3"])
+}
+
 test "an unreadable save stays on offer until it's the one that's discarded, in either tab" {
   set_time_limit(5m)
   var rng = random.new(u64(each(0..4))), kept = List<Text>()
@@ -222,16 +228,16 @@ test "an unreadable save stays on offer until it's the one that's discarded, in 
       0 | 1 => {
         // The same damage may come twice. It's set aside first, as only the page writes over it.
         text = "\{".repeat(rng.below(12))
-        tab.click(tile("A2-3"))
+        make_a_change(tab)
         tab.store(:unsent, "cooler", text)
         if not kept.has(text) { kept.push(text) }
       }
-      2 => tab.click(tile("B{1 + rng.below(5)}-4"))
+      2 => make_a_change(tab)
       3 => tab.reload()
       else => if not kept.is_empty() {
         // Whatever comes between, what's discarded is what was downloaded.
         offered = download_offered(tab)
-        if rng.below(2) == 0 { tabs[rng.below(2)].click(tile("A2-3")) }
+        if rng.below(2) == 0 { make_a_change(tabs[rng.below(2)]) }
         if rng.below(2) == 0 { tab.reload() }
         discard_offered(tab)
         kept.remove(kept.find(offered) else panic("only a save that's kept is offered"))
@@ -255,12 +261,19 @@ test "an unreadable save stays on offer until it's the one that's discarded, in 
 
 test "confirming a discard spares the other saves, if another tab has discarded that one" {
   tab = open_with_unreadable("first")
-  tab.click(tile("A2-3"))
+  make_a_change(tab)
   tab.store(:unsent, "cooler", "second")
-  tab.click(tile("A2-3"))
+  make_a_change(tab)
   other = open_screen("Shelves")
   tab.click("Discard it")
   discard_offered(other)
   tab.click("Discard")
   expect download_offered(tab) == "second"
+}
+
+test "damage that the page hadn't heard of is offered once a change has saved over it" {
+  tab = open_screen("Setup")
+  tab.store(:unsent, "cooler", "not a cooler", is_heard: false)
+  tab.click("Add a rack")
+  expect download_offered(tab) == "not a cooler"
 }
