@@ -47,8 +47,8 @@ pub fn safe_foods(spaces: [Space], order: StackingOrder, at: Size) -> List<Food>
 // only while the other stays empty. Where no food is safe, there's nothing to warn of.
 pub fn needs_warning(spaces: [Space], order: StackingOrder, at: Size) -> Bool {
   require at < spaces.size
-  claim result == ((any food: Food { is_safe_for(spaces, order, at, food) })
-    and any other, space in spaces {
+  claim result
+    == ((any food: Food { is_safe_for(spaces, order, at, food) }) and any other, space in spaces {
       space.is_reserved() and (is_exposed(spaces, other, at) or is_exposed(spaces, at, other))
     })
 

@@ -100,8 +100,8 @@ pub fn ten_spaces() -> Cooler {
   Cooler { ..cooler, rent: 3100 }
 }
 
-// The same tenants and rent in two columns of five. X rents A1-1 to A4-1, and Y rents A5-1, A1-2 and
-// A2-2.
+// The same tenants and rent in two columns of five. X rents A1-1 to A4-1, and Y rents A5-1, A1-2
+// and A2-2.
 pub fn two_columns() -> Cooler {
   cooler = cooler_of([
     [empty(0), empty(0), empty(0), empty(0), empty(1)],

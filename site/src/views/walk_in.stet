@@ -6,6 +6,7 @@ import ../rules/spaces { Place }
 import ../rules/streams { Flow, flows_through }
 import ../state/kitchen
 import ../state/moving
+import ../state/pointing
 import ./space_tile { DraggedBin, SpaceTile }
 import ./wording { inches }
 
@@ -26,14 +27,17 @@ view PageProp() {
   var scrolled = 0.0
 
   task follow_scrolling {
+    // Nothing is painted before a space is pointed at, and most tests can then do without a layout.
+    run while pointing.current is not none
+
     loop {
-      await Window.wait_for(["scroll"])
-      racks = page.rect(".walk-in") else continue
+      is_in_sight = page.rect(".walk-in") is some(racks) and racks.y + racks.height > 0.0
       root = document.document_element
 
       // A phone can be pulled past the page's end, which mustn't lengthen it.
       most = F64(root.scroll_height - root.client_height)
-      @scrolled = if racks.y + racks.height > 0.0 { min(window.scroll_y, most) } else { 0.0 }
+      @scrolled = if is_in_sight { min(window.scroll_y, most) } else { 0.0 }
+      await Window.wait_for(["scroll"])
     }
   }
 
