@@ -127,8 +127,8 @@ These are **proved**, in site/src/rules:
   last had, and has no spaces from then on. A different rent or minimum that's typed for an open month
   applies to that month and each later open one, and to no other. Nothing changes if the month isn't
   open, or has that sum already. The month that's found for the message is the first later open one
-  that had neither the old sum nor the new, and one is found whenever there is one. Showing the message
-  is only tested.
+  that had neither the old sum nor the new, and one is found whenever there is one. Looking among the
+  rents for a rent and the minimums for a minimum, and showing the message, are only tested.
 - **Corrections** (corrections.stet, books.stet). One is accepted exactly when its month is open, its
   tenant is in that month's table, its days are in that month and before today, and none of them would
   be overbooked. It then sets that tenant's spaces on those days. It changes nobody else's spaces, and

@@ -58,7 +58,11 @@ pub fn Space.bin(self) -> Bin? {
 }
 
 // Whether it's rented, and empty.
-pub fn Space.is_reserved(self) -> Bool { @lease is some(lease) and lease.bin is none }
+pub fn Space.is_reserved(self) -> Bool {
+  claim result == (@tenant() is not none and @bin() is none)
+
+  @lease is some(lease) and lease.bin is none
+}
 
 pub fn Space.has_room_for(self, bin: Bin?) -> Bool {
   if bin is some(held) { held.size.inches <= @headroom } else { true }
