@@ -10,9 +10,6 @@
   border-radius: 4px;
   background: none;
   user-select: none;
-
-  /* Otherwise the page may scroll to follow the top of a bin that's repainted at another size. */
-  overflow-anchor: none;
 }
 
 /* What's pointed at or held makes no difference on paper. */

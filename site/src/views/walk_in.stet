@@ -41,7 +41,11 @@ view PageProp() {
     }
   }
 
-  <div class="page-prop screen-only" style.height="{@scrolled}px"></div>
+  <div
+    class="page-prop screen-only"
+    class.holding={@scrolled > 0.0}
+    style.height="{@scrolled}px"
+  ></div>
 }
 
 view RackFront(rack: Rack, flows: [Flow]) {
