@@ -3,13 +3,13 @@ import time { Date }
 import ./books { Books, Saved }
 import ./cooler { Usd }
 import ./corrections { Correction }
-import ./sketch { april, march, ten_spaces }
+import ./sketch { april, march, small_cooler }
 
 // Y has five spaces for March 6 to 10 and is raised to the minimum, March is closed, and X leaves
 // on April 5.
 fn saved_text() -> Text {
   month = march(1).year_month()
-  var books = Books.start(ten_spaces(), march(1)), cooler = ten_spaces()
+  var books = Books.start(small_cooler(), march(1)), cooler = small_cooler()
   books.correct(
     Correction { month, account: 1, first: march(6), last: march(10), spaces: 5 },
     march(20),

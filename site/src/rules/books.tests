@@ -1,5 +1,5 @@
 import ./cooler { Usd }
-import ./sketch { april, march, ten_spaces }
+import ./sketch { april, march, small_cooler }
 import ./spaces { Lease }
 import ./tenants { Tenant }
 
@@ -18,7 +18,7 @@ fn spaces_of(books: Books, account: Size, days: [Date]) -> List<Int> {
 }
 
 test "a day is recorded as it ended" {
-  var books = Books.start(ten_spaces(), march(1))
+  var books = Books.start(small_cooler(), march(1))
   for at in [7, 8, 9] { rent_to_y(edit books, march(16), at) }
   change(edit books, march(16), cooler => cooler.paint(9, :vacate))
   expect spaces_of(books, 1, [march(1), march(15), march(16), april(30)]) == [3, 3, 5, 5]
@@ -26,7 +26,7 @@ test "a day is recorded as it ended" {
 }
 
 test "on the record's first day, and only then, the shelves count from the 1st" {
-  var books = Books.start(ten_spaces(), march(10))
+  var books = Books.start(small_cooler(), march(10))
   rent_to_y(edit books, march(10), 7)
   rent_to_y(edit books, march(11), 8)
   expect spaces_of(books, 1, [march(1), march(10), march(11)]) == [4, 4, 5]
@@ -35,14 +35,14 @@ test "on the record's first day, and only then, the shelves count from the 1st" 
 }
 
 test "a move or a tray writes nothing down" {
-  var books = Books.start(ten_spaces(), march(1))
+  var books = Books.start(small_cooler(), march(1))
   change(edit books, march(5), cooler => cooler.make_each([:swap(0, 9)]))
   change(edit books, march(6), cooler => cooler.paint(0, :tray))
-  expect books.record == Books.start(ten_spaces(), march(1)).record
+  expect books.record == Books.start(small_cooler(), march(1)).record
 }
 
 test "a removed tenant keeps their days and last name, and whoever gets their id starts afresh" {
-  var books = Books.start(ten_spaces(), march(1))
+  var books = Books.start(small_cooler(), march(1))
   change(edit books, march(5), cooler => cooler.put_tenant(Tenant { id: 0, name: "W", tag: "W" }))
   change(edit books, march(11), cooler => cooler.remove_tenant(0))
   change(edit books, march(11), cooler => cooler.put_tenant(Tenant { id: 0, name: "Z", tag: "Z" }))
@@ -54,7 +54,7 @@ test "a removed tenant keeps their days and last name, and whoever gets their id
 }
 
 test "after the clock goes back, a change counts from the last day that was written" {
-  var books = Books.start(ten_spaces(), march(10))
+  var books = Books.start(small_cooler(), march(10))
   rent_to_y(edit books, march(16), 7)
   rent_to_y(edit books, each(march(2), march(10), march(15)), 8)
   expect spaces_of(books, 1, [march(1), march(15), march(16)]) == [3, 3, 5]
@@ -67,29 +67,29 @@ fn rents_from_march(books: Books) -> List<Usd> {
 }
 
 test "a rent applies from its month on, even over one that was set for a later month" {
-  var books = Books.start(ten_spaces(), march(1))
+  var books = Books.start(small_cooler(), march(1))
   books.set_rent(in_2027(6), 600)
   expect rents_from_march(books) == [3100, 3100, 3100, 600, 600]
   books.set_rent(in_2027(7), 700)
   books.set_rent(in_2027(4), 400)
   expect rents_from_march(books) == [3100, 400, 400, 400, 400]
   books.set_rent(in_2027(4), 3100)
-  expect books == Books.start(ten_spaces(), march(1))
+  expect books == Books.start(small_cooler(), march(1))
 }
 
 test "so does a minimum, and typing the same one again changes nothing" {
-  var books = Books.start(ten_spaces(), march(1))
+  var books = Books.start(small_cooler(), march(1))
   for (month, minimum) in [(7, 70), (5, 50), (6, 60), (2, 20)] {
     books.set_minimum(in_2027(month), Usd.units(100 * minimum))
   }
 
   expect [3, 4, 5, 6, 7].map(month => Usd(books.minimum_of(in_2027(month)))) == [0, 0, 50, 60, 60]
   books.set_minimum(in_2027(5), 0)
-  expect books == Books.start(ten_spaces(), march(1))
+  expect books == Books.start(small_cooler(), march(1))
 }
 
 test "the first month to lose its own sum is found past closed months, and years ahead" {
-  var books = Books.start(ten_spaces(), march(1))
+  var books = Books.start(small_cooler(), march(1))
   for (month, rent) in [(4, 3300), (7, 3200), (9, 3500)] {
     books.set_rent(in_2027(month), Usd.units(100 * rent))
   }

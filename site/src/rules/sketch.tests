@@ -87,22 +87,9 @@ pub fn random_rack(edit rng: Rng, letter: RackLetter) -> Rack {
   Rack { letter, columns: 1 + rng.below(3), shelves }
 }
 
-// The cooler of the billing cases: ten spaces at $3,100, of which X rents the top shelf's first
-// four, and Y the first three of the shelf below.
-pub fn ten_spaces() -> Cooler {
-  cooler = cooler_of([
-    [empty(0), empty(1)],
-    [empty(0), empty(1)],
-    [empty(0), empty(1)],
-    [empty(0), vacant()],
-    [vacant(), vacant()],
-  ])
-  Cooler { ..cooler, rent: 3100 }
-}
-
-// The same tenants and rent in two columns of five. X rents A1-1 to A4-1, and Y rents A5-1, A1-2
-// and A2-2.
-pub fn two_columns() -> Cooler {
+// Two columns of five empty wire spaces, at a rent of $3,100. X rents A1-1 to A4-1, and Y rents
+// A5-1, A1-2 and A2-2.
+pub fn small_cooler() -> Cooler {
   cooler = cooler_of([
     [empty(0), empty(0), empty(0), empty(0), empty(1)],
     [empty(1), empty(1), vacant(), vacant(), vacant()],

@@ -1,6 +1,6 @@
 import json
 import test_tabs { BrowserTab, css, open_tab, role, wait }
-import ../rules/sketch { march, ten_spaces }
+import ../rules/sketch { march, small_cooler }
 import ../steps {
   codes, come_back, first_open_on, go_to, open_with, paint, saved_cooler, saved_record, tile,
   wait_until,
@@ -68,7 +68,7 @@ test "changes that couldn't be saved are kept, and saved with the next one that 
 }
 
 test "a record starts when the example or an old save is first opened, and isn't a step to undo" {
-  old_save = each(none, some(ten_spaces()))
+  old_save = each(none, some(small_cooler()))
   var tab = first_open_on(march(10), old_save)
   expect tab.is_disabled("Undo")
   come_back(edit tab, march(12))
@@ -84,10 +84,10 @@ test "opening the page doesn't save over what can't be read" {
 }
 
 test "Undo takes a change out of the record on a later day, and Redo puts it back on its own day" {
-  var tab = open_with(ten_spaces())
+  var tab = open_with(small_cooler())
   before = saved_record(tab)
   come_back(edit tab, march(16))
-  paint(tab, ["Y"], ["A1-5"])
+  paint(tab, ["Y"], ["A4-2"])
   after = saved_record(tab)
   expect after?.past.end() == march(16)
   wait_until(march(17))
@@ -98,10 +98,10 @@ test "Undo takes a change out of the record on a later day, and Redo puts it bac
 }
 
 test "a change just after midnight belongs to the new day" {
-  open_with(ten_spaces()).close()
+  open_with(small_cooler()).close()
   wait(march(2).start_of_day() - 10s - Clock.now())
   tab = open_tab("/")
   wait(20s)
-  paint(tab, ["Y"], ["A1-5"])
+  paint(tab, ["Y"], ["A4-2"])
   expect saved_record(tab)?.past.end() == march(2)
 }

@@ -2,7 +2,7 @@ import json
 import random
 import test_tabs { BrowserTab, css }
 import ../rules/books { Books }
-import ../rules/sketch { april, march, ten_spaces }
+import ../rules/sketch { april, march, small_cooler }
 import ../steps {
   choose_file, codes, column, come_back, go_to, open_screen, paint, saved_cooler, saved_record,
   tile, wait_until,
@@ -52,7 +52,7 @@ test "a file that isn't a cooler changes nothing, and nor does Cancel" {
 }
 
 test "a copy whose bills don't add up is refused, and such a save is set aside" {
-  var books = Books.start(ten_spaces(), march(1))
+  var books = Books.start(small_cooler(), march(1))
   books.close(march(1).year_month(), april(1))
   altered = json.encode(books.saved()).replace("1240", "1239")
   tab = open_screen("Setup")

@@ -2,7 +2,7 @@
 import test_tabs { BrowserTab, css, open_tab }
 import time { Date }
 import ../rules/audit { copy_before_minimum }
-import ../rules/sketch { march, ten_spaces }
+import ../rules/sketch { march, small_cooler }
 import ../steps {
   add_tenant, charges, choose_file, come_back, correct, go_to, open_screen, open_with, paint,
   remove_tenant, slip, type_minimum,
@@ -14,7 +14,7 @@ const left_alone: List<Text> = ["$1,240.00", "$930.00", "$930.00"]
 const y_at_1000: List<Text> = ["$1,240.00", "Raised $1,000.00", "$860.00"]
 
 fn open_with_minimum(typed: Str) -> BrowserTab {
-  tab = open_with(ten_spaces())
+  tab = open_with(small_cooler())
   type_minimum(tab, typed)
   tab
 }
@@ -71,7 +71,7 @@ test "a few days cost the whole minimum, and no days cost nothing" {
   come_back(edit tab, march(29))
   for name in ["Z", "W"] { add_tenant(tab, name) }
   go_to(tab, "Shelves")
-  paint(tab, ["Z"], ["A1-5"])
+  paint(tab, ["Z"], ["A4-2"])
   expect charges(tab) == ["$1,240.00", "$930.00", "Raised $150.00", "$0.00", "$780.00"]
   expect tab.texts(css(".slip h4")) == ["X", "Y", "Z"]
   tab.click("Next month")
@@ -98,7 +98,7 @@ fn charges_in(tab: BrowserTab, month: Str, turns: [Str] = []) -> List<Text> {
 test "a minimum applies from the month shown, and a closed month keeps its own" {
   set_time_limit(120s)
   (back, on) = ("Previous month", "Next month")
-  var tab = open_with(ten_spaces())
+  var tab = open_with(small_cooler())
   come_back(edit tab, Date { year: 2027, month: 6, day: 2 })
   expect charges_in(tab, "April", turns: [back, back]) == left_alone
   type_minimum(tab, "1000")
@@ -177,8 +177,8 @@ test "where the vacant share can't cover the minimum, Charges says how far it go
 }
 
 test "in a full cooler the minimum adds nothing, and Charges says why" {
-  tab = open_with(ten_spaces())
-  paint(tab, ["X"], ["A1-5", "A2-4", "A2-5"])
+  tab = open_with(small_cooler())
+  paint(tab, ["X"], ["A3-2", "A4-2", "A5-2"])
   type_minimum(tab, "1000")
   expect charges(tab) == ["$2,170.00", "$930.00", "$0.00"]
   expect tab.has_text(css(".alert"), "this month no charge is raised above $930.00.")
@@ -186,7 +186,7 @@ test "in a full cooler the minimum adds nothing, and Charges says why" {
 }
 
 test "a minimum can be typed and read on a phone, and is printed without its field" {
-  tab = open_with(ten_spaces())
+  tab = open_with(small_cooler())
   tab.resize(360, 740)
   type_minimum(tab, "1000")
   expect charges(tab) == y_at_1000 and not tab.overflows_horizontally(css("html"))

@@ -2,7 +2,7 @@ import clock { FakeClock }
 import test_tabs { BrowserTab, css, open_blank_tab, wait }
 import time
 import ../rules/cooler { Usd }
-import ../rules/sketch { april, ten_spaces, two_columns }
+import ../rules/sketch { april, small_cooler }
 import ../steps {
   charges, column, come_back, go_to, open_screen, open_with, paint, saved_cooler, saved_record,
   slip, type_minimum, type_rent,
@@ -141,7 +141,7 @@ test "once a month has begun in the kitchen, an open page bills for it" {
 }
 
 test "a new rent leaves an earlier month as it was, and that month is no estimate" {
-  var tab = open_with(ten_spaces())
+  var tab = open_with(small_cooler())
   come_back(edit tab, april(2))
   go_to(tab, "Charges")
   expect tab.texts(css(".months > *")) == ["Finished, but still open:", "March 2027"]
@@ -162,7 +162,7 @@ test "a new rent leaves an earlier month as it was, and that month is no estimat
 }
 
 test "a rent that's still being typed goes to its own month when another is chosen" {
-  tab = open_with(ten_spaces())
+  tab = open_with(small_cooler())
   go_to(tab, "Charges")
   tab.type("Monthly rent ($)", "1000")
   for button in ["Next month", "Previous month"] { tab.click(button) }
@@ -170,7 +170,7 @@ test "a rent that's still being typed goes to its own month when another is chos
 }
 
 test "a rent that's entered just after midnight is for the month that was shown" {
-  open_with(ten_spaces()).close()
+  open_with(small_cooler()).close()
   wait(april(1).start_of_day() - 10s - Clock.now())
   tab = open_screen("Charges")
   wait(20s)
@@ -194,7 +194,7 @@ fn expect_x_pays(tab: BrowserTab, for_march: Text, for_april: Text) {
 }
 
 test "typing the rent that a month has already leaves a later rise, and no step to undo" {
-  tab = open_with(two_columns())
+  tab = open_with(small_cooler())
   in_april(tab, () => type_rent(tab, "3300"))
   type_rent(tab, each("3100", "$3,100"))
   expect_x_pays(tab, "$1,240.00", "$1,320.00")
@@ -204,14 +204,14 @@ test "typing the rent that a month has already leaves a later rise, and no step 
 }
 
 test "emptying a minimum of $0 leaves a later one" {
-  tab = open_with(two_columns())
+  tab = open_with(small_cooler())
   in_april(tab, () => type_minimum(tab, "150"))
   type_minimum(tab, "")
   in_april(tab, () => { expect tab.value("Minimum charge ($)") == "150.00" })
 }
 
 test "a rent that replaces a later rise says so, and Undo brings the rise back" {
-  tab = open_with(two_columns())
+  tab = open_with(small_cooler())
   in_april(tab, () => type_rent(tab, "3300"))
   type_rent(tab, "3200")
   expect tab.is_visible(
@@ -223,7 +223,7 @@ test "a rent that replaces a later rise says so, and Undo brings the rise back" 
 }
 
 test "there's a message only if a later month had neither the old sum nor the new" {
-  tab = open_with(two_columns())
+  tab = open_with(small_cooler())
   type_rent(tab, "3200")
   in_april(tab, () => type_minimum(tab, "150"))
   type_minimum(tab, "150")
@@ -236,7 +236,7 @@ test "there's a message only if a later month had neither the old sum nor the ne
 }
 
 test "the keys for Undo and Redo work in a sum that has just been entered" {
-  tab = open_with(two_columns())
+  tab = open_with(small_cooler())
   for typed in ["150", ""] { type_minimum(tab, typed) }
   tab.press("ctrl+z")
   expect saved_record(tab)?.minimum == 150 and tab.value("Minimum charge ($)") == "150.00"
@@ -245,7 +245,7 @@ test "the keys for Undo and Redo work in a sum that has just been entered" {
 }
 
 test "Ctrl+Z takes back a half-typed rent, and not the change before it" {
-  tab = open_with(two_columns())
+  tab = open_with(small_cooler())
   paint(tab, ["Y"], ["A3-2"])
   painted = saved_cooler(tab)
   go_to(tab, "Charges")
@@ -253,11 +253,11 @@ test "Ctrl+Z takes back a half-typed rent, and not the change before it" {
   tab.press("ctrl+z")
   expect saved_cooler(tab) == painted and tab.value("Monthly rent ($)") == "3100.00"
   tab.press("tab")
-  expect saved_cooler(tab) == painted and painted != two_columns()
+  expect saved_cooler(tab) == painted and painted != small_cooler()
 }
 
 test "Ctrl+Z in a dialog leaves the rent's field behind it alone" {
-  var tab = open_with(two_columns())
+  var tab = open_with(small_cooler())
   come_back(edit tab, april(2))
   type_rent(tab, "3200")
   tab.click("Correct days")

@@ -1,5 +1,5 @@
 import test_tabs { BrowserTab, css, role }
-import ../rules/sketch { april, march, ten_spaces }
+import ../rules/sketch { april, march, small_cooler }
 import ../steps {
   add_tenant, charges, come_back, correct, first_open_on, go_to, open_with, paint, remove_tenant,
   saved_cooler, saved_record, slip,
@@ -8,7 +8,7 @@ import ../steps {
 with test_tabs
 
 fn open_on(day: Date) -> BrowserTab {
-  var tab = open_with(ten_spaces())
+  var tab = open_with(small_cooler())
   come_back(edit tab, day)
   tab
 }
@@ -17,7 +17,8 @@ test "a correction changes its days and not the shelves, and one that overbooks 
   set_time_limit(120s)
   tab = open_on(march(20))
   correct(tab, "Y", march(6), march(10), "5")
-  expect charges(tab) == ["$1,240.00", "$1,030.00", "$830.00"] and saved_cooler(tab) == ten_spaces()
+  expect charges(tab) == ["$1,240.00", "$1,030.00", "$830.00"]
+    and saved_cooler(tab) == small_cooler()
   expect slip(tab, 2)[5..8]
     == ["March 1 to 5: 3 spaces", "March 6 to 10: 5 spaces", "March 11 to 31: 3 spaces"]
   corrected = saved_record(tab)
@@ -72,10 +73,10 @@ test "a tenant who was added late can be given the days before that" {
 
 test "after a correction on the record's first day, the shelves count from that day" {
   set_time_limit(120s)
-  tab = first_open_on(march(10), ten_spaces())
+  tab = first_open_on(march(10), small_cooler())
   correct(tab, "Y", march(1), march(2), "0")
   go_to(tab, "Shelves")
-  paint(tab, ["Y"], ["A1-5"])
+  paint(tab, ["Y"], ["A4-2"])
   go_to(tab, "Charges")
   expect slip(tab, 2)[5..7] == ["March 3 to 9: 3 spaces", "March 10 to 31: 4 spaces"]
 }

@@ -1,7 +1,7 @@
 import test_tabs { BrowserTab, css }
 import ../rules/cooler { Cooler }
 import ../rules/food { StackingOrder }
-import ../rules/sketch { cooler_of, empty, stocked, two_columns, vacant }
+import ../rules/sketch { cooler_of, empty, small_cooler, stocked, vacant }
 import ../steps { go_to, open_screen, open_with, paint, tile }
 
 with test_tabs
@@ -169,7 +169,7 @@ fn warned(tab: BrowserTab) -> List<Text> {
 }
 
 test "two empty rented spaces are warned of each other, unless a bin or a tray comes between" {
-  tab = open_with(two_columns())
+  tab = open_with(small_cooler())
   go_to(tab, "Labels")
   expect tab.texts(css(".reserved")) == List.filled(7, "Reserved Safe for any food. {warning}")
   expect warned(tab).size == 7

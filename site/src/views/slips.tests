@@ -5,7 +5,7 @@ import time
 import ../rules/books { Books }
 import ../rules/cooler { Cooler }
 import ../rules/example { example_cooler }
-import ../rules/sketch { march, ten_spaces }
+import ../rules/sketch { march, small_cooler }
 import ../rules/spaces { Lease }
 import ../rules/tenants { Tenant }
 import ../steps {
@@ -42,12 +42,12 @@ test "moves on a later day change no amount, and split no run of days" {
 }
 
 test "spaces are billed from the day that they're painted, until that's undone" {
-  var tab = open_with(ten_spaces())
+  var tab = open_with(small_cooler())
   expect charges(tab) == ["$1,240.00", "$930.00", "$930.00"]
   come_back(edit tab, march(16))
-  paint(tab, ["Y"], ["A1-5", "A2-5"])
-  paint(tab, ["X"], ["A2-4"])
-  paint(tab, ["Vacate"], ["A2-4"])
+  paint(tab, ["Y"], ["A4-2", "A5-2"])
+  paint(tab, ["X"], ["A3-2"])
+  paint(tab, ["Vacate"], ["A3-2"])
   expect charges(tab) == ["$1,240.00", "$1,250.00", "$610.00"]
   expect column(tab, 2) == ["124", "125", "61"]
   expect slip(tab, 2) == [
@@ -59,11 +59,11 @@ test "spaces are billed from the day that they're painted, until that's undone" 
     "March 1 to 15: 3 spaces",
     "March 16 to 31: 5 spaces",
     "Rented now",
-    "A1-5",
-    "A2-1",
+    "A1-2",
     "A2-2",
-    "A2-3",
-    "A2-5",
+    "A4-2",
+    "A5-1",
+    "A5-2",
   ]
   tab.click("Next month")
   expect charges(tab) == ["$1,240.00", "$1,550.00", "$310.00"]
@@ -75,25 +75,25 @@ test "spaces are billed from the day that they're painted, until that's undone" 
 
 test "a removed tenant owes for their days, and a newcomer doesn't inherit them" {
   newcomer = each("Z", "X")
-  var tab = open_with(ten_spaces())
+  var tab = open_with(small_cooler())
   come_back(edit tab, march(11))
   remove_tenant(tab, "X")
   come_back(edit tab, march(21))
   add_tenant(tab, newcomer)
   go_to(tab, "Shelves")
-  paint(tab, [newcomer], ["A1-1", "A1-2"])
+  paint(tab, [newcomer], ["A1-1", "A2-1"])
   expect charges(tab) == ["$400.00", "$930.00", "$220.00", "$1,550.00"]
   expect column(tab, 1) == ["X Removed", "Y", newcomer, "Vacant spaces"]
   expect tab.texts(css(".slip h4")) == ["X", "Y", newcomer]
   expect slip(tab, 1)[5..] == ["March 1 to 10: 4 spaces"]
-  expect slip(tab, 3)[5..] == ["March 21 to 31: 2 spaces", "Rented now", "A1-1", "A1-2"]
+  expect slip(tab, 3)[5..] == ["March 21 to 31: 2 spaces", "Rented now", "A1-1", "A2-1"]
   tab.click("Next month")
   expect charges(tab) == ["$930.00", "$620.00", "$1,550.00"]
   expect column(tab, 1) == ["Y", newcomer, "Vacant spaces"]
 }
 
 test "a new rack counts from the day that it's added" {
-  var tab = open_with(ten_spaces())
+  var tab = open_with(small_cooler())
   type_rent(tab, "1000")
   come_back(edit tab, march(22))
   go_to(tab, "Setup")
@@ -109,13 +109,13 @@ test "a day ends at midnight in the kitchen, and a leap day counts" {
     first = open_blank_tab()
     first.set_time_zone("America/Los_Angeles")
     first.visit("/")
-    first.store(:unsent, "cooler", json.encode(Cooler { ..ten_spaces(), rent: 2900 }))
+    first.store(:unsent, "cooler", json.encode(Cooler { ..small_cooler(), rent: 2900 }))
     first.close()
     wait(24h * 28)
     tab = open_blank_tab()
     tab.set_time_zone("America/Los_Angeles")
     tab.visit("/")
-    paint(tab, ["Y"], ["A1-5"])
+    paint(tab, ["Y"], ["A4-2"])
     expect charges(tab) == ["$1,160.00", "$880.00", "$860.00"]
     expect slip(tab, 2)[4..7] == [
       "88 of 290 space-days, on a rent of $2,900.00",
@@ -126,7 +126,7 @@ test "a day ends at midnight in the kitchen, and a leap day counts" {
 }
 
 test "a month with a new tenant each day has a row and a slip for all of them" {
-  var books = Books.start(ten_spaces(), march(1))
+  var books = Books.start(small_cooler(), march(1))
   for day in 2..=31 {
     var cooler = copy books.cooler
     cooler.remove_tenant(0)

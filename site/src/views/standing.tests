@@ -2,7 +2,7 @@ import json
 import test_tabs { BrowserTab, css, open_tab }
 import time { Date }
 import ../rules/books { Books }
-import ../rules/sketch { april, march, ten_spaces }
+import ../rules/sketch { april, march, small_cooler }
 import ../steps {
   charges, choose_file, column, come_back, correct, go_to, open_with, paint, remove_tenant, slip,
   type_rent,
@@ -13,7 +13,7 @@ with test_tabs
 const march_charges: List<Text> = ["$1,240.00", "$930.00", "$930.00"]
 
 fn charges_on(day: Date) -> BrowserTab {
-  var tab = open_with(ten_spaces())
+  var tab = open_with(small_cooler())
   come_back(edit tab, day)
   go_to(tab, "Charges")
   tab
@@ -125,11 +125,11 @@ test "an estimate and a closed month say so on paper, without the controls" {
 }
 
 test "when the clock is behind the record, Charges says so, and a closed month stays as it is" {
-  var books = Books.start(ten_spaces(), march(1))
+  var books = Books.start(small_cooler(), march(1))
   books.close(march(1).year_month(), april(11))
   var tab = open_tab("/")
   tab.store(:unsent, "cooler", json.encode(books.saved()))
-  paint(tab, ["Y"], ["A1-5"])
+  paint(tab, ["Y"], ["A4-2"])
   go_to(tab, "Charges")
   expect tab.has_text(
     css(".alert"),
@@ -150,7 +150,7 @@ test "when the clock is behind the record, Charges says so, and a closed month s
 }
 
 test "an earlier copy puts right a record whose date is ahead, and so does Undo" {
-  earlier = Books.start(ten_spaces(), march(1))
+  earlier = Books.start(small_cooler(), march(1))
   var ahead = copy earlier
   ahead.close(march(1).year_month(), april(11))
   tab = open_tab("/")
