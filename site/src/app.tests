@@ -9,7 +9,7 @@ import ./rules/food { Food }
 import ./rules/racks { Rack, max_columns }
 import ./rules/spaces { Bin, BinSize, Lease, RackLetter }
 import ./rules/tenants { Tenant }
-import ./steps { charges, go_to, open_screen, open_with, paint, saved_cooler, tile }
+import ./steps { charges, go_to, open_screen, open_with, paint, saved_cooler, tile, totals }
 
 with test_tabs
 
@@ -78,8 +78,7 @@ test "five years of weekly changes are read back, painted on and billed, on a ph
   paint(tab, ["T260"], ["A1-1"])
   expect charges(tab) != before
   tab.click("Previous month")
-  expect tab.texts(css(".stats dd"))[2] == "$2,400.00"
-    and not tab.overflows_horizontally(css("html"))
+  expect totals(tab)[2] == "$2,400.00" and not tab.overflows_horizontally(css("html"))
   expect tab.bounding_box(css(".stats")).y < 740.0
   expect tab.has_text(css(".minimum"), "can't cover the minimum charge of $1,000,000.00")
 }

@@ -2,8 +2,12 @@
 import json
 import test_tabs { BrowserTab, css, open_tab, wait }
 import time { Date }
-import ./rules/books { Record, Saved }
+import ./rules/books { Record, Saved, SumKind }
 import ./rules/cooler { Cooler }
+import ./rules/sketch { small_cooler }
+
+// For X, Y and the vacant share, in a month when nothing changed.
+pub const small_cooler_charges: List<Text> = ["$1,240.00", "$930.00", "$930.00"]
 
 // The target for a space's tile, by its code, or for something in it.
 pub fn tile(code: Str, part: Str = "") -> Text { css("#space-{code} {part}") }
@@ -66,6 +70,14 @@ pub fn come_back(edit tab: BrowserTab, day: Date) {
   tab = open_tab("/")
 }
 
+// The small cooler, which was set up on March 1, on that screen on a later day.
+pub fn small_cooler_on(day: Date, screen: Str) -> BrowserTab {
+  var tab = open_with(small_cooler())
+  come_back(edit tab, day)
+  go_to(tab, screen)
+  tab
+}
+
 pub fn add_tenant(tab: BrowserTab, name: Str) {
   go_to(tab, "Tenants")
   tab.click("Add a tenant")
@@ -78,17 +90,20 @@ pub fn remove_tenant(tab: BrowserTab, name: Str) {
   for button in ["Edit {name}", "Remove"] { tab.click(button) }
 }
 
-pub fn type_rent(tab: BrowserTab, typed: Str) {
+table field_for(kind: SumKind) -> Str {
+  :rent    => "Monthly rent ($)"
+  :minimum => "Minimum charge ($)"
+}
+
+// Enters a sum for the month that Charges shows.
+pub fn type_sum(tab: BrowserTab, kind: SumKind, typed: Str) {
   go_to(tab, "Charges")
-  tab.type("Monthly rent ($)", typed)
+  tab.type(field_for(kind), typed)
   tab.press("enter")
 }
 
-pub fn type_minimum(tab: BrowserTab, typed: Str) {
-  go_to(tab, "Charges")
-  tab.type("Minimum charge ($)", typed)
-  tab.press("enter")
-}
+// What the tenants pay, what the kitchen pays, and the rent.
+pub fn totals(tab: BrowserTab) -> List<Text> { tab.texts(css(".stats dd")) }
 
 // The charges for the month that Charges shows, with the vacant share last.
 pub fn charges(tab: BrowserTab) -> List<Text> {
@@ -124,4 +139,11 @@ pub fn first_open_on(day: Date, old_save: Cooler?) -> BrowserTab {
 pub fn choose_file(tab: BrowserTab, contents: [u8]) {
   tab.add_file("old.json", "application/json", contents)
   tab.type(css("input[type=file]"), "old.json")
+}
+
+// Replaces the cooler with the one in this copy.
+pub fn open_copy(tab: BrowserTab, contents: [u8]) {
+  go_to(tab, "Setup")
+  choose_file(tab, contents)
+  tab.click("Replace")
 }

@@ -5,7 +5,7 @@ import ../rules/books { Books }
 import ../rules/sketch { april, march, small_cooler }
 import ../steps {
   choose_file, codes, column, come_back, go_to, open_screen, paint, saved_cooler, saved_record,
-  tile, wait_until,
+  tile, totals, type_sum, wait_until,
 }
 
 with test_tabs
@@ -127,11 +127,9 @@ test "every screen makes sense with no tenants" {
   expect tab.has_text(css("main"), "Add the first tenant.")
   go_to(tab, "Labels")
   expect tab.is_disabled("Print 0 labels")
-  go_to(tab, "Charges")
-  tab.type("Monthly rent ($)", "1,250.50")
-  tab.press("enter")
+  type_sum(tab, :rent, "1,250.50")
   expect column(tab, 1) == ["Vacant spaces"]
-  expect tab.texts(css(".stats dd")) == ["$0.00", "$1,250.50", "$1,250.50"]
+  expect totals(tab) == ["$0.00", "$1,250.50", "$1,250.50"]
 }
 
 fn open_with_unreadable(saved: Str) -> BrowserTab {

@@ -4,18 +4,17 @@ import time { Date }
 import ../rules/audit { copy_before_minimum }
 import ../rules/sketch { march, small_cooler }
 import ../steps {
-  add_tenant, charges, choose_file, come_back, correct, go_to, open_screen, open_with, paint,
-  remove_tenant, slip, type_minimum,
+  add_tenant, charges, come_back, correct, go_to, open_copy, open_screen, open_with, paint,
+  remove_tenant, slip, small_cooler_charges, small_cooler_on, totals, type_sum,
 }
 
 with test_tabs
 
-const left_alone: List<Text> = ["$1,240.00", "$930.00", "$930.00"]
 const y_at_1000: List<Text> = ["$1,240.00", "Raised $1,000.00", "$860.00"]
 
 fn open_with_minimum(typed: Str) -> BrowserTab {
   tab = open_with(small_cooler())
-  type_minimum(tab, typed)
+  type_sum(tab, :minimum, typed)
   tab
 }
 
@@ -24,7 +23,7 @@ fn minimum_shown(tab: BrowserTab) -> Text { tab.value("Minimum charge ($)") }
 test "a minimum raises four of the example's tenants, and the moves change no amount" {
   tab = open_screen("Charges")
   expect minimum_shown(tab) == "0.00"
-  type_minimum(tab, "250")
+  type_sum(tab, :minimum, "250")
   raised = "Raised $250.00"
   expected: List<Text> = [
     "$276.92",
@@ -38,7 +37,7 @@ test "a minimum raises four of the example's tenants, and the moves change no am
     "$246.16",
   ]
   expect charges(tab) == expected
-  expect tab.texts(css(".stats dd")) == ["$2,153.84", "$246.16", "$2,400.00"]
+  expect totals(tab) == ["$2,153.84", "$246.16", "$2,400.00"]
   go_to(tab, "Shelves")
   tab.click("Make all 4")
   expect charges(tab) == expected
@@ -59,8 +58,8 @@ test "only a raised charge is marked, and explained on its slip, and a minimum c
     "March 1 to 31: 4 spaces",
     "Rented now",
   ]
-  type_minimum(tab, "930")
-  expect charges(tab) == left_alone and tab.count(css(".slip"), showing: "minimum") == 0
+  type_sum(tab, :minimum, "930")
+  expect charges(tab) == small_cooler_charges and tab.count(css(".slip"), showing: "minimum") == 0
   expect tab.count(css(".minimum")) == 0
   tab.click("Undo")
   expect charges(tab) == y_at_1000 and minimum_shown(tab) == "1000.00"
@@ -98,38 +97,37 @@ fn charges_in(tab: BrowserTab, month: Str, turns: [Str] = []) -> List<Text> {
 test "a minimum applies from the month shown, and a closed month keeps its own" {
   set_time_limit(120s)
   (back, on) = ("Previous month", "Next month")
-  var tab = open_with(small_cooler())
-  come_back(edit tab, Date { year: 2027, month: 6, day: 2 })
-  expect charges_in(tab, "April", turns: [back, back]) == left_alone
-  type_minimum(tab, "1000")
-  expect charges_in(tab, "March", turns: [back]) == left_alone and minimum_shown(tab) == "0.00"
+  tab = small_cooler_on(Date { year: 2027, month: 6, day: 2 }, "Charges")
+  expect charges_in(tab, "April", turns: [back, back]) == small_cooler_charges
+  type_sum(tab, :minimum, "1000")
+  expect charges_in(tab, "March", turns: [back]) == small_cooler_charges
+    and minimum_shown(tab) == "0.00"
   for month in ["April", "May", "June"] { expect charges_in(tab, month, turns: [on]) == y_at_1000 }
 
   for button in [back, "Close the month"] { tab.click(button) }
   expect tab.is_disabled("Minimum charge ($)")
   tab.click(back)
-  type_minimum(tab, "")
-  expect charges_in(tab, "April") == left_alone and minimum_shown(tab) == "0.00"
+  type_sum(tab, :minimum, "")
+  expect charges_in(tab, "April") == small_cooler_charges and minimum_shown(tab) == "0.00"
   expect charges_in(tab, "May", turns: [on]) == y_at_1000
-  expect charges_in(tab, "June", turns: [on]) == left_alone
+  expect charges_in(tab, "June", turns: [on]) == small_cooler_charges
   tab.reload()
   expect charges_in(tab, "May", turns: [back]) == y_at_1000
 
   go_to(tab, "Setup")
   tab.click("Download a copy")
   elsewhere = open_tab("/", browser: "phone")
-  go_to(elsewhere, "Setup")
-  choose_file(elsewhere, tab.downloads()[0].body)
-  elsewhere.click("Replace")
+  open_copy(elsewhere, tab.downloads()[0].body)
   expect charges_in(elsewhere, "May", turns: [back]) == y_at_1000
 
   expect charges_in(tab, "May", turns: ["Reopen the month", "Reopen"]) == y_at_1000
-  expect minimum_shown(tab) == "1000.00" and charges_in(tab, "June", turns: [on]) == left_alone
+  expect minimum_shown(tab) == "1000.00"
+    and charges_in(tab, "June", turns: [on]) == small_cooler_charges
 }
 
 test "a minimum that isn't a sum is refused, and leaves the one that was there" {
   tab = open_with_minimum("150")
-  type_minimum(tab, each("-5", "2,50", "lots", "$1,000,000.01"))
+  type_sum(tab, :minimum, each("-5", "2,50", "lots", "$1,000,000.01"))
   expect minimum_shown(tab) == "150.00"
   expect tab.is_visible("Enter the minimum charge as a sum from $0 to $1,000,000, such as $150.00.")
   tab.click("Undo")
@@ -145,9 +143,7 @@ test "emptying a minimum of $0 leaves nothing to undo, and a month before the re
 
 test "a copy from before there was a minimum opens with one of $0, and the same bills" {
   tab = open_with_minimum("2000")
-  go_to(tab, "Setup")
-  choose_file(tab, copy_before_minimum)
-  tab.click("Replace")
+  open_copy(tab, copy_before_minimum)
   expect charges_in(tab, "April") == ["$165.33", "$930.00", "$2,004.67"]
   expect minimum_shown(tab) == "0.00"
   expect charges_in(tab, "March", turns: ["Previous month"])
@@ -158,7 +154,7 @@ test "a copy from before there was a minimum opens with one of $0, and the same 
 test "a minimum that's typed in two tabs ends up the same in both" {
   tab = open_with_minimum("150")
   other = open_tab("/")
-  type_minimum(other, "1000")
+  type_sum(other, :minimum, "1000")
   expect charges(tab) == y_at_1000 and minimum_shown(tab) == "1000.00" and tab.is_disabled("Undo")
 }
 
@@ -166,9 +162,9 @@ test "where the vacant share can't cover the minimum, Charges says how far it go
   tab = open_with_minimum("1550")
   expect charges(tab) == ["Raised $1,550.00", "Raised $1,550.00", "$0.00"]
   expect tab.count(css(".alert")) == 0
-  type_minimum(tab, "2000")
+  type_sum(tab, :minimum, "2000")
   expect charges(tab) == ["Raised $1,550.00", "Raised $1,550.00", "$0.00"]
-  expect tab.texts(css(".stats dd")) == ["$3,100.00", "$0.00", "$3,100.00"]
+  expect totals(tab) == ["$3,100.00", "$0.00", "$3,100.00"]
   expect tab.texts(css(".alert")) == [
     "The vacant share can't cover the minimum charge of $2,000.00, and the tenants never pay more than the rent between them. So this month no charge is raised above $1,550.00.",
   ]
@@ -179,7 +175,7 @@ test "where the vacant share can't cover the minimum, Charges says how far it go
 test "in a full cooler the minimum adds nothing, and Charges says why" {
   tab = open_with(small_cooler())
   paint(tab, ["X"], ["A3-2", "A4-2", "A5-2"])
-  type_minimum(tab, "1000")
+  type_sum(tab, :minimum, "1000")
   expect charges(tab) == ["$2,170.00", "$930.00", "$0.00"]
   expect tab.has_text(css(".alert"), "this month no charge is raised above $930.00.")
   expect tab.count(css(".slip"), showing: "minimum") == 0
@@ -188,7 +184,7 @@ test "in a full cooler the minimum adds nothing, and Charges says why" {
 test "a minimum can be typed and read on a phone, and is printed without its field" {
   tab = open_with(small_cooler())
   tab.resize(360, 740)
-  type_minimum(tab, "1000")
+  type_sum(tab, :minimum, "1000")
   expect charges(tab) == y_at_1000 and not tab.overflows_horizontally(css("html"))
   (rent, minimum) = (tab.bounding_box("Monthly rent ($)"), tab.bounding_box("Minimum charge ($)"))
   expect minimum.y == rent.y and minimum.x > rent.x

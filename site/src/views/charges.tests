@@ -4,8 +4,8 @@ import time
 import ../rules/cooler { Usd }
 import ../rules/sketch { april, small_cooler }
 import ../steps {
-  charges, column, come_back, go_to, open_screen, open_with, paint, saved_cooler, saved_record,
-  slip, type_minimum, type_rent,
+  charges, column, go_to, open_screen, open_with, paint, saved_cooler, saved_record, slip,
+  small_cooler_charges, small_cooler_on, totals, type_sum,
 }
 
 with test_tabs
@@ -23,7 +23,7 @@ test "the charges and the vacant share add up to the rent" {
   expect column(tab, 2) == ["186", "186", "186", "155", "155", "217", "124", "155", "248"]
   expect column(tab, 3)[5..] == ["13.5%", "7.7%", "9.6%", "15.4%"]
   expect column(tab, 4) == example_charges
-  expect tab.texts(css(".stats dd")) == ["$2,030.77", "$369.23", "$2,400.00"]
+  expect totals(tab) == ["$2,030.77", "$369.23", "$2,400.00"]
 }
 
 test "the bar is drawn to scale" {
@@ -47,7 +47,7 @@ test "a new rent is divided, and one that isn't a sum of money is refused" {
   for typed in ["520", "-5", "lots", "", "1.005", "2000000"] {
     tab.type("Monthly rent ($)", typed)
     tab.press("tab")
-    expect tab.texts(css(".stats dd")) == ["$440.00", "$80.00", "$520.00"]
+    expect totals(tab) == ["$440.00", "$80.00", "$520.00"]
   }
 }
 
@@ -56,7 +56,8 @@ test "a rent can be typed as the page writes it" {
   for (typed, rent) in [
     ("$2,500", "$2,500.00"), (" 1,234.50 ", "$1,234.50"), ("$1,000,000.00", "$1,000,000.00"),
   ] {
-    expect enter_rent(tab, typed) == rent
+    type_sum(tab, :rent, typed)
+    expect totals(tab)[2] == rent
   }
 
   expect tab.count(css(".toast")) == 0
@@ -66,25 +67,21 @@ test "whatever the page writes for a rent, of any length, can be typed back in" 
   tab = open_screen("Charges")
   for dropped in 0..=8 {
     rent = Usd.units(90_807_065 / 10.pow(dropped))
-    written = enter_rent(tab, "{rent}")
-    expect enter_rent(tab, "1") == "$1.00"
-    expect enter_rent(tab, written) == written and saved_cooler(tab)?.rent == rent
+    type_sum(tab, :rent, "{rent}")
+    written = totals(tab)[2]
+    type_sum(tab, :rent, "1")
+    expect totals(tab)[2] == "$1.00"
+    type_sum(tab, :rent, written)
+    expect totals(tab)[2] == written and saved_cooler(tab)?.rent == rent
   }
 }
 
 test "a rent that's refused changes nothing, and gets an example of a sum" {
   tab = open_screen("Charges")
-  expect enter_rent(tab, each("2,50", "25,00.00", "2.500,00", "$1,000,000.01", "lots"))
-    == "$2,400.00"
+  type_sum(tab, :rent, each("2,50", "25,00.00", "2.500,00", "$1,000,000.01", "lots"))
+  expect totals(tab)[2] == "$2,400.00"
   expect tab.value("Monthly rent ($)") == "2400.00" and tab.is_disabled("Undo")
   expect tab.is_visible("Enter the rent as a sum from $0 to $1,000,000, such as $2,500.00.")
-}
-
-// Returns the rent that the page then shows.
-fn enter_rent(tab: BrowserTab, typed: Str) -> Text {
-  tab.type("Monthly rent ($)", typed)
-  tab.press("enter")
-  tab.texts(css(".stats dd"))[2]
 }
 
 test "a slip has the month, the charge and the spaces, and is printed without the controls" {
@@ -141,16 +138,14 @@ test "once a month has begun in the kitchen, an open page bills for it" {
 }
 
 test "a new rent leaves an earlier month as it was, and that month is no estimate" {
-  var tab = open_with(small_cooler())
-  come_back(edit tab, april(2))
-  go_to(tab, "Charges")
+  tab = small_cooler_on(april(2), "Charges")
   expect tab.texts(css(".months > *")) == ["Finished, but still open:", "March 2027"]
-  type_rent(tab, "3300")
+  type_sum(tab, :rent, "3300")
   expect charges(tab) == ["$1,320.00", "$990.00", "$990.00"]
   tab.click("Next month")
   expect charges(tab) == ["$1,320.00", "$990.00", "$990.00"] and tab.is_visible("Estimate")
   for _ in 0..2 { tab.click("Previous month") }
-  expect charges(tab) == ["$1,240.00", "$930.00", "$930.00"] and not tab.is_visible("Estimate")
+  expect charges(tab) == small_cooler_charges and not tab.is_visible("Estimate")
   expect tab.value("Monthly rent ($)") == "3100.00"
   expect slip(tab, 1) == [
     "X",
@@ -175,7 +170,7 @@ test "a rent that's entered just after midnight is for the month that was shown"
   tab = open_screen("Charges")
   wait(20s)
   expect tab.texts(css("h2")) == ["Charges for March 2027"]
-  type_rent(tab, "1000")
+  type_sum(tab, :rent, "1000")
   tab.click("March 2027")
   expect charges(tab) == ["$400.00", "$300.00", "$300.00"]
 }
@@ -195,8 +190,8 @@ fn expect_x_pays(tab: BrowserTab, for_march: Text, for_april: Text) {
 
 test "typing the rent that a month has already leaves a later rise, and no step to undo" {
   tab = open_with(small_cooler())
-  in_april(tab, () => type_rent(tab, "3300"))
-  type_rent(tab, each("3100", "$3,100"))
+  in_april(tab, () => type_sum(tab, :rent, "3300"))
+  type_sum(tab, :rent, each("3100", "$3,100"))
   expect_x_pays(tab, "$1,240.00", "$1,320.00")
   expect tab.count(css(".toast")) == 0 and tab.value("Monthly rent ($)") == "3100.00"
   tab.click("Undo")
@@ -205,15 +200,15 @@ test "typing the rent that a month has already leaves a later rise, and no step 
 
 test "emptying a minimum of $0 leaves a later one" {
   tab = open_with(small_cooler())
-  in_april(tab, () => type_minimum(tab, "150"))
-  type_minimum(tab, "")
+  in_april(tab, () => type_sum(tab, :minimum, "150"))
+  type_sum(tab, :minimum, "")
   in_april(tab, () => { expect tab.value("Minimum charge ($)") == "150.00" })
 }
 
 test "a rent that replaces a later rise says so, and Undo brings the rise back" {
   tab = open_with(small_cooler())
-  in_april(tab, () => type_rent(tab, "3300"))
-  type_rent(tab, "3200")
+  in_april(tab, () => type_sum(tab, :rent, "3300"))
+  type_sum(tab, :rent, "3200")
   expect tab.is_visible(
     "That also replaced the rent of $3,300.00 for April 2027. Undo brings it back."
   )
@@ -224,12 +219,12 @@ test "a rent that replaces a later rise says so, and Undo brings the rise back" 
 
 test "there's a message only if a later month had neither the old sum nor the new" {
   tab = open_with(small_cooler())
-  type_rent(tab, "3200")
-  in_april(tab, () => type_minimum(tab, "150"))
-  type_minimum(tab, "150")
+  type_sum(tab, :rent, "3200")
+  in_april(tab, () => type_sum(tab, :minimum, "150"))
+  type_sum(tab, :minimum, "150")
   expect tab.count(css(".toast")) == 0
   tab.click("Undo")
-  type_minimum(tab, "100")
+  type_sum(tab, :minimum, "100")
   expect tab.is_visible(
     "That also replaced the minimum charge of $150.00 for April 2027. Undo brings it back."
   )
@@ -237,7 +232,7 @@ test "there's a message only if a later month had neither the old sum nor the ne
 
 test "the keys for Undo and Redo work in a sum that has just been entered" {
   tab = open_with(small_cooler())
-  for typed in ["150", ""] { type_minimum(tab, typed) }
+  for typed in ["150", ""] { type_sum(tab, :minimum, typed) }
   tab.press("ctrl+z")
   expect saved_record(tab)?.minimum == 150 and tab.value("Minimum charge ($)") == "150.00"
   tab.press("ctrl+shift+z")
@@ -257,9 +252,8 @@ test "Ctrl+Z takes back a half-typed rent, and not the change before it" {
 }
 
 test "Ctrl+Z in a dialog leaves the rent's field behind it alone" {
-  var tab = open_with(small_cooler())
-  come_back(edit tab, april(2))
-  type_rent(tab, "3200")
+  tab = small_cooler_on(april(2), "Charges")
+  type_sum(tab, :rent, "3200")
   tab.click("Correct days")
   tab.press_in("Spaces on each day", "ctrl+z")
   tab.click("Cancel")

@@ -1,21 +1,15 @@
-import test_tabs { BrowserTab, css, role }
+import test_tabs { css, role }
 import ../rules/sketch { april, march, small_cooler }
 import ../steps {
-  add_tenant, charges, come_back, correct, first_open_on, go_to, open_with, paint, remove_tenant,
-  saved_cooler, saved_record, slip,
+  add_tenant, charges, come_back, correct, first_open_on, go_to, paint, remove_tenant, saved_cooler,
+  saved_record, slip, small_cooler_charges, small_cooler_on,
 }
 
 with test_tabs
 
-fn open_on(day: Date) -> BrowserTab {
-  var tab = open_with(small_cooler())
-  come_back(edit tab, day)
-  tab
-}
-
 test "a correction changes its days and not the shelves, and one that overbooks is refused whole" {
   set_time_limit(120s)
-  tab = open_on(march(20))
+  tab = small_cooler_on(march(20), "Charges")
   correct(tab, "Y", march(6), march(10), "5")
   expect charges(tab) == ["$1,240.00", "$1,030.00", "$830.00"]
     and saved_cooler(tab) == small_cooler()
@@ -28,7 +22,7 @@ test "a correction changes its days and not the shelves, and one that overbooks 
   ]
   expect saved_record(tab) == corrected
   for button in ["Cancel", "Undo"] { tab.click(button) }
-  expect charges(tab) == ["$1,240.00", "$930.00", "$930.00"]
+  expect charges(tab) == small_cooler_charges
 }
 
 test "a run of days that can't be corrected is refused, with the reason" {
@@ -41,14 +35,14 @@ test "a run of days that can't be corrected is refused, with the reason" {
     (march(2), march(3), "", "a number of spaces"),
     (march(2), march(3), "-1", "a number of spaces"),
   )
-  tab = open_on(march(20))
+  tab = small_cooler_on(march(20), "Charges")
   correct(tab, "Y", first, last, spaces)
   expect tab.has_text(role(:alert), reason) and saved_record(tab)?.past.end() is none
 }
 
 test "a removed tenant can be corrected, down to nothing, but only in a month with their days" {
   set_time_limit(120s)
-  var tab = open_on(march(11))
+  var tab = small_cooler_on(march(11), "Charges")
   remove_tenant(tab, "X")
   come_back(edit tab, april(5))
   go_to(tab, "Charges")
@@ -63,7 +57,7 @@ test "a removed tenant can be corrected, down to nothing, but only in a month wi
 
 test "a tenant who was added late can be given the days before that" {
   set_time_limit(120s)
-  tab = open_on(april(2))
+  tab = small_cooler_on(april(2), "Charges")
   add_tenant(tab, "Z")
   go_to(tab, "Charges")
   tab.click("Previous month")
@@ -82,8 +76,7 @@ test "after a correction on the record's first day, the shelves count from that 
 }
 
 test "there's nothing to correct until a day of the month has passed" {
-  tab = open_on(march(each(1, 2)))
-  go_to(tab, "Charges")
+  tab = small_cooler_on(march(each(1, 2)), "Charges")
   expect tab.is_disabled("Correct days") == (time.date(Clock.now()) == march(1))
   tab.click("Next month")
   expect tab.is_disabled("Correct days")

@@ -10,7 +10,7 @@ import ../rules/spaces { Lease }
 import ../rules/tenants { Tenant }
 import ../steps {
   add_tenant, charges, column, come_back, first_open_on, go_to, open_with, paint, remove_tenant,
-  slip, type_rent, wait_until,
+  slip, small_cooler_charges, small_cooler_on, type_sum, wait_until,
 }
 
 with test_tabs
@@ -43,7 +43,7 @@ test "moves on a later day change no amount, and split no run of days" {
 
 test "spaces are billed from the day that they're painted, until that's undone" {
   var tab = open_with(small_cooler())
-  expect charges(tab) == ["$1,240.00", "$930.00", "$930.00"]
+  expect charges(tab) == small_cooler_charges
   come_back(edit tab, march(16))
   paint(tab, ["Y"], ["A4-2", "A5-2"])
   paint(tab, ["X"], ["A3-2"])
@@ -70,13 +70,12 @@ test "spaces are billed from the day that they're painted, until that's undone" 
   tab.click("Previous month")
   wait_until(march(17))
   for _ in 0..4 { tab.click("Undo") }
-  expect charges(tab) == ["$1,240.00", "$930.00", "$930.00"]
+  expect charges(tab) == small_cooler_charges
 }
 
 test "a removed tenant owes for their days, and a newcomer doesn't inherit them" {
   newcomer = each("Z", "X")
-  var tab = open_with(small_cooler())
-  come_back(edit tab, march(11))
+  var tab = small_cooler_on(march(11), "Charges")
   remove_tenant(tab, "X")
   come_back(edit tab, march(21))
   add_tenant(tab, newcomer)
@@ -94,7 +93,7 @@ test "a removed tenant owes for their days, and a newcomer doesn't inherit them"
 
 test "a new rack counts from the day that it's added" {
   var tab = open_with(small_cooler())
-  type_rent(tab, "1000")
+  type_sum(tab, :rent, "1000")
   come_back(edit tab, march(22))
   go_to(tab, "Setup")
   tab.click("Add a rack")

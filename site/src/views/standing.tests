@@ -4,20 +4,11 @@ import time { Date }
 import ../rules/books { Books }
 import ../rules/sketch { april, march, small_cooler }
 import ../steps {
-  charges, choose_file, column, come_back, correct, go_to, open_with, paint, remove_tenant, slip,
-  type_rent,
+  charges, column, come_back, correct, go_to, open_copy, paint, remove_tenant, slip,
+  small_cooler_charges, small_cooler_on, type_sum,
 }
 
 with test_tabs
-
-const march_charges: List<Text> = ["$1,240.00", "$930.00", "$930.00"]
-
-fn charges_on(day: Date) -> BrowserTab {
-  var tab = open_with(small_cooler())
-  come_back(edit tab, day)
-  go_to(tab, "Charges")
-  tab
-}
 
 fn still_open(tab: BrowserTab) -> List<Text> { tab.texts(css(".months button")) }
 
@@ -33,7 +24,7 @@ fn last_months_bill(tab: BrowserTab) -> List<Text> {
 
 test "a closed month stays as it was, here and in a copy, and has the same amounts when reopened" {
   set_time_limit(120s)
-  var tab = charges_on(march(31))
+  var tab = small_cooler_on(march(31), "Charges")
   expect tab.is_disabled("Close the month") and still_open(tab) == []
   come_back(edit tab, april(1))
   go_to(tab, "Charges")
@@ -53,7 +44,7 @@ test "a closed month stays as it was, here and in a copy, and has the same amoun
   tab.click("Add a rack")
   go_to(tab, "Charges")
   tab.click("Next month")
-  type_rent(tab, "5000")
+  type_sum(tab, :rent, "5000")
   expect last_months_bill(tab) == closed
   tab.reload()
   expect last_months_bill(tab) == closed
@@ -61,28 +52,27 @@ test "a closed month stays as it was, here and in a copy, and has the same amoun
   go_to(tab, "Setup")
   tab.click("Download a copy")
   elsewhere = open_tab("/", browser: "phone")
-  go_to(elsewhere, "Setup")
-  choose_file(elsewhere, tab.downloads()[0].body)
-  elsewhere.click("Replace")
+  open_copy(elsewhere, tab.downloads()[0].body)
   expect last_months_bill(elsewhere) == closed
 
   go_to(tab, "Charges")
   for button in ["Reopen the month", "Cancel"] { tab.click(button) }
   expect all_of_the_bill(tab) == closed
   for button in ["Reopen the month", "Reopen"] { tab.click(button) }
-  expect charges(tab) == march_charges and column(tab, 1) == ["W", "Y Removed", "Vacant spaces"]
+  expect charges(tab) == small_cooler_charges
+    and column(tab, 1) == ["W", "Y Removed", "Vacant spaces"]
   correct(tab, "W", march(1), march(1), "5")
   expect charges(tab) == ["$1,250.00", "$930.00", "$920.00"]
 }
 
 test "months close in any order, and a rent passes over a closed one, even once it's reopened" {
-  tab = charges_on(Date { year: 2027, month: 6, day: 3 })
+  tab = small_cooler_on(Date { year: 2027, month: 6, day: 3 }, "Charges")
   expect still_open(tab) == ["March 2027", "April 2027", "May 2027"]
   for button in ["April 2027", "Close the month", "March 2027"] { tab.click(button) }
   expect still_open(tab) == ["March 2027", "May 2027"]
-  type_rent(tab, "1000")
+  type_sum(tab, :rent, "1000")
   for button in ["Next month", "Reopen the month", "Reopen"] { tab.click(button) }
-  expect charges(tab) == march_charges
+  expect charges(tab) == small_cooler_charges
   for month in ["March 2027", "May 2027"] {
     tab.click(month)
     expect charges(tab) == ["$400.00", "$300.00", "$300.00"]
@@ -90,7 +80,7 @@ test "months close in any order, and a rent passes over a closed one, even once 
 }
 
 test "Undo takes back a reopening, and then a closing" {
-  tab = charges_on(april(1))
+  tab = small_cooler_on(april(1), "Charges")
   for button in ["March 2027", "Close the month"] { tab.click(button) }
   closed = all_of_the_bill(tab)
   for button in ["Reopen the month", "Reopen", "Undo"] { tab.click(button) }
@@ -101,7 +91,7 @@ test "Undo takes back a reopening, and then a closing" {
 
 test "a correction that's being typed is refused once another tab has closed the month" {
   set_time_limit(120s)
-  tab = charges_on(april(1))
+  tab = small_cooler_on(april(1), "Charges")
   tab.click("March 2027")
   correct(tab, "X", march(1), march(2), "")
   other = open_tab("/")
@@ -110,11 +100,11 @@ test "a correction that's being typed is refused once another tab has closed the
   tab.type("Spaces on each day", "1")
   tab.click("Save")
   expect tab.is_visible("March 2027 isn't open. Nothing has changed.")
-    and charges(other) == march_charges
+    and charges(other) == small_cooler_charges
 }
 
 test "an estimate and a closed month say so on paper, without the controls" {
-  tab = charges_on(april(1))
+  tab = small_cooler_on(april(1), "Charges")
   tab.set_printing(true)
   expect tab.texts(css(".badge, .slip .standing")) == ["Estimate", "Estimate", "Estimate"]
   expect not tab.is_visible(css(".months, .standing button"))
@@ -141,9 +131,9 @@ test "when the clock is behind the record, Charges says so, and a closed month s
   )
   expect slip(tab, 2)[5..7] == ["April 1 to 10: 3 spaces", "April 11 to 30: 4 spaces"]
   tab.click("Previous month")
-  expect charges(tab) == march_charges and slip(tab, 2)[2] == "Closed on April 11, 2027"
+  expect charges(tab) == small_cooler_charges and slip(tab, 2)[2] == "Closed on April 11, 2027"
   for button in ["Reopen the month", "Reopen"] { tab.click(button) }
-  expect charges(tab) == march_charges
+  expect charges(tab) == small_cooler_charges
   come_back(edit tab, april(11))
   go_to(tab, "Charges")
   expect tab.count(css(".alert.warning")) == 0
@@ -155,9 +145,7 @@ test "an earlier copy puts right a record whose date is ahead, and so does Undo"
   ahead.close(march(1).year_month(), april(11))
   tab = open_tab("/")
   for (books, notices) in [(ahead, 1), (earlier, 0), (ahead, 1)] {
-    go_to(tab, "Setup")
-    choose_file(tab, json.encode(books.saved()))
-    tab.click("Replace")
+    open_copy(tab, json.encode(books.saved()))
     go_to(tab, "Charges")
     expect tab.count(css(".alert.warning")) == notices
   }

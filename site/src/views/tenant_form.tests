@@ -1,17 +1,11 @@
-import test_tabs { BrowserTab, css, role }
-import ../steps { column, go_to, open_screen, paint, tile }
+import test_tabs { css, role }
+import ../steps { add_tenant, column, go_to, open_screen, paint, tile }
 
 with test_tabs
 
-fn add(tab: BrowserTab, name: Str) {
-  tab.click("Add a tenant")
-  tab.type("Business name", name)
-  tab.click("Save")
-}
-
 test "a new tenant can be painted under the first word of their name" {
   tab = open_screen("Tenants")
-  add(tab, "  Pierogi Pals ")
+  add_tenant(tab, "  Pierogi Pals ")
   go_to(tab, "Shelves")
   paint(tab, ["Pierogi"], ["C4-3"])
   expect tab.name_of(tile("C4-3")) == "C4-3: Pierogi Pals, tub of raw poultry, wire shelf"
@@ -24,7 +18,7 @@ test "a blank or repeated name or tag is refused, with the reason" {
     ("bao house", "Bao House is already a tenant."),
     ("Bao Two", "Bao House already has the tag Bao."),
   ] {
-    add(tab, name)
+    add_tenant(tab, name)
     expect tab.texts(css("form .alert")) == [advice]
     tab.click("Cancel")
   }
@@ -67,14 +61,14 @@ test "removing the tenant that's on the brush vacates their spaces, and loads an
 test "a newcomer doesn't inherit the spaces of the tenant who left" {
   tab = open_screen("Tenants")
   for button in ["Edit Cluck Truck", "Remove"] { tab.click(button) }
-  add(tab, "Newcomer")
+  add_tenant(tab, "Newcomer")
   expect column(tab, 1)[7] == "Newcomer"
   expect column(tab, 2) == ["6", "6", "5", "5", "7", "4", "5", "0"]
 }
 
 test "there's room for twelve tenants" {
   tab = open_screen("Tenants")
-  for name in ["Nine", "Ten", "Eleven", "Twelve"] { add(tab, name) }
+  for name in ["Nine", "Ten", "Eleven", "Twelve"] { add_tenant(tab, name) }
   expect column(tab, 1).size == 12 and tab.is_disabled("Add a tenant")
 }
 
@@ -82,7 +76,7 @@ test "an open form can't overwrite a tenant that another tab has replaced" {
   (first, second) = (open_screen("Tenants"), open_screen("Tenants"))
   first.click("Edit Bao House")
   for button in ["Edit Bao House", "Remove"] { second.click(button) }
-  add(second, "Newcomer")
+  add_tenant(second, "Newcomer")
   expect first.has_text(role(:alert), "changed in another tab")
   expect first.is_disabled("Save") and first.is_disabled("Remove")
 }
