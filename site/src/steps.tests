@@ -111,6 +111,22 @@ pub fn charges(tab: BrowserTab) -> List<Text> {
   column(tab, 4)
 }
 
+// Turns Charges to that month, from another in the first half of 2027.
+pub fn turn_to(tab: BrowserTab, month: Str) {
+  go_to(tab, "Charges")
+  months: List<Text> = ["January", "February", "March", "April", "May", "June"]
+  shown = months.find_where(name => tab.is_visible("Charges for {name} 2027"))
+  (some(from), some(to)) = (shown, months.find(month)) else panic("both are among those months")
+  for _ in from..to { tab.click("Next month") }
+  for _ in to..from { tab.click("Previous month") }
+  expect tab.is_visible("Charges for {month} 2027")
+}
+
+pub fn charges_in(tab: BrowserTab, month: Str) -> List<Text> {
+  turn_to(tab, month)
+  charges(tab)
+}
+
 // The lines of one of the slips, which count from 1.
 pub fn slip(tab: BrowserTab, number: Int) -> List<Text> {
   tab.texts(css(".slip:nth-child({number}) :is(h4, p, strong, li)"))

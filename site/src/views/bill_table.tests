@@ -4,8 +4,9 @@ import time { Date }
 import ../rules/audit { copy_before_minimum }
 import ../rules/sketch { march, small_cooler }
 import ../steps {
-  add_tenant, charges, come_back, correct, go_to, open_copy, open_screen, open_with, paint,
-  remove_tenant, slip, small_cooler_charges, small_cooler_on, totals, type_sum,
+  add_tenant, charges, charges_in, column, come_back, correct, go_to, open_copy, open_screen,
+  open_with, paint, remove_tenant, slip, small_cooler_charges, small_cooler_on, totals, turn_to,
+  type_sum,
 }
 
 with test_tabs
@@ -87,42 +88,47 @@ test "a removed tenant pays the minimum, until their days are corrected away" {
   expect charges(tab) == ["$930.00", "$2,170.00"]
 }
 
-fn charges_in(tab: BrowserTab, month: Str, turns: [Str] = []) -> List<Text> {
-  go_to(tab, "Charges")
-  for button in turns { tab.click(button) }
-  expect tab.is_visible("Charges for {month} 2027")
-  charges(tab)
+test "a tenant who's removed and added again counts as two, and each is held to the minimum" {
+  var tab = open_with_minimum("150")
+  come_back(edit tab, march(3))
+  remove_tenant(tab, "X")
+  add_tenant(tab, "X")
+  go_to(tab, "Shelves")
+  paint(tab, ["X"], ["A1-1", "A2-1", "A3-1", "A4-1"])
+  expect charges(tab) == ["Raised $150.00", "$930.00", "$1,160.00", "$860.00"]
+  expect column(tab, 1) == ["X Removed", "Y", "X", "Vacant spaces"]
+  expect tab.count(css(".slip")) == 3
 }
 
 test "a minimum applies from the month shown, and a closed month keeps its own" {
   set_time_limit(120s)
-  (back, on) = ("Previous month", "Next month")
   tab = small_cooler_on(Date { year: 2027, month: 6, day: 2 }, "Charges")
-  expect charges_in(tab, "April", turns: [back, back]) == small_cooler_charges
+  expect charges_in(tab, "April") == small_cooler_charges
   type_sum(tab, :minimum, "1000")
-  expect charges_in(tab, "March", turns: [back]) == small_cooler_charges
-    and minimum_shown(tab) == "0.00"
-  for month in ["April", "May", "June"] { expect charges_in(tab, month, turns: [on]) == y_at_1000 }
+  expect charges_in(tab, "March") == small_cooler_charges and minimum_shown(tab) == "0.00"
+  for month in ["April", "May", "June"] { expect charges_in(tab, month) == y_at_1000 }
 
-  for button in [back, "Close the month"] { tab.click(button) }
+  turn_to(tab, "May")
+  tab.click("Close the month")
   expect tab.is_disabled("Minimum charge ($)")
-  tab.click(back)
+  turn_to(tab, "April")
   type_sum(tab, :minimum, "")
   expect charges_in(tab, "April") == small_cooler_charges and minimum_shown(tab) == "0.00"
-  expect charges_in(tab, "May", turns: [on]) == y_at_1000
-  expect charges_in(tab, "June", turns: [on]) == small_cooler_charges
+  expect charges_in(tab, "May") == y_at_1000
+  expect charges_in(tab, "June") == small_cooler_charges
   tab.reload()
-  expect charges_in(tab, "May", turns: [back]) == y_at_1000
+  expect charges_in(tab, "May") == y_at_1000
 
   go_to(tab, "Setup")
   tab.click("Download a copy")
   elsewhere = open_tab("/", browser: "phone")
   open_copy(elsewhere, tab.downloads()[0].body)
-  expect charges_in(elsewhere, "May", turns: [back]) == y_at_1000
+  expect charges_in(elsewhere, "May") == y_at_1000
 
-  expect charges_in(tab, "May", turns: ["Reopen the month", "Reopen"]) == y_at_1000
-  expect minimum_shown(tab) == "1000.00"
-    and charges_in(tab, "June", turns: [on]) == small_cooler_charges
+  go_to(tab, "Charges")
+  for button in ["Reopen the month", "Reopen"] { tab.click(button) }
+  expect charges_in(tab, "May") == y_at_1000
+  expect minimum_shown(tab) == "1000.00" and charges_in(tab, "June") == small_cooler_charges
 }
 
 test "a minimum that isn't a sum is refused, and leaves the one that was there" {
@@ -146,8 +152,7 @@ test "a copy from before there was a minimum opens with one of $0, and the same 
   open_copy(tab, copy_before_minimum)
   expect charges_in(tab, "April") == ["$165.33", "$930.00", "$2,004.67"]
   expect minimum_shown(tab) == "0.00"
-  expect charges_in(tab, "March", turns: ["Previous month"])
-    == ["$1,240.00", "$1,030.00", "$830.00"]
+  expect charges_in(tab, "March") == ["$1,240.00", "$1,030.00", "$830.00"]
   expect minimum_shown(tab) == "0.00" and tab.is_visible("Reopen the month")
 }
 

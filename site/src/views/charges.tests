@@ -1,11 +1,11 @@
 import clock { FakeClock }
 import test_tabs { BrowserTab, css, open_blank_tab, wait }
-import time
+import time { Date }
 import ../rules/cooler { Usd }
 import ../rules/sketch { april, small_cooler }
 import ../steps {
-  charges, column, go_to, open_screen, open_with, paint, saved_cooler, saved_record, slip,
-  small_cooler_charges, small_cooler_on, totals, type_sum,
+  charges, charges_in, column, go_to, open_copy, open_screen, open_with, paint, saved_cooler,
+  saved_record, slip, small_cooler_charges, small_cooler_on, totals, turn_to, type_sum,
 }
 
 with test_tabs
@@ -258,4 +258,60 @@ test "Ctrl+Z in a dialog leaves the rent's field behind it alone" {
   tab.press_in("Spaces on each day", "ctrl+z")
   tab.click("Cancel")
   expect tab.value("Monthly rent ($)") == "3200.00" and saved_cooler(tab)?.rent == 3200
+}
+
+// On June 3, April is closed with sums of its own, and then March is given others.
+fn type_sums_around_closed_april() -> BrowserTab {
+  tab = small_cooler_on(Date { year: 2027, month: 6, day: 3 }, "Charges")
+  tab.click("April 2027")
+  type_sum(tab, :rent, "3300")
+  type_sum(tab, :minimum, "1000")
+  for button in ["Close the month", "March 2027"] { tab.click(button) }
+  type_sum(tab, :rent, "3000")
+  type_sum(tab, :minimum, "950")
+  tab
+}
+
+// The page downloaded this after those steps, when the rent and the minimum each had their own
+// code.
+const copy_with_closed_april: [u8] = embed "copy_with_closed_april.json"
+
+const y_at_950: List<Text> = ["$1,200.00", "Raised $950.00", "$850.00"]
+const closed_april: List<Text> = ["$1,320.00", "Raised $1,000.00", "$980.00"]
+
+fn charges_from_march_to_june(tab: BrowserTab) -> List<List<Text>> {
+  ["March", "April", "May", "June"].map(month => charges_in(tab, month))
+}
+
+test "a rent and a minimum pass over a closed month, and each names the month after it" {
+  set_time_limit(120s)
+  tab = type_sums_around_closed_april()
+  for lost in ["rent of $3,300.00", "minimum charge of $1,000.00"] {
+    expect tab.is_visible("That also replaced the {lost} for May 2027. Undo brings it back.")
+  }
+
+  expect charges_from_march_to_june(tab) == [y_at_950, closed_april, y_at_950, y_at_950]
+  go_to(tab, "Setup")
+  tab.click("Download a copy")
+  expect tab.downloads()[0].body == copy_with_closed_april
+}
+
+test "a copy with a closed month's own rent and minimum opens with the same bills" {
+  tab = open_screen("Setup")
+  open_copy(tab, copy_with_closed_april)
+  expect charges_from_march_to_june(tab) == [y_at_950, closed_april, y_at_950, y_at_950]
+}
+
+test "a reopened month keeps its sums, and gets no message if the same one is typed before it" {
+  set_time_limit(120s)
+  tab = type_sums_around_closed_april()
+  for button in ["Next month", "Reopen the month", "Reopen"] { tab.click(button) }
+  expect tab.value("Monthly rent ($)") == "3300.00" and tab.value("Minimum charge ($)") == "1000.00"
+  expect charges_from_march_to_june(tab) == [y_at_950, closed_april, y_at_950, y_at_950]
+  tab.reload()
+  turn_to(tab, "March")
+  type_sum(tab, :minimum, "1,000")
+  expect tab.count(css(".toast")) == 0
+  raised: List<Text> = ["$1,200.00", "Raised $1,000.00", "$800.00"]
+  expect charges_from_march_to_june(tab) == [raised, closed_april, raised, raised]
 }

@@ -180,6 +180,15 @@ test "two empty rented spaces are warned of each other, unless a bin or a tray c
   expect warned(tab) == ["A1-1", "A3-1"]
 }
 
+test "a tray in the lower space leaves both warned, and a bin on top limits its whole column" {
+  tab = open_with(small_cooler())
+  paint(tab, ["Solid tray"], ["A2-2"])
+  for code in ["A1-2", "A2-2"] { expect_safe_foods(tab, code, "Safe for any food. {warning}") }
+  paint(tab, ["X", "Eggs"], ["A1-1"])
+  words = "Safe for raw eggs, raw ground meat and raw poultry only. {warning}"
+  for shelf in 2..=5 { expect_safe_foods(tab, "A{shelf}-1", words) }
+}
+
 test "there's no warning in the example, or where no food is safe" {
   expect warned(open_screen("Labels")) == []
   tab = open_with(cooler_of([[stocked(:poultry), empty(0), empty(1), stocked(:ready)]]))

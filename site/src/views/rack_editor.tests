@@ -1,6 +1,7 @@
 import test_tabs { css }
 import ../rules/example { example_cooler }
-import ../steps { codes, go_to, open_screen, saved_cooler, tile }
+import ../rules/sketch { small_cooler }
+import ../steps { codes, go_to, open_screen, open_with, saved_cooler, tile }
 
 with test_tabs
 
@@ -76,4 +77,20 @@ test "Ctrl+Z takes back a headroom that was refused, and leaves its field valid"
   tab.press("ctrl+z")
   expect tab.value("Headroom of A1") == "12" and tab.count(css("input:invalid")) == 0
   expect saved_cooler(tab)?.racks.size == 4
+}
+
+test "a rack's name is trimmed, and entering it again is no step to undo" {
+  tab = open_with(small_cooler())
+  go_to(tab, "Setup")
+  field = "Name of rack A"
+  for typed in ["  Door  ", "Door "] {
+    tab.type(field, typed)
+    tab.press("enter")
+    expect tab.value(field) == "Door"
+  }
+
+  tab.press("ctrl+z")
+  expect tab.value(field) == "" and tab.is_disabled("Undo")
+  tab.press("ctrl+y")
+  expect tab.value(field) == "Door"
 }

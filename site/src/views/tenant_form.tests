@@ -1,5 +1,6 @@
 import test_tabs { css, role }
-import ../steps { add_tenant, column, go_to, open_screen, paint, tile }
+import ../rules/sketch { small_cooler }
+import ../steps { add_tenant, column, go_to, open_screen, open_with, paint, tile }
 
 with test_tabs
 
@@ -24,6 +25,19 @@ test "a blank or repeated name or tag is refused, with the reason" {
   }
 
   expect tab.is_disabled("Undo")
+}
+
+test "a tag of nine characters is refused, and the form stays open for one of eight" {
+  tab = open_with(small_cooler())
+  go_to(tab, "Tenants")
+  tab.click("Add a tenant")
+  tab.type("Business name", "Pierogi Pals")
+  tab.type("Shelf tag", "Pierogies")
+  tab.click("Save")
+  expect tab.texts(css("form .alert")) == ["Shorten the tag to 8 characters."]
+  tab.type("Shelf tag", "Pierogie")
+  tab.click("Save")
+  expect column(tab, 1) == ["X", "Y", "Pierogi Pals"] and not tab.is_visible("Save")
 }
 
 test "a second space inside a name doesn't make it another name" {
