@@ -2,8 +2,9 @@
 import json
 import test_tabs { BrowserTab, css, open_tab, wait }
 import time { Date }
-import ./rules/books { Record, Saved, SumKind }
+import ./rules/books { Record, Saved }
 import ./rules/cooler { Cooler }
+import ./rules/money { SumKind }
 import ./rules/sketch { small_cooler }
 
 // For X, Y and the vacant share, in a month when nothing changed.

@@ -1,8 +1,8 @@
 import json
 import time { Date }
 import ./books { Books, Saved }
-import ./cooler { Usd }
 import ./corrections { Correction }
+import ./money { Usd }
 import ./sketch { april, march, small_cooler }
 
 // Y has five spaces for March 6 to 10 and is raised to the minimum, March is closed, and X leaves

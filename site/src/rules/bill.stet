@@ -1,7 +1,7 @@
 // All that a month's table and slips show.
 import ./census { Account, Census }
-import ./cooler { Rent, Usd }
 import ./minimum { floor_for, shortfall, shortfalls, top_up }
+import ./money { Sum, Usd }
 import ./rent { Days, Share, divide_rent, overcharge }
 
 // Days of the month, counting from 1, on which a tenant had the same number of spaces.
@@ -13,12 +13,12 @@ pub data Line { key account: Size, holder: Account, share: Share, runs: List<Run
 // The kitchen pays the vacant share. Charges are raised to `floor`, which is the minimum unless the
 // vacant share can't cover that.
 pub data Bill {
-  rent: Rent,
+  rent: Sum,
   space_days: Int,
   lines: List<Line>,
   vacant: Share,
-  minimum: Rent = 0,
-  floor: Rent = 0,
+  minimum: Sum = 0,
+  floor: Sum = 0,
 }
 
 pub fn Bill.added_to(self, line: Line) -> Usd { top_up(line.share, @floor) }
@@ -103,7 +103,7 @@ pub proof fn right_bills_keep_the_minimum(bill: Bill, days: Days) {
 }
 
 // A line for each present tenant, and for each removed one who has days in the month.
-pub fn draw_up(rent: Rent, minimum: Rent, days: Days, accounts: [Account]) -> Bill {
+pub fn draw_up(rent: Sum, minimum: Sum, days: Days, accounts: [Account]) -> Bill {
   proved require every day in days { day.rented.size <= accounts.size }
   claim result.rent == rent and result.minimum == minimum and is_bill_for(result, days)
   claim every line in result.lines { accounts.get(line.account) == line.holder }
@@ -149,9 +149,9 @@ pub spec fn is_bill_for(bill: Bill, days: Days) -> Bool {
 }
 
 // To a proof this is none if dividing runs out of memory, so a right bill shows that it didn't.
-pub fn known_shares(rent: Rent, days: Days) -> List<Share>? { divide_rent(rent, days) }
+pub fn known_shares(rent: Sum, days: Days) -> List<Share>? { divide_rent(rent, days) }
 
-fn known_floor(minimum: Rent, shares: [Share]) -> Rent? {
+fn known_floor(minimum: Sum, shares: [Share]) -> Sum? {
   require shares.size > 0 and every share in shares { share.charge >= 0 }
 
   floor_for(minimum, shares[..shares.size - 1], shares[shares.size - 1])

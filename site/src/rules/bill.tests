@@ -3,7 +3,7 @@ import json
 import random { Rng }
 import time { Date, YearMonth }
 import ./books { Books, Saved }
-import ./cooler { Cooler, Usd }
+import ./cooler { Cooler }
 import ./corrections { Correction, Refusal }
 import ./sketch { change_at_random, random_cooler }
 

@@ -8,8 +8,9 @@ import ./bill {
   right_bills_agree, right_bills_keep_the_minimum,
 }
 import ./census { Account, Census, accounts_for, present_tenants, take_census }
-import ./cooler { Cooler, Rent, are_rented_alike }
+import ./cooler { Cooler, are_rented_alike }
 import ./corrections { Correction, is_corrected, refusal_of }
+import ./money { Sum, SumKind }
 import ./past { Past }
 import ./rent { Days }
 
@@ -22,9 +23,9 @@ pub data Record {
   started: Date,
   accounts: List<Account>,
   past: Past = Past(),
-  rents: List<Rent> = [],
-  minimums: List<Rent> = [],
-  minimum: Rent = 0,
+  rents: List<Sum> = [],
+  minimums: List<Sum> = [],
+  minimum: Sum = 0,
   closed: Map<YearMonth, Closing> = Map(),
 }
 
@@ -98,9 +99,9 @@ fn Books.months_before(self, month: YearMonth) -> Int {
   @record.started.year_month().months_until(month)
 }
 
-fn Books.rent_at(self, months_in: Int) -> Rent { @record.rents.get(months_in) else @cooler.rent }
+fn Books.rent_at(self, months_in: Int) -> Sum { @record.rents.get(months_in) else @cooler.rent }
 
-pub fn Books.rent_of(self, month: YearMonth) -> Rent {
+pub fn Books.rent_of(self, month: YearMonth) -> Sum {
   if @record.closed.get(month) is some(closing) {
     closing.bill.rent
   } else {
@@ -108,11 +109,11 @@ pub fn Books.rent_of(self, month: YearMonth) -> Rent {
   }
 }
 
-fn Books.minimum_at(self, months_in: Int) -> Rent {
+fn Books.minimum_at(self, months_in: Int) -> Sum {
   @record.minimums.get(months_in) else @record.minimum
 }
 
-pub fn Books.minimum_of(self, month: YearMonth) -> Rent {
+pub fn Books.minimum_of(self, month: YearMonth) -> Sum {
   if @record.closed.get(month) is some(closing) {
     closing.bill.minimum
   } else {
@@ -206,7 +207,7 @@ pub fn Books.set_cooler(edit self, cooler: Cooler, clock: Date) {
 
 // Sets the rent for this month and the later open ones, unless this one isn't open or has it
 // already.
-pub fn Books.set_rent(edit self, month: YearMonth, rent: Rent) {
+pub fn Books.set_rent(edit self, month: YearMonth, rent: Sum) {
   claim identical(@record, Record { ..old @record, rents: @record.rents })
   claim @cooler == Cooler { ..old @cooler, rent: @cooler.rent }
 
@@ -226,7 +227,7 @@ pub fn Books.set_rent(edit self, month: YearMonth, rent: Rent) {
 }
 
 // Sets the minimum charge for the months that `set_rent` would reach.
-pub fn Books.set_minimum(edit self, month: YearMonth, minimum: Rent) {
+pub fn Books.set_minimum(edit self, month: YearMonth, minimum: Sum) {
   claim @cooler == old @cooler
   claim identical(@record, Record {
     ..old @record,
@@ -249,9 +250,7 @@ pub fn Books.set_minimum(edit self, month: YearMonth, minimum: Rent) {
   @record = Record { ..@record, minimums, minimum }
 }
 
-pub type SumKind = rent | minimum
-
-pub fn Books.sum_of(self, kind: SumKind, month: YearMonth) -> Rent {
+pub fn Books.sum_of(self, kind: SumKind, month: YearMonth) -> Sum {
   match kind {
     :rent => @rent_of(month)
     :minimum => @minimum_of(month)
@@ -259,7 +258,7 @@ pub fn Books.sum_of(self, kind: SumKind, month: YearMonth) -> Rent {
 }
 
 // The first later month that would lose a sum of its own, if this one were typed for `month`.
-pub fn Books.first_overridden(self, kind: SumKind, month: YearMonth, typed: Rent) -> YearMonth? {
+pub fn Books.first_overridden(self, kind: SumKind, month: YearMonth, typed: Sum) -> YearMonth? {
   claim if result is some(first) { is_overridden(self, kind, month, typed, first) }
   claim every later: YearMonth {
     if is_overridden(self, kind, month, typed, later) { result is some(first) and first <= later }
@@ -288,7 +287,7 @@ spec fn is_overridden(
   books: Books,
   kind: SumKind,
   month: YearMonth,
-  typed: Rent,
+  typed: Sum,
   later: YearMonth,
 ) -> Bool {
   books.is_open(month)
@@ -353,7 +352,7 @@ pub fn Books.close(edit self, month: YearMonth, clock: Date) {
     other == month or @record.closed.get(other) == (old @record).closed.get(other)
   }
 
-  claim keeps_days_and_rents(old self, self)
+  claim keeps_days_and_sums(old self, self)
 
   if not @can_close(month, clock) { return }
   bill = @bill(month) else panic("an open month has a bill")
@@ -372,7 +371,7 @@ pub fn Books.close(edit self, month: YearMonth, clock: Date) {
 }
 
 pub fn Books.reopen(edit self, month: YearMonth) {
-  claim not @record.closed.has(month) and keeps_days_and_rents(old self, self)
+  claim not @record.closed.has(month) and keeps_days_and_sums(old self, self)
   claim every other: YearMonth {
     other == month or @record.closed.get(other) == (old @record).closed.get(other)
   }
@@ -405,7 +404,7 @@ pub fn Books.reopen(edit self, month: YearMonth) {
   proof same_days_same_amounts(before, self, month)
 }
 
-pub spec fn keeps_days_and_rents(before: Books, after: Books) -> Bool {
+pub spec fn keeps_days_and_sums(before: Books, after: Books) -> Bool {
   after.cooler == before.cooler
     and after.record.started == before.record.started
     and after.record.accounts == before.record.accounts

@@ -1,4 +1,4 @@
-import ./cooler { Usd }
+import ./money { Usd }
 import ./sketch { april, march, small_cooler }
 import ./spaces { Lease }
 import ./tenants { Tenant }

@@ -1,22 +1,22 @@
-// Everything that the manager has entered. This is what's saved, and what Undo brings back.
+// The cooler as it stands now. Books, which is what's saved and undone, holds it with its record.
 import json { Json }
 import ./brush { Brush }
 import ./food { StackingOrder }
+import ./money { Sum }
 import ./moves { Move, after_move, after_moves }
 import ./namesakes { are_told_apart, clash_with }
 import ./racks { Rack, bare_spaces, is_laid_out, keeps_contents, refitted }
 import ./spaces { Place, RackLetter, Space, TenantId, max_tenants, spaces_rented }
 import ./tenants { Tenant, are_distinct, is_accounted_for }
 
-pub type Usd = Decimal(2)
-pub type Rent = Usd where 0 <= it <= 1_000_000, "The rent is from $0 to $1,000,000."
-
+// `rent` is only for the months after those that `Record.rents` lists, so ask `Books.sum_of` for a
+// month's own. It's kept here because saves had it before there was a record.
 pub data Cooler {
   racks: List<Rack>,
   spaces: List<Space>,
   tenants: List<Tenant>,
   order: StackingOrder,
-  rent: Rent,
+  rent: Sum,
 }
   where spaces.size > 0
     and is_laid_out(racks, spaces)

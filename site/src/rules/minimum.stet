@@ -1,5 +1,5 @@
 // Raises the smallest charges to the minimum, out of what the kitchen pays for the vacant spaces.
-import ./cooler { Rent, Usd }
+import ./money { Sum, Usd }
 import ./rent { Share }
 
 // What it takes to bring a tenant's share up to this sum.
@@ -26,7 +26,7 @@ fn is_covered(least: Usd, tenants: [Share], vacant: Share) -> Bool {
 
 // The sum that charges are raised to. It's the minimum, or else the most that the vacant share
 // covers, since beyond that the tenants would pay more than the whole rent.
-pub fn floor_for(minimum: Rent, tenants: [Share], vacant: Share) -> Rent {
+pub fn floor_for(minimum: Sum, tenants: [Share], vacant: Share) -> Sum {
   proved require every share in tenants { share.charge >= 0 }
   claim result <= minimum
   claim if shortfalls(tenants, minimum.units) <= vacant.charge.units { result == minimum }

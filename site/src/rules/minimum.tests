@@ -1,5 +1,5 @@
 // The tenants' charges and then the kitchen's, from their shares. None stands for having no days.
-fn raised(minimum: Rent, shares: [Usd?], vacant_share: Usd) -> List<Usd> {
+fn raised(minimum: Sum, shares: [Usd?], vacant_share: Usd) -> List<Usd> {
   tenants = shares.map(share => Share { space_days: Int(share is not none), charge: share else 0 })
   vacant = Share { space_days: 1, charge: vacant_share }
   floor = floor_for(minimum, tenants, vacant)

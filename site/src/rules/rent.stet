@@ -1,6 +1,6 @@
 // Divides a month's rent by space-days, each of which is one space for one day.
 import ./census { Census }
-import ./cooler { Rent, Usd }
+import ./money { Sum, Usd }
 import ./racks { max_spaces }
 
 // A month's days, from the 1st.
@@ -10,12 +10,12 @@ pub type Days = List<Census> where 28 <= it.size <= 31
 pub data Share { space_days: Int, charge: Usd }
 
 // How far a charge is above its exact part, where a cent counts as the month's space-days.
-pub spec fn overcharge(rent: Rent, whole: Int, share: Share) -> Int {
+pub spec fn overcharge(rent: Sum, whole: Int, share: Share) -> Int {
   share.charge.units * whole - rent.units * share.space_days
 }
 
 // A share for each account that the days mention, in their order, and then the vacant share.
-pub fn divide_rent(rent: Rent, days: Days) -> List<Share> {
+pub fn divide_rent(rent: Sum, days: Days) -> List<Share> {
   claim result.sum(share => share.charge.units) == rent.units
   claim every share in result { share.charge >= 0 }
 

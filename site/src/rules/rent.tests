@@ -13,7 +13,7 @@ fn shares_of(cooler: Cooler) -> List<Share> {
 }
 
 // There are three tenants and one shelf, whose first spaces go to `renters`.
-fn charges_for(rent: Rent, columns: Columns, renters: [TenantId]) -> List<Usd> {
+fn charges_for(rent: Sum, columns: Columns, renters: [TenantId]) -> List<Usd> {
   var cooler = Cooler { ..Cooler.blank(), rent }
   cooler.put_rack(Rack { letter: :a, columns, shelves: [12] })
   for id in 0..3 { cooler.put_tenant(Tenant { id, name: "Tenant", tag: "T" }) }

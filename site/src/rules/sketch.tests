@@ -2,8 +2,9 @@
 import random { Rng }
 import time { Date }
 import ./brush { Brush }
-import ./cooler { Cooler, Usd }
+import ./cooler { Cooler }
 import ./food { Food, StackingOrder }
+import ./money { Usd }
 import ./racks { Rack, bare_spaces, max_shelves }
 import ./spaces { Bin, BinSize, Headroom, Lease, Place, RackLetter, Space, TenantId, max_tenants }
 import ./tenants { Tenant }

@@ -3,7 +3,7 @@ import fields
 import locale
 import extra/data_table
 import ../rules/bill { Bill }
-import ../rules/cooler { Usd }
+import ../rules/money { Usd }
 import ./marks { TenantDot, color_of }
 import ./wording { dollars }
 

@@ -3,9 +3,8 @@ import icons { Icon }
 import locale
 import widgets/toasts
 import ../rules/bill { Bill }
-import ../rules/books { SumKind }
-import ../rules/cooler { Rent }
-import ../rules/typed_rent { read_minimum, read_rent }
+import ../rules/money { Sum, SumKind }
+import ../rules/typed_sum { read_sum }
 import ../state/kitchen
 import ./bill_table { ChargeTable, MinimumNote, ShareBar, Totals }
 import ./slips { Slips }
@@ -25,7 +24,7 @@ task follow_calendar {
 fn turn_month(by_months: Int) { @month = @month.plus_months(by_months) else return }
 
 fn set_rent(typed: Str) {
-  rent = read_rent(typed) else {
+  rent = read_sum(:rent, typed) else {
     toasts.show("Enter the rent as a sum from $0 to $1,000,000, such as $2,500.00.", kind: :error)
     return
   }
@@ -34,7 +33,7 @@ fn set_rent(typed: Str) {
 }
 
 fn set_minimum(typed: Str) {
-  minimum = read_minimum(typed) else {
+  minimum = read_sum(:minimum, typed) else {
     toasts.show(
       "Enter the minimum charge as a sum from $0 to $1,000,000, such as $150.00.",
       kind: :error,
@@ -46,7 +45,7 @@ fn set_minimum(typed: Str) {
 }
 
 // The later months aren't in sight, so the manager is told if one loses a sum of its own.
-fn set_sum(kind: SumKind, sum: Rent) {
+fn set_sum(kind: SumKind, sum: Sum) {
   overridden = kitchen.books.first_overridden(kind, @month, sum)
     .map(later => (later, kitchen.books.sum_of(kind, later)))
   has_changed = kitchen.change_books(books => match kind {
@@ -109,7 +108,7 @@ view Controls(bill: Bill?) {
   </div>
 }
 
-view SumField(label: Str, sum: Rent?, on.enter: Text) {
+view SumField(label: Str, sum: Sum?, on.enter: Text) {
   saved = sum.map(amount => "{amount}") else ""
 
   <label>

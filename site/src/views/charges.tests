@@ -1,7 +1,7 @@
 import clock { FakeClock }
 import test_tabs { BrowserTab, css, open_blank_tab, wait }
 import time { Date }
-import ../rules/cooler { Usd }
+import ../rules/money { Usd }
 import ../rules/sketch { april, small_cooler }
 import ../steps {
   charges, charges_in, column, go_to, open_copy, open_screen, open_with, paint, saved_cooler,

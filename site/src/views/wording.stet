@@ -1,8 +1,9 @@
 // The phrases in which the page speaks of spaces, bins and money.
 import locale
 import time { YearMonth }
-import ../rules/cooler { Cooler, Usd }
+import ../rules/cooler { Cooler }
 import ../rules/food { Food }
+import ../rules/money { Usd }
 import ../rules/safe_foods { needs_warning, safe_foods }
 import ../rules/spaces { Bin, Space }
 

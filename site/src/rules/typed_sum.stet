@@ -1,9 +1,12 @@
-// Reads a rent as the manager types it, such as "$2,500" or "1234.50".
+// Reads a rent or a minimum charge as the manager types it, such as "$2,500" or "1234.50".
 import unicode
-import ./cooler { Rent, Usd }
+import ./money { Sum, SumKind, Usd }
 
-pub fn read_rent(typed: Str) -> Rent? {
+pub fn read_sum(kind: SumKind, typed: Str) -> Sum? {
   text = with_plain_digits(unicode.trim(typed))
+
+  // A kitchen may do without a minimum, but not without a rent.
+  if kind == :minimum and text.is_empty() { return 0 }
   number = text.strip_prefix("$") else text
   (dollars, after_point) = number.cut('.')
   if dollars.has(',') and not is_grouped_in_threes(dollars) { return none }
@@ -14,12 +17,7 @@ pub fn read_rent(typed: Str) -> Rent? {
     if digits.size > 2 or rest.has(',') { return none }
   }
 
-  Rent.of(try Usd.read(number.replace(",", "")))
-}
-
-// A minimum charge is typed in the same way, but may be left empty.
-pub fn read_minimum(typed: Str) -> Rent? {
-  if unicode.trim(typed).is_empty() { 0 } else { read_rent(typed) }
+  Sum.of(try Usd.read(number.replace(",", "")))
 }
 
 fn is_grouped_in_threes(dollars: Str) -> Bool {
