@@ -60,7 +60,7 @@ fn five_years(open_months: Int) -> Books {
     books.set_cooler(cooler, day)
   }
 
-  books.set_minimum(first.year_month(), 1_000_000)
+  books.set_sum(:minimum, first.year_month(), 1_000_000)
   today = Date { year: 2027, month: 3, day: 1 }
   for month in books.months_to_close(today)[..60 - open_months] { books.close(month, today) }
   books

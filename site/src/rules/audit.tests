@@ -14,7 +14,7 @@ fn saved_text() -> Text {
     Correction { month, account: 1, first: march(6), last: march(10), spaces: 5 },
     march(20),
   )
-  books.set_minimum(month, 1100)
+  books.set_sum(:minimum, month, 1100)
   books.close(month, april(1))
   cooler.remove_tenant(0)
   books.set_cooler(cooler, april(5))

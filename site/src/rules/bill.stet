@@ -1,7 +1,7 @@
 // All that a month's table and slips show.
 import ./census { Account, Census }
 import ./minimum { floor_for, shortfall, shortfalls, top_up }
-import ./money { Sum, Usd }
+import ./money { Sum, SumKind, Usd }
 import ./rent { Days, Share, divide_rent, overcharge }
 
 // Days of the month, counting from 1, on which a tenant had the same number of spaces.
@@ -19,6 +19,13 @@ pub data Bill {
   vacant: Share,
   minimum: Sum = 0,
   floor: Sum = 0,
+}
+
+pub fn Bill.sum_of(self, kind: SumKind) -> Sum {
+  match kind {
+    :rent => @rent
+    :minimum => @minimum
+  }
 }
 
 pub fn Bill.added_to(self, line: Line) -> Usd { top_up(line.share, @floor) }

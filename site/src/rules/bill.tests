@@ -162,8 +162,13 @@ fn step_both(edit books: Books, edit model: Model, months: [YearMonth], edit rng
     }
     2 => {
       fresh = Usd.units(rng.below(1000) * [1, 99_991][rng.below(2)])
-      rent = if rng.below(3) == 0 { books.rent_of(months[rng.below(months.size)]) } else { fresh }
-      books.set_rent(month, rent)
+      rent = if rng.below(3) == 0 {
+        books.sum_of(:rent, months[rng.below(months.size)])
+      } else {
+        fresh
+      }
+
+      books.set_sum(:rent, month, rent)
       for later in model.months_reached(model.rents, months, month, rent) {
         model.rents[later] = rent
       }
@@ -178,8 +183,8 @@ fn step_both(edit books: Books, edit model: Model, months: [YearMonth], edit rng
     }
     6 => {
       // A part of the rent is likely to fall among the shares.
-      minimum = Usd.units(books.rent_of(month).units * rng.below(4) / (3 + rng.below(30)))
-      books.set_minimum(month, minimum)
+      minimum = Usd.units(books.sum_of(:rent, month).units * rng.below(4) / (3 + rng.below(30)))
+      books.set_sum(:minimum, month, minimum)
       for later in model.months_reached(model.minimums, months, month, minimum) {
         model.minimums[later] = minimum
       }

@@ -16,9 +16,7 @@ import ./rent { Days }
 
 pub data Closing { on: Date, bill: Bill }
 
-// `rents` has one for each month from the record's first, and those after it have the cooler's own.
-// In the same way, the months after `minimums` have `minimum`. A closed month's rent and minimum
-// are those in its bill.
+// `rents` and the cooler's own rent make one Schedule, and `minimums` and `minimum` make another.
 pub data Record {
   started: Date,
   accounts: List<Account>,
@@ -94,33 +92,6 @@ fn Books.days_of(self, month: YearMonth) -> Days {
   @record.past.days_of(month, @census_now())
 }
 
-// How many of the record's months come before this one.
-fn Books.months_before(self, month: YearMonth) -> Int {
-  @record.started.year_month().months_until(month)
-}
-
-fn Books.rent_at(self, months_in: Int) -> Sum { @record.rents.get(months_in) else @cooler.rent }
-
-pub fn Books.rent_of(self, month: YearMonth) -> Sum {
-  if @record.closed.get(month) is some(closing) {
-    closing.bill.rent
-  } else {
-    @rent_at(@months_before(month))
-  }
-}
-
-fn Books.minimum_at(self, months_in: Int) -> Sum {
-  @record.minimums.get(months_in) else @record.minimum
-}
-
-pub fn Books.minimum_of(self, month: YearMonth) -> Sum {
-  if @record.closed.get(month) is some(closing) {
-    closing.bill.minimum
-  } else {
-    @minimum_at(@months_before(month))
-  }
-}
-
 pub fn Books.is_open(self, month: YearMonth) -> Bool {
   @has_charges(month) and not @record.closed.has(month)
 }
@@ -146,8 +117,8 @@ pub fn Books.bill(self, month: YearMonth) -> Bill? {
   claim (result is none) == (month < @record.started.year_month())
   claim if @record.closed.get(month) is some(closing) { result == closing.bill }
   claim if result is some(bill) {
-    bill.rent == @rent_of(month)
-      and bill.minimum == @minimum_of(month)
+    bill.rent == @sum_of(:rent, month)
+      and bill.minimum == @sum_of(:minimum, month)
       and is_bill_for(bill, @days_of(month))
   }
 
@@ -161,7 +132,7 @@ pub fn Books.bill(self, month: YearMonth) -> Bill? {
     return closing.bill
   }
 
-  draw_up(@rent_of(month), @minimum_of(month), @days_of(month), @record.accounts)
+  draw_up(@sum_of(:rent, month), @sum_of(:minimum, month), @days_of(month), @record.accounts)
 }
 
 // Takes one change to the cooler, such as a painted space or a new tenant.
@@ -205,56 +176,77 @@ pub fn Books.set_cooler(edit self, cooler: Cooler, clock: Date) {
   }
 }
 
-// Sets the rent for this month and the later open ones, unless this one isn't open or has it
-// already.
-pub fn Books.set_rent(edit self, month: YearMonth, rent: Sum) {
-  claim identical(@record, Record { ..old @record, rents: @record.rents })
-  claim @cooler == Cooler { ..old @cooler, rent: @cooler.rent }
+// The rents, or the minimums, from the record's first month on. Those after `listed` are `later`.
+data Schedule { listed: [Sum], later: Sum }
 
-  spec is_new = (old self).is_open(month) and rent != (old self).rent_of(month)
-  claim is_new or identical(self, old self)
-  claim every other: YearMonth {
-    if @has_charges(other) {
-      is_typed = is_new and (old self).is_open(other) and month <= other
-      @rent_of(other) == if is_typed { rent } else { (old self).rent_of(other) }
-    }
-  }
+fn Schedule.at(self, months_in: Int) -> Sum { @listed.get(months_in) else @later }
 
-  if not @is_open(month) or rent == @rent_of(month) { return }
-  var rents = List.filled_by(@months_before(month), at => @rent_at(at))
-  while rents.last() == rent { _ = rents.pop() }
-  self = Books { cooler: Cooler { ..@cooler, rent }, record: Record { ..@record, rents } }
-}
-
-// Sets the minimum charge for the months that `set_rent` would reach.
-pub fn Books.set_minimum(edit self, month: YearMonth, minimum: Sum) {
-  claim @cooler == old @cooler
-  claim identical(@record, Record {
-    ..old @record,
-    minimums: @record.minimums,
-    minimum: @record.minimum,
-  })
-
-  spec is_new = (old self).is_open(month) and minimum != (old self).minimum_of(month)
-  claim is_new or identical(self, old self)
-  claim every other: YearMonth {
-    if @has_charges(other) {
-      is_typed = is_new and (old self).is_open(other) and month <= other
-      @minimum_of(other) == if is_typed { minimum } else { (old self).minimum_of(other) }
-    }
-  }
-
-  if not @is_open(month) or minimum == @minimum_of(month) { return }
-  var minimums = List.filled_by(@months_before(month), at => @minimum_at(at))
-  while minimums.last() == minimum { _ = minimums.pop() }
-  @record = Record { ..@record, minimums, minimum }
-}
-
-pub fn Books.sum_of(self, kind: SumKind, month: YearMonth) -> Sum {
+// Only this and `set_schedule` know where each kind is kept.
+fn Books.schedule(self, kind: SumKind) -> Schedule {
   match kind {
-    :rent => @rent_of(month)
-    :minimum => @minimum_of(month)
+    :rent => Schedule { listed: @record.rents, later: @cooler.rent }
+    :minimum => Schedule { listed: @record.minimums, later: @record.minimum }
   }
+}
+
+fn Books.set_schedule(edit self, kind: SumKind, take listed: List<Sum>, later: Sum) {
+  self = match kind {
+    :rent => Books {
+      cooler: Cooler { ..@cooler, rent: later },
+      record: Record { ..@record, rents: listed },
+    }
+    :minimum => Books { ..self, record: Record { ..@record, minimums: listed, minimum: later } }
+  }
+}
+
+// How many of the record's months come before this one.
+fn Books.months_before(self, month: YearMonth) -> Int {
+  @record.started.year_month().months_until(month)
+}
+
+// A closed month's is the one in its bill, whatever the schedule has come to say.
+pub fn Books.sum_of(self, kind: SumKind, month: YearMonth) -> Sum {
+  closing = @record.closed.get(month) else return @schedule(kind).at(@months_before(month))
+  closing.bill.sum_of(kind)
+}
+
+// Sets the sum for this month and the later open ones, unless this one isn't open or has it
+// already.
+pub fn Books.set_sum(edit self, kind: SumKind, month: YearMonth, sum: Sum) {
+  claim differ_only_in(kind, old self, self)
+
+  spec is_new = (old self).is_open(month) and sum != (old self).sum_of(kind, month)
+  claim is_new or identical(self, old self)
+  claim every other: YearMonth {
+    if @has_charges(other) {
+      is_typed = is_new and (old self).is_open(other) and month <= other
+      @sum_of(kind, other) == if is_typed { sum } else { (old self).sum_of(kind, other) }
+    }
+  }
+
+  if not @is_open(month) or sum == @sum_of(kind, month) { return }
+  var listed = List.filled_by(@months_before(month), at => @schedule(kind).at(at))
+  while listed.last() == sum { _ = listed.pop() }
+  @set_schedule(kind, listed, sum)
+}
+
+spec fn differ_only_in(kind: SumKind, before: Books, after: Books) -> Bool {
+  (was, now) = (before.record, after.record)
+  match kind {
+    :rent => after.cooler == Cooler { ..before.cooler, rent: after.cooler.rent }
+      and identical(now, Record { ..was, rents: now.rents })
+    :minimum => after.cooler == before.cooler
+      and identical(now, Record { ..was, minimums: now.minimums, minimum: now.minimum })
+  }
+}
+
+// Copies a closed month's sum from its bill to the schedule, where an earlier month's may have been
+// typed over it since.
+fn Books.restore_sum(edit self, kind: SumKind, month: YearMonth) {
+  (schedule, months_in) = (@schedule(kind), @months_before(month))
+  var listed = List.filled_by(max(schedule.listed.size, months_in + 1), at => schedule.at(at))
+  listed[months_in] = @sum_of(kind, month)
+  @set_schedule(kind, listed, schedule.later)
 }
 
 // The first later month that would lose a sum of its own, if this one were typed for `month`.
@@ -266,7 +258,6 @@ pub fn Books.first_overridden(self, kind: SumKind, month: YearMonth, typed: Sum)
 
   was = @sum_of(kind, month)
   if not @is_open(month) or typed == was { return none }
-  listed = max(@record.rents.size, @record.minimums.size)
   var later = month
   loop {
     invariant month <= later and every other: YearMonth {
@@ -278,7 +269,7 @@ pub fn Books.first_overridden(self, kind: SumKind, month: YearMonth, typed: Sum)
     if @sum_of(kind, later) != was and @sum_of(kind, later) != typed { return later }
 
     // From here on, every open month has the same sum.
-    if @months_before(later) >= listed { return none }
+    if @months_before(later) >= @schedule(kind).listed.size { return none }
   }
 }
 
@@ -380,25 +371,13 @@ pub fn Books.reopen(edit self, month: YearMonth) {
     has_same_amounts(was, now)
   }
 
+  if not @record.closed.has(month) { return }
   spec before = self
+  @restore_sum(:rent, month)
+  @restore_sum(:minimum, month)
   var closed = @record.closed
-  closing = closed.swap_remove(month) else return
-
-  // An earlier month's rent or minimum may have been typed since, which wasn't for this one.
-  months_in = @months_before(month)
-  rents = List.filled_by(max(@record.rents.size, months_in + 1), at => if at == months_in {
-    closing.bill.rent
-  } else {
-    @rent_at(at)
-  })
-
-  minimums = List.filled_by(max(@record.minimums.size, months_in + 1), at => if at == months_in {
-    closing.bill.minimum
-  } else {
-    @minimum_at(at)
-  })
-
-  record = Record { ..@record, rents, minimums, closed }
+  _ = closed.swap_remove(month)
+  record = Record { ..@record, closed }
   proof closings_stay_fair(@record, record)
   @record = record
   proof same_days_same_amounts(before, self, month)
@@ -410,17 +389,16 @@ pub spec fn keeps_days_and_sums(before: Books, after: Books) -> Bool {
     and after.record.accounts == before.record.accounts
     and (every day: Date { after.census_on(day) == before.census_on(day) })
     and every month: YearMonth {
-      if before.has_charges(month) {
-        after.rent_of(month) == before.rent_of(month)
-          and after.minimum_of(month) == before.minimum_of(month)
-      }
+      if before.has_charges(month) { has_same_sums(before, after, month) }
     }
 }
 
+spec fn has_same_sums(before: Books, after: Books, month: YearMonth) -> Bool {
+  every kind: SumKind { after.sum_of(kind, month) == before.sum_of(kind, month) }
+}
+
 proof fn same_days_same_amounts(before: Books, after: Books, month: YearMonth) {
-  require after.days_of(month) == before.days_of(month)
-    and after.rent_of(month) == before.rent_of(month)
-    and after.minimum_of(month) == before.minimum_of(month)
+  require after.days_of(month) == before.days_of(month) and has_same_sums(before, after, month)
   claim if before.bill(month) is some(was) and after.bill(month) is some(now) {
     has_same_amounts(was, now)
   }

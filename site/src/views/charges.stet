@@ -48,10 +48,7 @@ fn set_minimum(typed: Str) {
 fn set_sum(kind: SumKind, sum: Sum) {
   overridden = kitchen.books.first_overridden(kind, @month, sum)
     .map(later => (later, kitchen.books.sum_of(kind, later)))
-  has_changed = kitchen.change_books(books => match kind {
-    :rent => books.set_rent(@month, sum)
-    :minimum => books.set_minimum(@month, sum)
-  })
+  has_changed = kitchen.change_books(books => books.set_sum(kind, @month, sum))
 
   if has_changed and overridden is some((later, lost)) {
     name = if kind == :rent { "rent" } else { "minimum charge" }
