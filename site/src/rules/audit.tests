@@ -1,7 +1,6 @@
 import json
 import time { Date }
-import ./books { Books, Saved }
-import ./corrections { Correction }
+import ./books { Books, Correction, Saved }
 import ./money { Usd }
 import ./sketch { april, march, small_cooler }
 

@@ -2,9 +2,8 @@
 import json
 import random { Rng }
 import time { Date, YearMonth }
-import ./books { Books, Saved }
+import ./books { Books, Correction, Refusal, Saved }
 import ./cooler { Cooler }
-import ./corrections { Correction, Refusal }
 import ./sketch { change_at_random, random_cooler }
 
 // Tenants are numbered in the order that they were added.

@@ -2,7 +2,7 @@
 import locale
 import time { Date, YearMonth }
 import widgets/dialog
-import ../rules/corrections { Correction, Count, Refusal }
+import ../rules/books { Correction, Count, Refusal }
 import ../state/kitchen
 import ./wording { month_and_year }
 

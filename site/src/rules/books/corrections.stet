@@ -1,7 +1,5 @@
 // Setting a tenant's spaces for days that have passed, and when that's refused.
-import time { Date, YearMonth }
-import ./books { Books }
-import ./census { Census }
+part of books
 
 pub type Count = Int where it >= 0, "Enter a whole number, from 0 up."
 
@@ -16,13 +14,13 @@ pub type Refusal =
   | not_past
   | overbooked(day: Date, room: Int)
 
-pub fn Correction.days(self) -> List<Date> {
+fn Correction.days(self) -> List<Date> {
   require @first <= @last and @first.year_month() == @last.year_month()
 
   List.filled_by(@last.day - @first.day + 1, at => Date { ..@first, day: @first.day + at })
 }
 
-pub spec fn is_corrected(before: Census, after: Census, correction: Correction) -> Bool {
+spec fn is_corrected(before: Census, after: Census, correction: Correction) -> Bool {
   after.spaces == before.spaces and every account: Size {
     after.rented_by(account)
       == if account == correction.account { correction.spaces } else { before.rented_by(account) }
@@ -36,7 +34,7 @@ spec fn overbooks(books: Books, correction: Correction, day: Date) -> Bool {
     and was.rented.sum() - was.rented_by(correction.account) + correction.spaces > was.spaces
 }
 
-pub fn refusal_of(books: Books, correction: Correction, clock: Date) -> Refusal? {
+fn refusal_of(books: Books, correction: Correction, clock: Date) -> Refusal? {
   spec is_in_order = books.is_open(correction.month)
     and (books.bill(correction.month) is some(bill)
       and any line in bill.lines { line.account == correction.account })
@@ -72,4 +70,44 @@ pub fn refusal_of(books: Books, correction: Correction, clock: Date) -> Refusal?
   }
 
   none
+}
+
+// Fails with a Refusal.
+pub fn Books.correct(edit self, correction: Correction, clock: Date) {
+  claim fails == (refusal_of(old self, correction, clock) is not none)
+  claim if fails { identical(self, old self) }
+  claim @cooler == old @cooler and identical(@record, Record { ..old @record, past: @record.past })
+  claim if succeeds {
+    every day: Date {
+      was = (old self).census_on(day)
+      if correction.first <= day <= correction.last {
+        is_corrected(was, @census_on(day), correction)
+      } else {
+        @census_on(day) == was
+      }
+    }
+  }
+
+  if refusal_of(self, correction, clock) is some(refusal) { fail refusal }
+  var past = @record.past
+  past.extend(@today(clock), @census_now())
+  for at, day in correction.days() {
+    invariant past.end() == @today(clock)
+    invariant every span in past.spans { span.census.rented.size <= @record.accounts.size }
+    invariant every other: Date {
+      was = @census_on(other)
+      if other.year_month() == correction.month and 0 <= other.day - correction.first.day < at {
+        past.on(other) is some(census) and is_corrected(was, census, correction)
+      } else {
+        (past.on(other) else @census_now()) == was
+      }
+    }
+
+    // Saying this first keeps the proof of the second invariant short.
+    prove @census_on(day).rented.size <= @record.accounts.size
+    past.rewrite(day, @census_on(day).corrected(correction.account, correction.spaces))
+  }
+
+  proof closings_stay_fair(@record, Record { ..@record, past })
+  @record.past = past
 }
