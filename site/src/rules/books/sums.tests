@@ -26,6 +26,9 @@ test "so does a minimum, and typing the same one again changes nothing" {
 
   expect [3, 4, 5, 6, 7].map(month => Usd(books.sum_of(:minimum, in_2027(month))))
     == [0, 0, 50, 60, 60]
+  before = copy books
+  books.set_sum(:minimum, in_2027(5), 50)
+  expect books == before
   books.set_sum(:minimum, in_2027(5), 0)
   expect books == Books.start(small_cooler(), march(1))
 }
