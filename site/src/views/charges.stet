@@ -1,15 +1,14 @@
 // The month's rent, divided among the tenants.
 import icons { Icon }
 import locale
-import widgets/toasts
 import ../rules/bill { Bill }
-import ../rules/money { Sum, SumKind }
-import ../rules/typed_sum { read_sum }
+import ../rules/money { SumKind }
 import ../state/kitchen
 import ./bill_table { ChargeTable, MinimumNote, ShareBar, Totals }
 import ./slips { Slips }
 import ./standing { ClockBehind, StandingBar, StillOpen }
-import ./wording { dollars, month_and_year }
+import ./sum_field { SumField }
+import ./wording { month_and_year }
 
 live this_month = kitchen.today.year_month()
 var month = @this_month
@@ -22,43 +21,6 @@ task follow_calendar {
 }
 
 fn turn_month(by_months: Int) { @month = @month.plus_months(by_months) else return }
-
-fn set_rent(typed: Str) {
-  rent = read_sum(:rent, typed) else {
-    toasts.show("Enter the rent as a sum from $0 to $1,000,000, such as $2,500.00.", kind: :error)
-    return
-  }
-
-  set_sum(:rent, rent)
-}
-
-fn set_minimum(typed: Str) {
-  minimum = read_sum(:minimum, typed) else {
-    toasts.show(
-      "Enter the minimum charge as a sum from $0 to $1,000,000, such as $150.00.",
-      kind: :error,
-    )
-    return
-  }
-
-  set_sum(:minimum, minimum)
-}
-
-// The later months aren't in sight, so the manager is told if one loses a sum of its own.
-fn set_sum(kind: SumKind, sum: Sum) {
-  overridden = kitchen.books.first_overridden(kind, @month, sum)
-    .map(later => (later, kitchen.books.sum_of(kind, later)))
-  has_changed = kitchen.change_books(books => books.set_sum(kind, @month, sum))
-
-  if has_changed and overridden is some((later, lost)) {
-    name = if kind == :rent { "rent" } else { "minimum charge" }
-    toasts.show(
-      "That also replaced the {name} of {dollars(lost)} for {month_and_year(later)}. Undo brings it back.",
-      kind: :warning,
-      duration: 15s,
-    )
-  }
-}
 
 pub view ChargesScreen() {
   live bill = kitchen.books.bill(@month)
@@ -96,28 +58,14 @@ pub view ChargesScreen() {
 // A month before the record has no bill.
 view Controls(bill: Bill?) {
   <div class="controls screen-only">
-    <SumField label="Monthly rent ($)" sum={bill?.rent} on.enter={set_rent(value)}/>
-    <SumField label="Minimum charge ($)" sum={bill?.minimum} on.enter={set_minimum(value)}/>
+    for kind in SumKind.all {
+      <SumField kind={kind} month={@month} sum={bill?.sum_of(kind)}/>
+    }
     <MonthStepper/>
     <button class="primary" disabled={bill is none} on.click={Window.print()}>
       <Icon name={icons.printer}/>"Print"
     </button>
   </div>
-}
-
-view SumField(label: Str, sum: Sum?, on.enter: Text) {
-  saved = sum.map(amount => "{amount}") else ""
-
-  <label>
-    {label}
-    <input
-      inputmode="decimal"
-      value={saved}
-      data-saved={saved}
-      disabled={not kitchen.books.is_open(@month)}
-      on.change={on.enter(value)}
-    />
-  </label>
 }
 
 view MonthStepper() {

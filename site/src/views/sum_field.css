@@ -1,0 +1,1 @@
+label { width: 8.5rem }
