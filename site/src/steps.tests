@@ -10,6 +10,9 @@ import ./rules/sketch { small_cooler }
 // For X, Y and the vacant share, in a month when nothing changed.
 pub const small_cooler_charges: List<Text> = ["$1,240.00", "$930.00", "$930.00"]
 
+// The same, with a minimum of $1,000.
+pub const y_at_1000: List<Text> = ["$1,240.00", "Raised $1,000.00", "$860.00"]
+
 // The target for a space's tile, by its code, or for something in it.
 pub fn tile(code: Str, part: Str = "") -> Text { css("#space-{code} {part}") }
 
@@ -101,6 +104,15 @@ pub fn type_sum(tab: BrowserTab, kind: SumKind, typed: Str) {
   go_to(tab, "Charges")
   tab.type(field_for(kind), typed)
   tab.press("enter")
+}
+
+pub fn sum_shown(tab: BrowserTab, kind: SumKind) -> Text { tab.value(field_for(kind)) }
+
+// The small cooler, on Charges.
+pub fn open_with_minimum(typed: Str) -> BrowserTab {
+  tab = open_with(small_cooler())
+  type_sum(tab, :minimum, typed)
+  tab
 }
 
 // What the tenants pay, what the kitchen pays, and the rent.

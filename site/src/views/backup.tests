@@ -1,11 +1,13 @@
 import json
 import random
 import test_tabs { BrowserTab, css }
+import ../rules/audit { copy_before_minimum }
 import ../rules/books { Books }
 import ../rules/sketch { april, march, small_cooler }
 import ../steps {
-  choose_file, codes, column, come_back, go_to, open_screen, paint, saved_cooler, saved_record,
-  tile, totals, type_sum, wait_until,
+  charges_in, choose_file, codes, column, come_back, go_to, open_copy, open_screen,
+  open_with_minimum, paint, saved_cooler, saved_record, sum_shown, tile, totals, type_sum,
+  wait_until,
 }
 
 with test_tabs
@@ -41,6 +43,15 @@ test "a copy brings its record along, and any other cooler starts one that day" 
   choose_file(tab, tab.downloads()[0].body)
   tab.click("Replace")
   expect saved_record(tab) == copied and copied?.past.end() == march(5)
+}
+
+test "a copy from before there was a minimum opens with one of $0, and the same bills" {
+  tab = open_with_minimum("2000")
+  open_copy(tab, copy_before_minimum)
+  expect charges_in(tab, "April") == ["$165.33", "$930.00", "$2,004.67"]
+  expect sum_shown(tab, :minimum) == "0.00"
+  expect charges_in(tab, "March") == ["$1,240.00", "$1,030.00", "$830.00"]
+  expect sum_shown(tab, :minimum) == "0.00" and tab.is_visible("Reopen the month")
 }
 
 test "a file that isn't a cooler changes nothing, and nor does Cancel" {
