@@ -1,13 +1,12 @@
 // Shared Cooler Shelves: who has which shelf, what could drip on what, and who pays how much.
 import icons { Icon }
 import widgets/dialog
-import widgets/shortcuts { Command }
 import widgets/tabs
 import widgets/toasts
 import widgets/tooltips
+import ./state/keys
 import ./state/kitchen
 import ./state/moving
-import ./state/typing
 import ./views/backup { UnreadableSave }
 import ./views/charges { ChargesScreen }
 import ./views/labels { LabelsScreen }
@@ -31,31 +30,16 @@ table icon_of(screen: Screen) -> icons.Drawing {
   :setup   => icons.settings_2
 }
 
-type Shortcut = undo | redo | let_go
-
-const commands: List<Command<Shortcut>> = [
-  Command { id: :undo, label: "Undo", keys: "mod+z" },
-  Command { id: :redo, label: "Redo", keys: "mod+shift+z" },
-  Command { id: :redo, label: "Redo", keys: "mod+y" },
-  Command { id: :let_go, label: "Put the bin back", keys: "escape" },
-]
+fn press(key: KeyEvent) {
+  match keys.shortcut_of(key) else return {
+    :undo => kitchen.step_back()
+    :redo => kitchen.step_forward()
+    :let_go => moving.let_go()
+  }
+}
 
 view Page() {
   var screen = Screen.shelves
-  var listener = shortcuts.Listener()
-
-  fn press(key: KeyEvent) {
-    // The listener would leave a field's keys to the browser, whose history isn't the cooler's.
-    match @listener.press(KeyEvent { ..key, in_text_field: false }, commands) else return {
-      :undo => if typing.saved_under_typing(key) is some(saved) {
-        typing.overwrite(key.handle, saved)
-      } else {
-        kitchen.step_back()
-      }
-      :redo => if typing.saved_under_typing(key) is none { kitchen.step_forward() }
-      :let_go => moving.let_go()
-    }
-  }
 
   <div on.keydown={press(event)}>
     <header class="screen-only">

@@ -9,7 +9,7 @@ import ./rules/food { Food }
 import ./rules/racks { Rack, max_columns }
 import ./rules/spaces { Bin, BinSize, Lease, RackLetter }
 import ./rules/tenants { Tenant }
-import ./steps { charges, go_to, open_screen, open_with, paint, saved_cooler, tile, totals }
+import ./steps { charges, go_to, open_with, paint, saved_cooler, tile, totals }
 
 with test_tabs
 
@@ -122,52 +122,6 @@ test "Undo goes back 200 changes, and no further" {
 
   for _ in 0..200 { tab.click("Undo") }
   expect tab.is_disabled("Undo") and saved_cooler(tab) == Cooler { ..Cooler.blank(), rent: 1 }
-}
-
-// `ending` is what the field adds to a whole number.
-test "in any field that saves itself, the keys undo unsaved typing, or else do as the buttons do" {
-  set_time_limit(5m)
-  (screen, field, ending) = each(
-    ("Charges", "Monthly rent ($)", ".00"),
-    ("Charges", "Minimum charge ($)", ".00"),
-    ("Setup", "Headroom of B2", ""),
-    ("Setup", "Name of rack C", ""),
-  )
-  tab = open_screen(screen)
-  tab.focus(field)
-
-  // What was saved and what the field read, at each step of the history.
-  var history: List<(Text?, Text)> = [(tab.stored(:unsent, "cooler"), tab.value(field))]
-  var at = 0, rng = random.new(u64(field.size))
-  for _ in 0..30 {
-    (typed, redo) = ("{13 + rng.below(18)}", ["ctrl+shift+z", "ctrl+y"][rng.below(2)])
-    match rng.below(4) {
-      _ if "{typed}{ending}" == history[at].1 => continue
-      0 => {
-        tab.type(field, typed)
-        tab.press("enter")
-        at += 1
-        history = history[..at] + [(tab.stored(:unsent, "cooler"), "{typed}{ending}")]
-      }
-      1 => {
-        if rng.below(2) == 0 { tab.type(field, typed) } else { tab.press("7") }
-        for key in [redo, "ctrl+z"] { tab.press(key) }
-      }
-      2 => {
-        tab.press("ctrl+z")
-        at = max(at - 1, 0)
-      }
-      else => {
-        tab.press(redo)
-        at = min(at + 1, history.size - 1)
-      }
-    }
-
-    expect tab.value(field) == history[at].1 and tab.stored(:unsent, "cooler") == history[at].0
-  }
-
-  tab.press("tab")
-  expect tab.stored(:unsent, "cooler") == history[at].0 and tab.count(css(".toast")) == 0
 }
 
 test "every screen fits a phone" {

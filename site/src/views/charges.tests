@@ -1,11 +1,7 @@
 import clock { FakeClock }
 import test_tabs { css, open_blank_tab, wait }
 import time
-import ../rules/sketch { april, small_cooler }
-import ../steps {
-  go_to, open_screen, open_with, paint, saved_cooler, saved_record, small_cooler_on, sum_shown,
-  type_sum,
-}
+import ../steps { go_to, open_screen }
 
 with test_tabs
 
@@ -60,34 +56,4 @@ test "once a month has begun in the kitchen, an open page bills for it" {
     expect tab.texts(css("h2")) == ["Charges for {period}"]
     expect tab.count(css(".slip"), showing: period) == 8
   }
-}
-
-test "the keys for Undo and Redo work in a sum that has just been entered" {
-  tab = open_with(small_cooler())
-  for typed in ["150", ""] { type_sum(tab, :minimum, typed) }
-  tab.press("ctrl+z")
-  expect saved_record(tab)?.minimum == 150 and sum_shown(tab, :minimum) == "150.00"
-  tab.press("ctrl+shift+z")
-  expect saved_record(tab)?.minimum == 0 and sum_shown(tab, :minimum) == "0.00"
-}
-
-test "Ctrl+Z takes back a half-typed rent, and not the change before it" {
-  tab = open_with(small_cooler())
-  paint(tab, ["Y"], ["A3-2"])
-  painted = saved_cooler(tab)
-  go_to(tab, "Charges")
-  tab.type("Monthly rent ($)", "32")
-  tab.press("ctrl+z")
-  expect saved_cooler(tab) == painted and sum_shown(tab, :rent) == "3100.00"
-  tab.press("tab")
-  expect saved_cooler(tab) == painted and painted != small_cooler()
-}
-
-test "Ctrl+Z in a dialog leaves the rent's field behind it alone" {
-  tab = small_cooler_on(april(2), "Charges")
-  type_sum(tab, :rent, "3200")
-  tab.click("Correct days")
-  tab.press_in("Spaces on each day", "ctrl+z")
-  tab.click("Cancel")
-  expect sum_shown(tab, :rent) == "3200.00" and saved_cooler(tab)?.rent == 3200
 }

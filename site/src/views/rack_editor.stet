@@ -5,7 +5,7 @@ import ../rules/cooler { Cooler }
 import ../rules/racks { Rack, max_columns, max_shelves }
 import ../rules/spaces { RackLetter }
 import ../state/kitchen
-import ../state/typing
+import ./saving_field { SavingField, SavingHeadroomField }
 
 const new_shelf_headroom = 12
 
@@ -30,14 +30,13 @@ view RackCard(rack: Rack) {
   <article class="card" aria-label="Rack {letter.label}">
     <div class="title">
       <h3>"Rack {letter.label}"</h3>
-      <input
+      <SavingField
         key={letter}
         aria-label="Name of rack {letter.label}"
         placeholder="Where it stands"
         maxlength="30"
-        value={rack.name}
-        data-saved={rack.name}
-        on.change={reshape(letter, it => it.name = value.trim())}
+        saved={rack.name}
+        on.save={reshape(letter, it => it.name = value.trim())}
       />
       <button
         class="ghost icon"
@@ -73,16 +72,10 @@ view RackCard(rack: Rack) {
       for shelf, headroom in rack.shelves key shelf {
         <label>
           "{letter.label}{shelf + 1}"
-          <input
-            inputmode="numeric"
+          <SavingHeadroomField
             aria-label="Headroom of {letter.label}{shelf + 1}"
-            value={headroom}
-            data-saved={headroom}
-            on.change={
-              // A number's field would keep "015", which would then pass for unsaved typing.
-              typing.overwrite(event.handle, "{value}")
-              reshape(letter, it => it.shelves[shelf] = value)
-            }
+            saved={headroom}
+            on.save={reshape(letter, it => it.shelves[shelf] = value)}
           />
         </label>
       }

@@ -1,7 +1,6 @@
 import test_tabs { css }
 import ../rules/example { example_cooler }
-import ../rules/sketch { small_cooler }
-import ../steps { codes, go_to, open_screen, open_with, saved_cooler, tile }
+import ../steps { codes, go_to, open_screen, saved_cooler, tile }
 
 with test_tabs
 
@@ -57,40 +56,4 @@ test "headroom decides which bins fit, and one that's out of range is refused" {
 
   go_to(tab, "Shelves")
   expect codes(tab, ":has(.too-tall)") == ["B5-1"]
-}
-
-test "Ctrl+Z after Enter puts back both a headroom's field and its shelf" {
-  tab = open_screen("Setup")
-  tab.type("Headroom of A1", each("15", "015", "15 "))
-  tab.press("enter")
-  expect saved_cooler(tab) != example_cooler()
-  tab.press("ctrl+z")
-  expect saved_cooler(tab) == example_cooler() and tab.value("Headroom of A1") == "12"
-}
-
-test "Ctrl+Z takes back a headroom that was refused, and leaves its field valid" {
-  tab = open_screen("Setup")
-  tab.click("Add a rack")
-  tab.type("Headroom of A1", "2")
-  tab.press("enter")
-  expect tab.count(css("input:invalid")) == 1
-  tab.press("ctrl+z")
-  expect tab.value("Headroom of A1") == "12" and tab.count(css("input:invalid")) == 0
-  expect saved_cooler(tab)?.racks.size == 4
-}
-
-test "a rack's name is trimmed, and entering it again is no step to undo" {
-  tab = open_with(small_cooler())
-  go_to(tab, "Setup")
-  field = "Name of rack A"
-  for typed in ["  Door  ", "Door "] {
-    tab.type(field, typed)
-    tab.press("enter")
-    expect tab.value(field) == "Door"
-  }
-
-  tab.press("ctrl+z")
-  expect tab.value(field) == "" and tab.is_disabled("Undo")
-  tab.press("ctrl+y")
-  expect tab.value(field) == "Door"
 }

@@ -4,6 +4,7 @@ import widgets/toasts
 import ../rules/money { Sum, SumKind }
 import ../rules/typed_sum { read_sum }
 import ../state/kitchen
+import ./saving_field { SavingField }
 import ./wording { dollars, month_and_year }
 
 data Words { label: Str, name: Str, example: Str }
@@ -15,16 +16,13 @@ table words_for(kind: SumKind) -> Words {
 
 // A month before the record has no sum.
 pub view SumField(kind: SumKind, month: YearMonth, sum: Sum?) {
-  saved = sum.map(amount => "{amount}") else ""
-
   <label>
     {words_for(kind).label}
-    <input
+    <SavingField
       inputmode="decimal"
-      value={saved}
-      data-saved={saved}
+      saved={sum.map(amount => "{amount}") else ""}
       disabled={not kitchen.books.is_open(month)}
-      on.change={enter_sum(kind, month, value)}
+      on.save={enter_sum(kind, month, value)}
     />
   </label>
 }
