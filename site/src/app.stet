@@ -7,12 +7,12 @@ import widgets/tooltips
 import ./state/keys
 import ./state/kitchen
 import ./state/moving
-import ./views/backup { UnreadableSave }
 import ./views/charges { ChargesScreen }
 import ./views/labels { LabelsScreen }
 import ./views/roster { TenantsScreen }
 import ./views/setup { SetupScreen }
 import ./views/shelves { ShelvesScreen }
+import ./views/unreadable_notice { UnreadableNotice }
 
 table Screen | label: Str {
   shelves    | "Shelves"
@@ -56,7 +56,7 @@ view Page() {
       <HistoryButtons/>
     </header>
     <main>
-      <UnreadableSave/>
+      <UnreadableNotice/>
       <tabs.Panel id="screens">
         match @screen {
           :shelves => <ShelvesScreen/>

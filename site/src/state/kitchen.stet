@@ -8,10 +8,7 @@ import ../rules/drips
 import ../rules/example { example_cooler }
 import ./calendar
 
-const save_key = "cooler"
-
-// A slot moves text that it can't read to a key that starts with this, when it first saves over it.
-const set_aside_prefix = "cooler.unread"
+pub const save_key = "cooler"
 
 fn example() -> Saved { Saved.without_record(example_cooler()) }
 
@@ -22,6 +19,7 @@ var history = History<Books>.new(max_steps: 200)
 // This goes up whenever the cooler changes, so a gesture can tell that it has been overtaken.
 pub var revision = 0
 
+pub live is_save_unreadable = @store.is_unreadable
 pub live books = @store.value.opened_on(calendar.date)
 pub live cooler = @books.cooler
 pub live today = @books.today(calendar.date)
@@ -29,24 +27,12 @@ pub live can_undo = @history.can_undo()
 pub live can_redo = @history.can_redo()
 pub live hazards = drips.hazards(@cooler.spaces, @cooler.order)
 
-// A save that can't be read may be the manager's only copy, so it's on offer until they discard it.
-// They're in the order of their texts, so the first stays first when a save moves to another key.
-pub var unreadable_saves: List<Text> = []
-
-live other_tabs = storage.watch(save_key, on.outside_change: list_unreadable_saves())
-
-task follow_unreadable_saves {
-  restart on @store.is_unreadable, @revision
-
-  list_unreadable_saves()
-}
-
 // A record starts when its cooler is first opened, even if nothing is changed that day. A save that
 // can't be read stays where it is until something is.
 task start_record {
   run while @store.value.record is none and not @store.is_unreadable
 
-  @store.read_again()
+  read_again()
   calendar.catch_up()
   if @store.value.record is none and not @store.is_unreadable { @store.set(@books.saved()) }
 }
@@ -88,11 +74,14 @@ pub fn step_forward() {
   if @history.redo(edit restored) { save(restored) }
 }
 
+// Takes in any save that this tab hasn't heard of.
+pub fn read_again() { @store.read_again() }
+
 // A tab can miss the news of another's save. If this one has, it catches up and returns false,
 // since what the manager asked for was chosen on shelves that are out of date.
 pub fn check_up_to_date() -> Bool {
   seen = copy @revision
-  @store.read_again()
+  read_again()
   if @revision == seen { return true }
   toasts.show(
     "Another tab had changed this cooler, so you may need to repeat what you just did.",
@@ -111,27 +100,4 @@ fn save(changed: Books) {
 fn forget_history() {
   @history.clear()
   @revision += 1
-}
-
-fn unreadable_keys() -> List<Text> {
-  @store.read_again()
-  is_unreadable = copy @store.is_unreadable
-  Storage.keys(:unsent)
-    .filter(key => key.starts_with(set_aside_prefix) or (key == save_key and is_unreadable))
-}
-
-fn list_unreadable_saves() {
-  var texts = Set<Text>()
-  for key in unreadable_keys() { texts.add(Storage.get(:unsent, key) else continue) }
-  @unreadable_saves = texts.keys().sorted()
-}
-
-// This goes by the text, since another tab may have moved that save or discarded it meanwhile.
-pub fn discard_unreadable_save(text: Str) {
-  if not check_up_to_date() { return }
-  for key in unreadable_keys() {
-    if Storage.get(:unsent, key) == text { _ = Storage.set(:unsent, key, none) }
-  }
-
-  list_unreadable_saves()
 }

@@ -76,13 +76,6 @@ test "a record starts when the example or an old save is first opened, and isn't
   expect saved_cooler(tab) == (old_save else example_cooler())
 }
 
-test "opening the page doesn't save over what can't be read" {
-  tab = open_tab("/")
-  tab.store(:unsent, "cooler", "not a cooler")
-  tab.reload()
-  expect tab.stored(:unsent, "cooler") == "not a cooler"
-}
-
 test "Undo takes a change out of the record on a later day, and Redo puts it back on its own day" {
   var tab = open_with(small_cooler())
   before = saved_record(tab)

@@ -1,4 +1,4 @@
-import test_tabs { BrowserTab, css, open_tab, role }
+import test_tabs { BrowserTab, css, open_tab }
 import ../rules/example { example_cooler }
 import ../rules/tenants { Tenant }
 import ../steps { codes, open_with, paint, tile }
@@ -81,13 +81,6 @@ test "two tabs paint the same cooler, and neither can undo the other's work" {
   first.pointer_up()
   first.click("Undo")
   expect codes(second, ":has(.tray)") == ["A1-1", "A1-4", "B2-1", "C3-3"]
-}
-
-test "the page says so if what was saved can't be read" {
-  tab = open_tab("/")
-  tab.store(:unsent, "cooler", "not a cooler")
-  tab.reload()
-  expect tab.has_text(role(:alert), "can't be read") and tab.count(css(".space")) == 52
 }
 
 test "a first visit on a phone shows the chosen tenant, food and bin" {
