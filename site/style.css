@@ -12,12 +12,6 @@
   print-color-adjust: exact;
 }
 
-/* The racks would shift if a scrollbar came and went with the length of the checks. */
-@media screen { :root { scrollbar-gutter: stable } }
-
-/* Nor may the browser scroll them, to follow a repainted bin or to go back to where it once was. */
-:root:has(.page-prop.holding) { overflow-anchor: none }
-
 /* Each tenant's color is dark enough for white text. */
 [data-tenant="0"] { --tenant: #7c3aed }
 [data-tenant="1"] { --tenant: #c2570c }

@@ -6,6 +6,7 @@ import ../state/kitchen
 import ../state/moving
 import ../state/painting
 import ../state/pointing { tile_id }
+import ../state/stroke
 import ./marks { FoodIcon }
 import ./wording { describe_space }
 
@@ -24,9 +25,9 @@ pub view SpaceTile(at: Size, flow: Flow) {
     on.pointerdown={press(space.place, event)}
     on.pointerenter={
       pointing.look_at(space.place)
-      painting.enter_space()
+      stroke.arrive()
     }
-    on.mousemove={painting.drag_over(space.place, event.dx, event.dy)}
+    on.mousemove={stroke.slide(space.place, event.dx, event.dy)}
     on.focus={pointing.look_at(space.place)}
     on.keydown.up.prevent={move_focus(space.place, :up)}
     on.keydown.down.prevent={move_focus(space.place, :down)}
@@ -65,7 +66,7 @@ fn press(place: Place, pointer: PointerEvent) {
   if painting.tool == :move { return moving.press(place, pointer.handle) }
 
   // A finger that moves is scrolling, so it only paints by a tap.
-  if not pointer.touch { painting.begin_stroke(place) }
+  if not pointer.touch { stroke.press(place) }
 }
 
 fn click(place: Place) {

@@ -33,56 +33,6 @@ test "a tray stops a drip, and wire lets one through" {
   expect codes(tab, ".endangered") == ["B2-2", "B3-1", "B5-4"]
 }
 
-test "a stroke ends wherever the button is let go, and is one step to undo" {
-  tab = open_tab("/")
-  tab.click("Solid tray")
-  tab.hover(tile("B2-1"))
-  tab.pointer_down()
-  for target in [tile("B2-2"), tile("B2-3"), css("h1")] { tab.hover(target) }
-  tab.pointer_up()
-  tab.hover(tile("B2-4"))
-  expect codes(tab, ":has(.tray)") == ["B2-1", "B2-2", "B2-3", "C3-3"]
-  tab.click("Undo")
-  expect codes(tab, ":has(.tray)") == ["B2-1", "C3-3"] and tab.is_disabled("Undo")
-  tab.press("ctrl+shift+z")
-  expect tab.count(css(".tray")) == 4 and tab.is_disabled("Redo")
-}
-
-test "what's painted after an Undo in the middle of a stroke can be undone too" {
-  tab = open_tab("/")
-  tab.click("Solid tray")
-  tab.hover(tile("A1-1"))
-  tab.pointer_down()
-  tab.press("ctrl+z")
-  tab.hover(tile("A1-2"))
-  tab.pointer_up()
-  expect codes(tab, ":has(.tray)") == ["A1-2", "B2-1", "C3-3"]
-  tab.click("Undo")
-  expect codes(tab, ":has(.tray)") == ["B2-1", "C3-3"]
-}
-
-test "a right click paints nothing, and a double click is one step" {
-  tab = open_tab("/")
-  tab.right_click(tile("A2-3"))
-  expect tab.is_disabled("Undo")
-  tab.double_click(tile("A2-3"))
-  tab.click("Undo")
-  expect tab.is_disabled("Undo")
-}
-
-test "two tabs paint the same cooler, and neither can undo the other's work" {
-  (first, second) = (open_tab("/"), open_tab("/"))
-  for tab in [first, second] { tab.click("Solid tray") }
-  first.hover(tile("A1-1"))
-  first.pointer_down()
-  second.click(tile("A1-4"))
-  expect first.is_disabled("Undo")
-  first.hover(tile("A1-2"))
-  first.pointer_up()
-  first.click("Undo")
-  expect codes(second, ":has(.tray)") == ["A1-1", "A1-4", "B2-1", "C3-3"]
-}
-
 test "a first visit on a phone shows the chosen tenant, food and bin" {
   tab = open_tab("/")
   tab.resize(390, 800)

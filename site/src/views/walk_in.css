@@ -14,8 +14,6 @@
     linear-gradient(var(--frost), var(--card));
 }
 
-.page-prop { position: absolute; top: 100%; left: 0; width: 1px }
-
 .rack {
   flex: var(--columns) 0 calc(var(--columns) * 66px + 34px);
   min-width: 0;

@@ -1,12 +1,10 @@
 // The inside of the cooler, with its racks side by side.
-import browser
-import page
 import ../rules/racks { Rack }
 import ../rules/spaces { Place }
 import ../rules/streams { Flow, flows_through }
 import ../state/kitchen
 import ../state/moving
-import ../state/pointing
+import ./scroll_hold { ScrollHold }
 import ./space_tile { DraggedBin, SpaceTile }
 import ./wording { inches }
 
@@ -17,35 +15,7 @@ pub view WalkIn() {
     for rack in kitchen.cooler.racks { <RackFront rack={rack} flows={@flows}/> }
     <DraggedBin/>
   </div>
-  <PageProp/>
-}
-
-// A browser scrolls back when the page gets too short for where it is, as it may when painting
-// shortens the checks. While the racks are in sight, this holds the page open to the window's
-// bottom, so that they stay put.
-view PageProp() {
-  var scrolled = 0.0
-
-  task follow_scrolling {
-    // Nothing is painted before a space is pointed at, and most tests can then do without a layout.
-    run while pointing.current is not none
-
-    loop {
-      is_in_sight = page.rect(".walk-in") is some(racks) and racks.y + racks.height > 0.0
-      root = document.document_element
-
-      // A phone can be pulled past the page's end, which mustn't lengthen it.
-      most = F64(root.scroll_height - root.client_height)
-      @scrolled = if is_in_sight { min(window.scroll_y, most) } else { 0.0 }
-      await Window.wait_for(["scroll"])
-    }
-  }
-
-  <div
-    class="page-prop screen-only"
-    class.holding={@scrolled > 0.0}
-    style.height="{@scrolled}px"
-  ></div>
+  <ScrollHold/>
 }
 
 view RackFront(rack: Rack, flows: [Flow]) {

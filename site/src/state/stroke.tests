@@ -3,10 +3,60 @@ import test_tabs { BrowserTab, css, open_tab, wait }
 import ../rules/brush { Brush }
 import ../rules/cooler { Cooler }
 import ../rules/example { example_cooler }
-import ../rules/spaces { Lease }
+import ../rules/spaces { Bin, Lease }
 import ../steps { charges, codes, paint, saved_cooler, tile }
 
 with test_tabs
+
+test "a stroke ends wherever the button is let go, and is one step to undo" {
+  tab = open_tab("/")
+  tab.click("Solid tray")
+  tab.hover(tile("B2-1"))
+  tab.pointer_down()
+  for target in [tile("B2-2"), tile("B2-3"), css("h1")] { tab.hover(target) }
+  tab.pointer_up()
+  tab.hover(tile("B2-4"))
+  expect codes(tab, ":has(.tray)") == ["B2-1", "B2-2", "B2-3", "C3-3"]
+  tab.click("Undo")
+  expect codes(tab, ":has(.tray)") == ["B2-1", "C3-3"] and tab.is_disabled("Undo")
+  tab.press("ctrl+shift+z")
+  expect tab.count(css(".tray")) == 4 and tab.is_disabled("Redo")
+}
+
+test "what's painted after an Undo in the middle of a stroke can be undone too" {
+  tab = open_tab("/")
+  tab.click("Solid tray")
+  tab.hover(tile("A1-1"))
+  tab.pointer_down()
+  tab.press("ctrl+z")
+  tab.hover(tile("A1-2"))
+  tab.pointer_up()
+  expect codes(tab, ":has(.tray)") == ["A1-2", "B2-1", "C3-3"]
+  tab.click("Undo")
+  expect codes(tab, ":has(.tray)") == ["B2-1", "C3-3"]
+}
+
+test "a right click paints nothing, and a double click is one step" {
+  tab = open_tab("/")
+  tab.right_click(tile("A2-3"))
+  expect tab.is_disabled("Undo")
+  tab.double_click(tile("A2-3"))
+  tab.click("Undo")
+  expect tab.is_disabled("Undo")
+}
+
+test "two tabs paint the same cooler, and neither can undo the other's work" {
+  (first, second) = (open_tab("/"), open_tab("/"))
+  for tab in [first, second] { tab.click("Solid tray") }
+  first.hover(tile("A1-1"))
+  first.pointer_down()
+  second.click(tile("A1-4"))
+  expect first.is_disabled("Undo")
+  first.hover(tile("A1-2"))
+  first.pointer_up()
+  first.click("Undo")
+  expect codes(second, ":has(.tray)") == ["A1-1", "A1-4", "B2-1", "C3-3"]
+}
 
 // The example on a laptop, scrolled to its end after these spaces were painted.
 fn open_at_bottom(window: (Int, Int), painted: [Str], tool: Str) -> BrowserTab {
