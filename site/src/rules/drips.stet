@@ -51,6 +51,26 @@ pub fn trace_drip(spaces: [Space], from: Size) -> Drip {
   }
 }
 
+// Whether a tray or the floor is right under this space.
+pub fn stops_drips(spaces: [Space], at: Size) -> Bool {
+  require at < spaces.size
+  claim result == not is_open_below(spaces, at)
+
+  spaces[at].has_tray or is_lowest(spaces, at)
+}
+
+// The nearest such space up the column, as far as the first tray.
+pub fn nearest_above(spaces: [Space], at: Size, is_wanted: fn(Space) -> Bool) -> Size? {
+  require at < spaces.size
+
+  for above in reverse 0..at {
+    if stops_drips(spaces, above) { break }
+    if is_wanted(spaces[above]) { return above }
+  }
+
+  none
+}
+
 // The space whose food the bin in `from` could spoil, if there is one.
 pub fn endangered_by(spaces: [Space], order: StackingOrder, from: Size) -> Size? {
   require from < spaces.size

@@ -1,7 +1,7 @@
 // Which foods could be put in an empty space.
-import ./drips { is_exposed, is_hazard, trace_drip }
+import ./drips { is_exposed, is_hazard, nearest_above, trace_drip }
 import ./food { Food, StackingOrder, ranks_are_positions }
-import ./spaces { Bin, Lease, Space, is_lowest }
+import ./spaces { Bin, Lease, Space }
 
 // A bin's owner and size make no difference to a hazard.
 spec fn with_bin(spaces: [Space], at: Size, food: Food) -> [Space] {
@@ -31,16 +31,16 @@ pub fn safe_foods(spaces: [Space], order: StackingOrder, at: Size) -> List<Food>
     every step, food in result { order.foods.get(order.rank(first) + step) == food }
   }
 
-  from = food_over(spaces, at).map(food => order.rank(food)) else 0
-  to = food_under(spaces, at).map(food => order.rank(food) + 1) else order.foods.size
+  first_rank = food_over(spaces, at).map(food => order.rank(food)) else 0
+  end_rank = food_under(spaces, at).map(food => order.rank(food) + 1) else order.foods.size
   prove every food: Food {
-    is_safe_for(spaces, order, at, food) == (from <= order.rank(food) < to)
+    is_safe_for(spaces, order, at, food) == (first_rank <= order.rank(food) < end_rank)
   } by {
     neighbors_decide(spaces, order, at, food)
   }
 
   proof ranks_are_positions(order)
-  if from < to { order.foods[from..to] } else { [] }
+  if first_rank < end_rank { order.foods[first_rank..end_rank] } else { [] }
 }
 
 // Whether a drip could pass between this space and an empty rented one. The safe foods of each hold
@@ -53,11 +53,10 @@ pub fn needs_warning(spaces: [Space], order: StackingOrder, at: Size) -> Bool {
     })
 
   if safe_foods(spaces, order, at).is_empty() { return false }
-  for from in reverse 0..at {
-    if spaces[from].has_tray or is_lowest(spaces, from) or spaces[from].bin() is not none { break }
-    if spaces[from].is_reserved() { return true }
-  }
 
+  // A rented space either has a bin, which stops any drip from higher up, or is empty.
+  rented = nearest_above(spaces, at, space => space.lease is not none)
+  if rented is some(above) and spaces[above].is_reserved() { return true }
   spaces[at + 1..trace_drip(spaces, at).to + 1].any(space => space.is_reserved())
 }
 
@@ -70,12 +69,8 @@ fn food_over(spaces: [Space], at: Size) -> Food? {
     }
   }
 
-  for from in reverse 0..at {
-    if spaces[from].has_tray or is_lowest(spaces, from) { break }
-    if spaces[from].bin() is some(bin) { return bin.food }
-  }
-
-  none
+  from = try nearest_above(spaces, at, space => space.bin() is not none)
+  spaces[from].bin()?.food
 }
 
 // The food that a bin in this space would drip on.

@@ -1,8 +1,8 @@
 // Whether a bin is in the kitchen's order with its whole column, and not just with the bins that a
 // drip would reach.
-import ./drips { is_open_below }
+import ./drips { is_open_below, nearest_above, stops_drips }
 import ./food { StackingOrder }
-import ./spaces { Space, is_lowest }
+import ./spaces { Space }
 
 // The food in `from` is above one that it belongs below. Other bins may be between them, but no
 // tray.
@@ -27,13 +27,13 @@ pub fn is_misplaced(spaces: [Space], order: StackingOrder, at: Size) -> Bool {
   claim result == not is_in_order(spaces, order, at)
 
   food = spaces[at].bin()?.food else return false
-  for above in reverse 0..at {
-    if spaces[above].has_tray or is_lowest(spaces, above) { break }
-    if spaces[above].bin() is some(upper) and order.belongs_below(upper.food, food) { return true }
-  }
+  too_high = nearest_above(spaces, at, space => {
+    space.bin() is some(upper) and order.belongs_below(upper.food, food)
+  })
 
+  if too_high is not none { return true }
   for below in at + 1..spaces.size {
-    if spaces[below - 1].has_tray or is_lowest(spaces, below - 1) { break }
+    if stops_drips(spaces, below - 1) { break }
     if spaces[below].bin() is some(lower) and order.belongs_below(food, lower.food) { return true }
   }
 
