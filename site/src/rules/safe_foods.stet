@@ -43,16 +43,27 @@ pub fn safe_foods(spaces: [Space], order: StackingOrder, at: Size) -> List<Food>
   if first_rank < end_rank { order.foods[first_rank..end_rank] } else { [] }
 }
 
-// Whether a drip could pass between this space and an empty rented one. The safe foods of each hold
-// only while the other stays empty. Where no food is safe, there's nothing to warn of.
-pub fn needs_warning(spaces: [Space], order: StackingOrder, at: Size) -> Bool {
+// What the page says of an empty rented space.
+pub data Advice { safe_foods: List<Food>, needs_warning: Bool }
+
+// The warning is for where a drip could pass between this space and an empty rented one, since the
+// safe foods of each hold only while the other stays empty. Where no food is safe, there's nothing
+// to warn of.
+pub fn advice_for(spaces: [Space], order: StackingOrder, at: Size) -> Advice {
   require at < spaces.size
-  claim result
+  claim result.safe_foods == safe_foods(spaces, order, at)
+  claim result.needs_warning
     == ((any food: Food { is_safe_for(spaces, order, at, food) }) and any other, space in spaces {
       space.is_reserved() and (is_exposed(spaces, other, at) or is_exposed(spaces, at, other))
     })
 
-  if safe_foods(spaces, order, at).is_empty() { return false }
+  foods = safe_foods(spaces, order, at)
+  needs_warning = not foods.is_empty() and shares_a_drip_with_reserved(spaces, at)
+  Advice { safe_foods: foods, needs_warning }
+}
+
+fn shares_a_drip_with_reserved(spaces: [Space], at: Size) -> Bool {
+  require at < spaces.size
 
   // A rented space either has a bin, which stops any drip from higher up, or is empty.
   rented = nearest_above(spaces, at, space => space.lease is not none)
@@ -107,8 +118,8 @@ spec fn is_filled_as_labeled(spaces: [Space], order: StackingOrder, at: Size, no
     and spaces[at].is_reserved()
     and now == Space { ..spaces[at], lease: now.lease }
     and now.bin() is some(bin)
-    and safe_foods(spaces, order, at).has(bin.food)
-    and not needs_warning(spaces, order, at)
+    and advice_for(spaces, order, at).safe_foods.has(bin.food)
+    and not advice_for(spaces, order, at).needs_warning
 }
 
 // However many tenants follow their labels, any hazard was there before.

@@ -2,11 +2,12 @@
 import ../rules/cooler { Cooler }
 import ../rules/drips { endangered_by, trace_drip }
 import ../rules/moves { Objection }
+import ../rules/safe_foods { advice_for }
 import ../state/kitchen
 import ../state/moving
 import ../state/painting
 import ../state/pointing
-import ./wording { describe_safe_foods, describe_space }
+import ./wording { describe_advice, describe_space }
 
 pub view Inspector() {
   <div class="inspector screen-only">
@@ -15,7 +16,8 @@ pub view Inspector() {
         <strong>{describe_space(kitchen.cooler, kitchen.cooler.spaces[at])}</strong>
         <span role="status">
           if kitchen.cooler.spaces[at].is_reserved() {
-            <span class="safe-foods">{describe_safe_foods(kitchen.cooler, at)}</span> " "
+            advice = advice_for(kitchen.cooler.spaces, kitchen.cooler.order, at)
+            <span class="safe-foods">{describe_advice(advice)}</span> " "
           }
           <span class="fate">
             if moving.held != at and moving.objections.get(at) is some(objection) {

@@ -1,10 +1,10 @@
 // Labels to print, cut out and clip to the shelves.
 import icons { Icon }
-import ../rules/safe_foods { needs_warning }
+import ../rules/safe_foods { advice_for }
 import ../rules/spaces { RackLetter, Space, TenantId }
 import ../state/kitchen
 import ./marks { FoodIcon }
-import ./wording { describe_safe_foods, inches, tenant_name }
+import ./wording { describe_advice, inches, tenant_name }
 
 pub view LabelsScreen() {
   var tenant: TenantId? = none
@@ -78,13 +78,11 @@ view ShelfLabel(space: Space) {
     } else if space.lease is none {
       <p class="contents muted">"Available to rent"</p>
     } else {
-      <p
-        class="reserved"
-        class.warned={needs_warning(kitchen.cooler.spaces, kitchen.cooler.order, at)}
-      >
+      advice = advice_for(kitchen.cooler.spaces, kitchen.cooler.order, at)
+      <p class="reserved" class.warned={advice.needs_warning}>
         <small>"Reserved"</small>
         " "
-        <span class="safe-foods">{describe_safe_foods(kitchen.cooler, at)}</span>
+        <span class="safe-foods">{describe_advice(advice)}</span>
       </p>
     }
     <p class="notes">

@@ -4,7 +4,7 @@ import time { YearMonth }
 import ../rules/cooler { Cooler }
 import ../rules/food { Food }
 import ../rules/money { Usd }
-import ../rules/safe_foods { needs_warning, safe_foods }
+import ../rules/safe_foods { Advice }
 import ../rules/spaces { Bin, Space }
 
 pub fn dollars(amount: Usd) -> Text { locale.money(amount, "USD") }
@@ -26,10 +26,9 @@ pub fn describe_space(cooler: Cooler, space: Space) -> Text {
   "{space.place.code()}: {tenant.name}, {contents}, {shelf}"
 }
 
-pub fn describe_safe_foods(cooler: Cooler, at: Size) -> Text {
-  allowed = name_safe_foods(safe_foods(cooler.spaces, cooler.order, at))
-  if not needs_warning(cooler.spaces, cooler.order, at) { return allowed }
-  "{allowed} Ask the manager before filling."
+pub fn describe_advice(advice: Advice) -> Text {
+  allowed = name_safe_foods(advice.safe_foods)
+  if advice.needs_warning { "{allowed} Ask the manager before filling." } else { allowed }
 }
 
 // A long run is given by its ends, so that it fits on a label.

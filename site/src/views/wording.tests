@@ -1,8 +1,13 @@
 import random
 import ../rules/drips { hazards }
 import ../rules/food { StackingOrder }
+import ../rules/safe_foods { advice_for }
 import ../rules/sketch { random_cooler, stocked }
 import ../rules/spaces { Lease }
+
+fn words_at(cooler: Cooler, at: Size) -> Text {
+  describe_advice(advice_for(cooler.spaces, cooler.order, at))
+}
 
 // The foods that a reader would take these words to allow.
 fn foods_meant(words: Str, order: StackingOrder) -> List<Food> {
@@ -28,7 +33,7 @@ test "a food is called safe exactly when a bin of it there would be in no hazard
       hazards(tried, cooler.order).all(hazard => hazard.from != at and hazard.to != at)
     })
 
-    expect foods_meant(describe_safe_foods(cooler, at), cooler.order) == harmless
+    expect foods_meant(words_at(cooler, at), cooler.order) == harmless
   }
 }
 
@@ -44,7 +49,7 @@ test "filling any spaces as their labels allow, where they have no warning, make
   var filled = copy cooler.spaces
   for at, space in cooler.spaces {
     if not space.is_reserved() or rng.below(4) == 0 { continue }
-    words = describe_safe_foods(cooler, at)
+    words = words_at(cooler, at)
     allowed = foods_meant(words, cooler.order)
     if words.contains("Ask the manager") or allowed.is_empty() { continue }
     filled[at].lease = stocked(allowed[rng.below(allowed.size)]).lease
