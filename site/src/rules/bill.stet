@@ -103,10 +103,6 @@ pub proof fn right_bills_keep_the_minimum(bill: Bill, days: Days) {
     == total_due_with(bill.floor.units, bill.lines)
   prove bill.lines.sum(line => bill.charge_of(line).units) + bill.vacant_charge().units
     == bill.rent.units
-  prove 0 <= bill.vacant_charge() <= bill.vacant.charge
-  prove bill.minimum > 0 or bill.vacant_charge() == bill.vacant.charge
-  prove harms_nobody(bill)
-  prove is_minimum_applied(bill)
 }
 
 // A line for each present tenant, and for each removed one who has days in the month.

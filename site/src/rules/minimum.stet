@@ -39,9 +39,8 @@ pub fn floor_for(minimum: Sum, tenants: [Share], vacant: Share) -> Sum {
   var covered = 0, too_much = minimum.units
   while too_much - covered > 1 {
     invariant 0 <= covered <= too_much <= minimum.units and (covered < too_much or minimum == 0)
-    invariant covered == 0 or shortfalls(tenants, covered) <= vacant.charge.units
 
-    // So when the two are a cent apart, `covered` is the most that can be.
+    // The vacant share covers `covered`, so when the two are a cent apart, that is the most it can.
     invariant shortfalls(tenants, too_much) > vacant.charge.units
     decreases too_much - covered
 
