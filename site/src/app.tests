@@ -9,9 +9,41 @@ import ./rules/food { Food }
 import ./rules/racks { Rack, max_columns }
 import ./rules/spaces { Bin, BinSize, Lease, RackLetter }
 import ./rules/tenants { Tenant }
-import ./steps { charges, go_to, open_with, paint, saved_cooler, tile, totals }
+import ./steps { charges, column, go_to, open_with, paint, saved_cooler, tile, totals }
 
 with test_tabs
+
+test "the example in README.md runs as it's written" {
+  set_time_limit(120s)
+  tab = open_tab("/")
+  if each(false, true) {
+    paint(tab, ["Vacate"], ["A2-2"])
+    go_to(tab, "Setup")
+    for button in ["Load the example", "Replace"] { tab.click(button) }
+    go_to(tab, "Shelves")
+  }
+
+  for finding in [
+    "3 drip hazards",
+    "A2-2 Cluck Truck → A5-2",
+    "2 spaces short",
+    "bucket too tall",
+  ] {
+    expect tab.has_text(css("aside"), finding)
+  }
+
+  paint(tab, ["Green", "Produce"], ["A2-3", "B2-4"])
+  tab.click("Make all 4")
+  expect tab.is_visible("No drip hazards") and tab.is_visible("Everyone's bins fit")
+  go_to(tab, "Labels")
+  tab.click("Print 47 labels")
+  expect tab.texts(css(".shelf-label:has(.reserved) :is(b, .safe-foods)"))[..2]
+    == ["A3-1", "Safe for produce, raw seafood and raw whole cuts only."]
+  expect charges(tab)[2] == "$369.23" and column(tab, 1)[2] == "Green Fork Salads"
+  expect totals(tab) == ["$2,123.08", "$276.92", "$2,400.00"]
+  tab.click("Print")
+  expect tab.count(css(".slip")) == 8
+}
 
 // Every rack is as large as it can be, and every space has a bin that was chosen at random.
 fn largest_jumble() -> Cooler {
